@@ -1,0 +1,34 @@
+# Notes
+
+## Open questions
+SPEC.md is a short brief, and each answer here moves money. The owner should confirm them.
+
+1. **How is the resident crew bonus tested?** By pay, not by head count: residents' share of the
+   crew's local pay, after disallowances and caps. Cast are capped, but are outside this test. So
+   restoring a non-resident's pay can lose the bonus, and a dispute can be worth less than nothing.
+2. **How is the rural bonus tested?** By a number of rural shooting days, not a share of them.
+3. **What does a bonus pay on?** All qualified spend, not just residents' pay or rural costs.
+4. **Is the minimum spend tested before or after pay caps?** After. A cent short means no award.
+5. **Do two findings on parts of one cost mean the same cents?** Their amounts can't tell us, so
+   each has to say where its part starts. Otherwise the case is refused.
+6. **Whose pay is a payment to a company with several owners?** The ledger line has to say. It
+   isn't divided by shareholding.
+7. **Can the ledger hold a refund?** No. A negative amount is refused, so a refund has to be netted
+   against the cost that it refunds.
+
+## Rules that must always hold
+1. The final award never exceeds the amount reserved.
+2. A person's pay cap applies once, across every way they were paid.
+3. A bonus survives only if the audited figures meet its test, and nothing is awarded below the
+   minimum spend.
+4. Each disallowed cent is removed once, however many findings name it.
+5. Once the repayment or the balance is paid, the production has had exactly its final award. It
+   never repays more than it was advanced.
+6. A disputed finding is worth just what the final award would change by if it alone were reversed,
+   and the most valuable comes first.
+
+## Other rules
+- The rates are added up and applied once, and the award is rounded down to a cent.
+- A figure that equals its threshold meets it.
+- With no crew pay at all, the resident crew test isn't met.
+- The base rate and the bonuses together can't be over 100%.
