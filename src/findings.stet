@@ -1,0 +1,7 @@
+// How the rules refer to the auditor's findings.
+
+// A finding's position in the auditor's list.
+pub type FindingId = distinct Int
+
+// The findings to leave out of a calculation. The audit itself leaves out none.
+pub type Reversed = Set<FindingId>
