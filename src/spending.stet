@@ -1,0 +1,99 @@
+// Adds up the ledger after disallowances, and gathers each person's pay however it reached them.
+import ./disallowance { Audited }
+import ./findings { FindingId, Reversed }
+import ./money { Money }
+
+// Whose pay a cost is. A person is a position in the list of people.
+pub type Earner =
+  | nobody
+  | declared(person: Int)
+  | found(person: Int, owner_findings: List<FindingId>)  // The auditor says they own the vendor.
+
+pub data Cost { audited: Audited, is_local: Bool, earner: Earner }
+
+// What's left of the local spend after disallowances is in `pay` or in `other_spend`.
+pub data Spending {
+  local_spend: Money,
+  disallowed: Money,
+  pay: List<Money>,  // For each person, before the cap.
+  other_spend: Money,
+}
+
+pub spec fn Cost.earned_by(self, reversed: Reversed) -> Int? {
+  match @earner {
+    :nobody => none
+    :declared(person) => person
+    :found(person, owner_findings) => if any finding in owner_findings {
+      not reversed.has(finding)
+    } {
+      person
+    } else {
+      none
+    }
+  }
+}
+
+pub spec fn Cost.allowed_cents(self, reversed: Reversed) -> Int {
+  if @is_local { @audited.amount.units - @audited.disallowed_cents(reversed) } else { 0 }
+}
+
+// The allowed cents of all the costs that this person earned, or for none, that nobody did.
+pub spec fn cents_earned(costs: [Cost], reversed: Reversed, person: Int?) -> Int {
+  costs.sum(cost => if cost.earned_by(reversed) == person {
+    cost.allowed_cents(reversed)
+  } else {
+    0
+  })
+}
+
+fn Earner.person(self, reversed: Reversed) -> Int? {
+  match self {
+    :nobody => none
+    :declared(person) => person
+    :found(person, owner_findings) => if findings.any_stands(owner_findings, reversed) {
+      person
+    } else {
+      none
+    }
+  }
+}
+
+pub fn add_up(costs: [Cost], people_count: Size, reversed: Reversed) -> Spending {
+  claim result.pay.size == people_count
+  claim every person, pay in result.pay { pay.units == cents_earned(costs, reversed, person) }
+  claim result.other_spend.units == cents_earned(costs, reversed, none)
+  claim result.local_spend.units
+    == costs.sum(cost => if cost.is_local { cost.audited.amount.units } else { 0 })
+  claim result.disallowed.units
+    == costs.sum(cost => if cost.is_local { cost.audited.disallowed_cents(reversed) } else { 0 })
+
+  // No cent is lost, or counted in two places.
+  claim result.local_spend == result.disallowed + result.pay.sum() + result.other_spend
+
+  var local_spend: Money = 0, disallowed: Money = 0, other_spend: Money = 0
+  var pay = List<Money>.filled(people_count, 0)
+  for at, cost in costs {
+    invariant pay.size == people_count
+    invariant every person, paid in pay {
+      paid.units == cents_earned(costs[..at], reversed, person)
+    }
+
+    invariant other_spend.units == cents_earned(costs[..at], reversed, none)
+    invariant local_spend == disallowed + pay.sum() + other_spend
+
+    // A cost that isn't local never qualified, so a finding has nothing to remove from it.
+    if not cost.is_local { continue }
+    removed = cost.audited.disallowed(reversed)
+    local_spend += cost.audited.amount
+    disallowed += removed
+
+    allowed = cost.audited.amount - removed
+    if cost.earner.person(reversed) is some(person) {
+      pay[person] += allowed
+    } else {
+      other_spend += allowed
+    }
+  }
+
+  Spending { local_spend, disallowed, pay, other_spend }
+}
