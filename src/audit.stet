@@ -1,0 +1,86 @@
+// Applies the findings and the pay cap to the books, giving the figures that the award is tested
+// on.
+import ./award { Figures }
+import ./findings { FindingId, Reversed }
+import ./money { Money }
+import ./spending { Cost, Spending }
+
+// Something that the production says, such as that a person is a resident, and the findings that
+// say otherwise.
+pub data Assertion { is_claimed: Bool, findings: List<FindingId> = [] }
+
+pub data Person { is_crew: Bool, residency: Assertion }
+
+// The production's records, with each finding attached to what it's about.
+pub data Books { people: List<Person>, costs: List<Cost>, rural_days: List<Assertion> }
+
+pub data Audit { spending: Spending, over_cap: Money, figures: Figures }
+
+spec fn Assertion.is_upheld(self, reversed: Reversed) -> Bool {
+  @is_claimed and every finding in @findings { reversed.has(finding) }
+}
+
+// The qualified pay, in cents, of the people who are `chosen`. Each person's costs are added up
+// first, whoever was paid them, and the cap applies once, to the total.
+spec fn capped_pay(
+  books: Books,
+  cap: Money,
+  reversed: Reversed,
+  chosen: fn(Person) -> Bool,
+) -> Int {
+  range_list(0, books.people.size).sum(at => if chosen(books.people[at]) {
+    min(spending.cents_earned(books.costs, reversed, at), cap.units)
+  } else {
+    0
+  })
+}
+
+fn Assertion.holds(self, reversed: Reversed) -> Bool {
+  claim result == @is_upheld(reversed)
+
+  @is_claimed and not findings.any_stands(@findings, reversed)
+}
+
+pub fn audit(books: Books, cap: Money, reversed: Reversed) -> Audit {
+  claim result.figures.qualified_spend.units
+    == spending.cents_earned(books.costs, reversed, none)
+      + capped_pay(books, cap, reversed, _ => true)
+  claim result.figures.crew_pay.units == capped_pay(books, cap, reversed, person => person.is_crew)
+  claim result.figures.resident_pay.units == capped_pay(
+    books,
+    cap,
+    reversed,
+    person => person.is_crew and person.residency.is_upheld(reversed),
+  )
+  claim result.figures.rural_days == books.rural_days.count(day => day.is_upheld(reversed))
+
+  // Every local cent is disallowed, over a cap or qualified, and only one of those.
+  claim result.spending.local_spend
+    == result.spending.disallowed + result.over_cap + result.figures.qualified_spend
+
+  // However the ledger is arranged, people add no more than one cap each.
+  claim result.figures.qualified_spend <= result.spending.other_spend + cap * books.people.size
+
+  spent = spending.add_up(books.costs, books.people.size, reversed)
+  var qualified_spend = spent.other_spend
+  var over_cap: Money = 0, crew_pay: Money = 0, resident_pay: Money = 0
+  for at, person in books.people {
+    invariant qualified_spend + over_cap == spent.other_spend + spent.pay[..at].sum()
+    invariant qualified_spend <= spent.other_spend + cap * at
+
+    capped = min(spent.pay[at], cap)
+    qualified_spend += capped
+    over_cap += spent.pay[at] - capped
+    if person.is_crew {
+      crew_pay += capped
+      if person.residency.holds(reversed) { resident_pay += capped }
+    }
+  }
+
+  rural_days = books.rural_days.count(day => day.holds(reversed))
+  Audit {
+    spending: spent,
+    over_cap,
+    figures: Figures { qualified_spend, crew_pay, resident_pay, rural_days },
+  }
+}
