@@ -14,6 +14,7 @@ pub data Case {
   vendors: List<Id> = [],  // The payees that aren't any person's company.
   shooting_days: List<ShootingDay> = [],
   ledger: List<LedgerLine>,
+  findings: List<Finding>,
 }
 
 pub data Advance { id: Id, amount: Money }
@@ -34,3 +35,20 @@ pub data LedgerLine {
   local: Bool,
   pay_for: Id? = none,  // Whose pay this is, if the payee doesn't tell us.
 }
+
+// A disputed finding counts like any other until it's reversed.
+pub data Finding { id: Id, effect: Effect, disputed: Bool = false, reason: Text = "" }
+
+pub type Effect =
+  | disallow_cost(Id)    // All of one ledger line.
+  | disallow_part(Part)  // Some of one ledger line.
+  | disallow_payee(Id)   // Every ledger line that has this payee.
+  | owned_by(Ownership)  // A vendor is really a person's company, so it comes under their cap.
+  | not_resident(Id)
+  | not_rural(time.Date)
+
+// `from` says how far into the cost the part starts. It's needed when several findings name parts
+// of one cost, to tell whether they mean the same cents.
+pub data Part { cost: Id, amount: Money, from: Money? = none }
+
+pub data Ownership { vendor: Id, person: Id }

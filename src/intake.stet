@@ -1,7 +1,8 @@
 // Checks a case, and turns it into books. Whatever would make the award a guess is refused.
 import ./audit { Assertion, Books }
-import ./case { Case, LedgerLine }
-import ./disallowance { Audited }
+import ./case { Case, Finding, LedgerLine, Ownership, Part }
+import ./disallowance { Audited, Span }
+import ./findings { FindingId }
 import ./money { Money, SignedMoney }
 import ./problem { Problem }
 import ./spending { Cost, Earner }
@@ -23,16 +24,18 @@ fn Index.find(self, id: Str, named_by: Str) -> Int {
   @positions.get(id) else fail Problem.unknown(@kind, id, named_by)
 }
 
-type Directory { people: Index, payees: Index, costs: Index, days: Index }
+type Directory { people: Index, vendors: Index, payees: Index, costs: Index, days: Index }
 
 // People, companies and vendors share one set of ids, in that order, so that a payee is never
 // ambiguous.
 fn Directory.new(case: Case) -> Directory {
   people = case.people.map(person => Text(person.id))
   companies = case.companies.map(company => Text(company.id))
+  vendors = case.vendors.map(vendor => Text(vendor))
   Directory {
     people: Index("person", people),
-    payees: Index("payee", people + companies + case.vendors.map(vendor => Text(vendor))),
+    vendors: Index("vendor", vendors),
+    payees: Index("payee", people + companies + vendors),
     costs: Index("cost", case.ledger.map(line => Text(line.id))),
     days: Index("shooting day", case.shooting_days.map(day => "{day.date}")),
   }
@@ -82,22 +85,125 @@ pub fn total_advanced(case: Case) -> Money {
   checked_total("advances", case.advances.map(advance => advance.amount))
 }
 
+// What the findings say about one payee.
+data PayeeFindings { disallowed_by: List<FindingId> = [], owner: Earner = :nobody }
+
+// The findings, sorted by what they're about. Each list is in the order of the case's own.
+data Filed {
+  costs: List<List<Span>>,
+  payees: List<PayeeFindings>,
+  people: List<List<FindingId>>,
+  days: List<List<FindingId>>,
+}
+
+fn whole_cost(finding: FindingId, line: LedgerLine) -> Span {
+  Span { finding, start: 0, end: line.amount }
+}
+
+// Returns none if the part doesn't fit inside the cost.
+fn part_of_cost(finding: FindingId, part: Part, line: LedgerLine) -> Span? {
+  start = part.from else Money(0)
+  if part.amount > line.amount - start { return none }
+  Span { finding, start, end: start + part.amount }
+}
+
+// Two findings of 100 on one cost could remove 100 or 200, unless each says where it starts.
+fn check_parts_are_placed(findings: [Finding]) {
+  var part_counts = Map<Text, Int>()
+  for finding in findings {
+    if finding.effect is :disallow_part(part) { part_counts.increment(part.cost) }
+  }
+
+  for finding in findings {
+    if finding.effect is :disallow_part(part) and part.from is none and part_counts[part.cost] > 1 {
+      fail Problem.part_not_placed(finding.id, part.cost)
+    }
+  }
+}
+
+// Returns false if another finding gave the vendor a different owner.
+fn PayeeFindings.add_owner(edit self, finding: FindingId, person: Int) -> Bool {
+  if edit @owner is :found(owner, owner_findings) {
+    if owner != person { return false }
+    owner_findings.push(finding)
+  } else {
+    @owner = :found(person, [finding])
+  }
+
+  true
+}
+
+fn file_findings(case: Case, directory: Directory) -> Filed {
+  _ = Index("finding", case.findings.map(finding => Text(finding.id)))
+
+  var filed = Filed {
+    costs: List.filled(case.ledger.size, List<Span>()),
+    payees: List.filled(directory.payees.positions.size, PayeeFindings {}),
+    people: List.filled(case.people.size, List<FindingId>()),
+    days: List.filled(case.shooting_days.size, List<FindingId>()),
+  }
+
+  for at, Finding { id: name, effect, .. } in case.findings {
+    finding = FindingId(at)
+    match effect {
+      :disallow_cost(id) => {
+        cost = directory.costs.find(id, name)
+        filed.costs[cost].push(whole_cost(finding, case.ledger[cost]))
+      }
+      :disallow_part(part) => {
+        cost = directory.costs.find(part.cost, name)
+        span = part_of_cost(finding, part, case.ledger[cost])
+          else fail Problem.part_outside_cost(name, part.cost)
+        filed.costs[cost].push(span)
+      }
+      :disallow_payee(id) =>
+        filed.payees[directory.payees.find(id, name)].disallowed_by.push(finding)
+      :owned_by(Ownership { vendor, person }) => {
+        _ = directory.vendors.find(vendor, name)
+        edit payee = filed.payees[directory.payees.find(vendor, name)]
+        if not payee.add_owner(finding, directory.people.find(person, name)) {
+          fail Problem.two_owners(vendor)
+        }
+      }
+      :not_resident(id) => filed.people[directory.people.find(id, name)].push(finding)
+      :not_rural(date) => filed.days[directory.days.find("{date}", name)].push(finding)
+    }
+  }
+
+  check_parts_are_placed(case.findings)
+  filed
+}
+
 pub fn books(case: Case) -> Books {
   // Every later sum is a part of this one, so none of them can overflow.
   _ = checked_total("ledger", case.ledger.map(line => line.amount))
 
   directory = Directory(case)
   behind_payees = people_behind_payees(case, directory.people)
+  filed = file_findings(case, directory)
+
+  var costs = List<Cost>()
+  for at, line in case.ledger {
+    payee = directory.payees.find(line.payee, line.id)
+    PayeeFindings { disallowed_by, owner } = filed.payees[payee]
+    spans = filed.costs[at] + disallowed_by.map(finding => whole_cost(finding, line))
+    declared = declared_earner(line, behind_payees[payee], directory.people)
+    costs.push(Cost {
+      audited: Audited(line.amount, spans),
+      is_local: line.local,
+      earner: if declared is :nobody { owner } else { declared },
+    })
+  }
+
   Books {
-    people: case.people.map(person => audit.Person {
-      is_crew: person.role is :crew,
-      residency: Assertion { is_claimed: person.resident },
+    people: List.filled_by(case.people.size, at => audit.Person {
+      is_crew: case.people[at].role is :crew,
+      residency: Assertion { is_claimed: case.people[at].resident, findings: filed.people[at] },
     }),
-    costs: case.ledger.map(line => {
-      payee = directory.payees.find(line.payee, line.id)
-      earner = declared_earner(line, behind_payees[payee], directory.people)
-      Cost { audited: Audited(line.amount, []), is_local: line.local, earner }
+    costs,
+    rural_days: List.filled_by(case.shooting_days.size, at => Assertion {
+      is_claimed: case.shooting_days[at].rural,
+      findings: filed.days[at],
     }),
-    rural_days: case.shooting_days.map(day => Assertion { is_claimed: day.rural }),
   }
 }

@@ -1,5 +1,5 @@
-import ./case { Advance, Company }
-import ./samples { line, sample, with_lines }
+import ./case { Advance, Company, Effect }
+import ./samples { line, may, sample, with_findings, with_lines }
 
 test "pay is traced to its person, whoever was paid" {
   case = with_lines([
@@ -55,4 +55,70 @@ test "totals that don't fit are refused" {
 
   advances = [Advance { id: "A1", amount: most }, Advance { id: "A2", amount: 0.01 }]
   expect total_advanced(Case { ..sample(), advances }) fails :total_too_large("advances")
+}
+
+fn part(cost: Str, amount: Money, from: Money? = none) -> Effect {
+  :disallow_part(Part { cost, amount, from })
+}
+
+fn owned_by(vendor: Str, person: Str) -> Effect { :owned_by(Ownership { vendor, person }) }
+
+fn disallowed(effects: [Effect]) -> List<Money> {
+  books(with_findings(effects)).costs.map(cost => cost.audited.disallowed(Set()))
+}
+
+test "findings on a payee, a cost and a part of it remove each cent once" {
+  expect disallowed([:disallow_payee("hotel"), :disallow_cost("L5"), part("L5", 30)])
+    == [0, 0, 0, 0, 400, 0]
+  expect disallowed([part("L1", 50, 0), part("L1", 50, 20), part("L2", 130)])
+    == [70, 130, 0, 0, 0, 0]
+}
+
+test "disallowing a person doesn't disallow their company" {
+  expect disallowed([:disallow_payee("ann")]) == [120, 0, 0, 0, 0, 0]
+}
+
+test "a part has to lie inside its cost" {
+  most = Money.units(Int.max_value())
+  expect disallowed([
+    each(part("L1", 120.01), part("L1", 20, 100.01), part("L1", most, most)),
+  ]) fails :part_outside_cost("F1", "L1")
+}
+
+test "two parts of one cost have to say where they start" {
+  expect disallowed([part("L1", 10, 0), part("L1", 10)]) fails :part_not_placed("F2", "L1")
+}
+
+test "a vendor's owner earns its costs, apart from those that are someone else's pay" {
+  ledger = [line("L1", "hotel", 1), line("L2", "hotel", 1, "bo"), line("L3", "trucks", 1)]
+  case = Case { ..with_findings([owned_by("hotel", "cy"), owned_by("hotel", "cy")]), ledger }
+  expect books(case).costs.map(cost => cost.earner)
+    == [:found(2, [FindingId(0), FindingId(1)]), :declared(1), :nobody]
+  expect books(with_findings([owned_by("hotel", "cy"), owned_by("hotel", "bo")])) fails :two_owners(
+    "hotel"
+  )
+}
+
+test "findings on residency and rural days reach their person and day" {
+  made = books(with_findings([:not_rural(may(5)), :not_resident("bo")]))
+  expect made.people.map(person => person.residency.findings) == [[], [FindingId(1)], []]
+  expect made.rural_days.map(day => day.findings) == [[], [FindingId(0)]]
+}
+
+test "a finding needs an id of its own, and has to be about something in the case" {
+  expect disallowed([each(:disallow_cost("L9"), part("L9", 1))]) fails :unknown("cost", "L9", "F1")
+  expect disallowed([:disallow_payee("di")]) fails :unknown("payee", "di", "F1")
+  expect disallowed([each(:not_resident("di"), owned_by("hotel", "di"))]) fails :unknown(
+    "person",
+    "di",
+    "F1",
+  )
+  expect disallowed([owned_by("ann-ltd", "bo")]) fails :unknown("vendor", "ann-ltd", "F1")
+  expect disallowed([:not_rural(may(6))]) fails :unknown("shooting day", "2026-05-06", "F1")
+
+  case = with_findings([:not_resident("bo")])
+  expect books(Case { ..case, findings: case.findings + case.findings }) fails :duplicate(
+    "finding",
+    "F1",
+  )
 }

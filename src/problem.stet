@@ -5,6 +5,9 @@ pub type Problem =
   | unknown(kind: Text, id: Text, named_by: Text)
   | pay_not_attributed(cost: Text)
   | pay_for_outsider(cost: Text, person: Text)
+  | part_outside_cost(finding: Text, cost: Text)
+  | part_not_placed(finding: Text, cost: Text)
+  | two_owners(vendor: Text)
   | total_too_large(of: Text)
 
 pub fn Problem.message(self) -> Text {
@@ -15,6 +18,11 @@ pub fn Problem.message(self) -> Text {
       "the cost '{cost}' was paid to a company of several people, so it needs pay_for"
     :pay_for_outsider(cost, person) =>
       "the cost '{cost}' is pay for '{person}', but its payee is someone else or their company"
+    :part_outside_cost(finding, cost) =>
+      "the finding '{finding}' goes past the end of the cost '{cost}'"
+    :part_not_placed(finding, cost) =>
+      "several findings disallow parts of the cost '{cost}', so '{finding}' needs a from"
+    :two_owners(vendor) => "the findings give the vendor '{vendor}' two different owners"
     :total_too_large(of) => "the total of the {of} is too large to work with"
   }
 }

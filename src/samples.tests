@@ -1,7 +1,7 @@
 // A small case that other tests vary.
 import time
 import ./award { Bonus, Terms }
-import ./case { Advance, Case, Company, Id, LedgerLine, Person, ShootingDay }
+import ./case { Advance, Case, Company, Effect, Finding, Id, LedgerLine, Person, ShootingDay }
 import ./money { Money }
 
 pub fn may(day: Int) -> time.Date { time.Date.of(2026, 5, day) else panic("a day in May") }
@@ -44,7 +44,19 @@ pub fn sample() -> Case {
       line("L5", "hotel", 400),
       line("L6", "trucks", 200),
     ],
+    findings: [],
   }
 }
 
 pub fn with_lines(ledger: [LedgerLine]) -> Case { Case { ..sample(), ledger } }
+
+// The findings are F1, F2 and so on, and all are disputed.
+pub fn with_findings(effects: [Effect]) -> Case {
+  findings = List.filled_by(effects.size, at => Finding {
+    id: "F{at + 1}",
+    effect: effects[at],
+    disputed: true,
+  })
+
+  Case { ..sample(), findings }
+}
