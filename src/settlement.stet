@@ -1,0 +1,106 @@
+// The library's entry point: `settle` turns a case into its final award.
+import ./advances
+import ./audit
+import ./award { BonusResult, Figures }
+import ./case { Case }
+import ./findings { Reversed }
+import ./intake
+import ./money { Money, Percent }
+
+pub data Settlement {
+  production: Text,
+  reserved: Money,
+  final_award: Money,
+  advanced: Money,
+  repayment: Money,
+  still_due: Money,
+
+  // How the final award was reached.
+  local_spend: Money,
+  disallowed: Money,
+  over_cap: Money,
+  capped_people: List<CappedPerson>,
+  figures: Figures,
+  minimum_spend: Money,
+  meets_minimum_spend: Bool,
+  bonuses: List<BonusResult>,
+  rate: Percent,
+  earned: Money,  // What the award would be if the reservation didn't limit it.
+}
+
+// Someone whose allowed local pay, from all sources, is more than the cap.
+pub data CappedPerson { id: Text, pay: Money, over_cap: Money }
+
+fn capped_people(case: Case, pay: [Money]) -> List<CappedPerson> {
+  cap = case.award.pay_cap
+  var capped = List<CappedPerson>()
+  for at, person in case.people {
+    if pay[at] > cap {
+      capped.push(CappedPerson { id: person.id, pay: pay[at], over_cap: pay[at] - cap })
+    }
+  }
+
+  capped
+}
+
+// Fails with a `problem.Problem` if the case contradicts itself or leaves the award in doubt.
+pub fn settle(case: Case) -> Settlement {
+  claim if succeeds {
+    if intake.books(case) returns books {
+      result.figures == audit.audit(books, case.award.pay_cap, Reversed()).figures
+    }
+  }
+
+  claim if succeeds {
+    result.final_award.units == award.amount_due(case.award, result.figures)
+  }
+
+  claim if succeeds {
+    result.bonuses == award.decide(case.award, result.figures).bonuses
+  }
+
+  claim if succeeds {
+    result.local_spend == result.disallowed + result.over_cap + result.figures.qualified_spend
+  }
+
+  // The commission never pays more than it set aside, or more than the audit allowed.
+  claim if succeeds { result.final_award <= case.award.reserved }
+  claim if succeeds { result.final_award <= result.local_spend - result.disallowed }
+
+  // The production ends up with exactly its award, and never gives back more than it got.
+  claim if succeeds {
+    result.advanced == case.advances.sum(advance => advance.amount)
+  }
+
+  claim if succeeds {
+    result.advanced - result.repayment + result.still_due == result.final_award
+  }
+
+  claim if succeeds { result.repayment == 0 or result.still_due == 0 }
+  claim if succeeds { result.repayment <= result.advanced }
+
+  terms = case.award
+  books = intake.books(case)
+  advanced = intake.total_advanced(case)
+  audited = audit.audit(books, terms.pay_cap, Reversed())
+  decided = award.decide(terms, audited.figures)
+  balance = advances.balance(decided.amount, advanced)
+  Settlement {
+    production: case.production,
+    reserved: terms.reserved,
+    final_award: decided.amount,
+    advanced,
+    repayment: balance.repayment,
+    still_due: balance.still_due,
+    local_spend: audited.spending.local_spend,
+    disallowed: audited.spending.disallowed,
+    over_cap: audited.over_cap,
+    capped_people: capped_people(case, audited.spending.pay),
+    figures: audited.figures,
+    minimum_spend: terms.minimum_spend,
+    meets_minimum_spend: decided.meets_minimum_spend,
+    bonuses: decided.bonuses,
+    rate: decided.rate,
+    earned: decided.earned,
+  }
+}
