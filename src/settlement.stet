@@ -3,6 +3,7 @@ import ./advances
 import ./audit
 import ./award { BonusResult, Figures }
 import ./case { Case }
+import ./disputes { Dispute }
 import ./findings { Reversed }
 import ./intake
 import ./money { Money, Percent }
@@ -14,6 +15,8 @@ pub data Settlement {
   advanced: Money,
   repayment: Money,
   still_due: Money,
+  disputes: List<Dispute>,  // The most valuable is first.
+  award_if_all_reversed: Money,
 
   // How the final award was reached.
   local_spend: Money,
@@ -48,6 +51,7 @@ pub fn settle(case: Case) -> Settlement {
   claim if succeeds {
     if intake.books(case) returns books {
       result.figures == audit.audit(books, case.award.pay_cap, Reversed()).figures
+        and result.disputes == disputes.rank(case.award, books, case.findings)
     }
   }
 
@@ -92,6 +96,8 @@ pub fn settle(case: Case) -> Settlement {
     advanced,
     repayment: balance.repayment,
     still_due: balance.still_due,
+    disputes: disputes.rank(terms, books, case.findings),
+    award_if_all_reversed: disputes.award_if_all_reversed(terms, books, case.findings),
     local_spend: audited.spending.local_spend,
     disallowed: audited.spending.disallowed,
     over_cap: audited.over_cap,
