@@ -1,4 +1,5 @@
 // What a caller gives the library. Records refer to each other by id, and intake.stet checks those.
+import json { Json }
 import time
 import ./award { Terms }
 import ./money { Money }
@@ -16,6 +17,8 @@ pub data Case {
   ledger: List<LedgerLine>,
   findings: List<Finding>,
 }
+
+pub Case is Json
 
 pub data Advance { id: Id, amount: Money }
 

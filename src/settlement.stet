@@ -1,4 +1,5 @@
 // The library's entry point: `settle` turns a case into its final award.
+import json { Json }
 import ./advances
 import ./audit
 import ./award { BonusResult, Figures }
@@ -30,6 +31,8 @@ pub data Settlement {
   rate: Percent,
   earned: Money,  // What the award would be if the reservation didn't limit it.
 }
+
+pub Settlement is Json
 
 // Someone whose allowed local pay, from all sources, is more than the cap.
 pub data CappedPerson { id: Text, pay: Money, over_cap: Money }
