@@ -4,11 +4,13 @@ import io
 import json
 import system
 import ./case { Case }
+import ./report
 import ./settlement
 
 // Turns a film's provisional incentive into its final award, after the audit.
 data Options {
   file: cli.FileOrDash,  // the case, as JSON, or - for standard input
+  json: Bool,            // print the settlement as JSON
 }
 
 Options is cli.Cli { file as "CASE" }
@@ -32,7 +34,12 @@ fn main() -> u8 {
   // A misspelled field, such as a finding's `disputed`, mustn't be skipped.
   case = json.decode_strict<Case>(source) catch e { return stop(:refused, "{e}") }
   settled = settlement.settle(case) catch problem { return stop(:refused, problem.message()) }
-  output = json.pretty(json.encode(settled)) + "\n"
+  output = if options.json {
+    json.pretty(json.encode(settled)) + "\n"
+  } else {
+    report.text(settled)
+  }
+
   io.write_stdout(output) catch e { return stop(:output_lost, "the output is incomplete: {e}") }
 
   0

@@ -4,6 +4,7 @@ import server/scenarios { CommandResult, run_command }
 import ./settlement { Settlement }
 
 const example: [u8] = embed "../examples/salt-road.json"
+const example_report: [u8] = embed "../examples/salt-road.txt"
 
 fn example_text() -> Text { example.utf8() else panic("the example is text") }
 
@@ -21,7 +22,7 @@ fn refusal(original: Str, replacement: Str) -> Text {
 // These amounts were worked out by hand.
 test "the example is settled" with scenarios {
   with_tool(() => {
-    outcome = run_command("case.json")
+    outcome = run_command("case.json --json")
     expect outcome.exit_code == 0 and outcome.stderr == ""
 
     settled = json.decode_strict<Settlement>(outcome.stdout)
@@ -30,6 +31,12 @@ test "the example is settled" with scenarios {
     expect settled.award_if_all_reversed == 430_237.63
     expect settled.disputes.map(dispute => (dispute.finding, dispute.worth))
       == [("F3", 71_225.02), ("F1", 18_000), ("F4", 13_500), ("F5", 0)]
+  })
+}
+
+test "without --json, it prints a report" with scenarios {
+  with_tool(() => {
+    expect run_command("case.json") == CommandResult { stdout: example_report.utf8_lossy() }
   })
 }
 

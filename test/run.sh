@@ -12,9 +12,9 @@ expect_exit() {
   [ "$code" = "$expected" ] || { echo "$*: exited with $code, not $expected: $(cat err)" >&2; exit 1; }
 }
 
-expect_exit 0 "$PROGRAM" "$example" > from-file
+expect_exit 0 "$PROGRAM" --json "$example" > from-file
 grep -qF '"final_award": 320512.61' from-file
-expect_exit 0 "$PROGRAM" - < "$example" > from-stdin
+expect_exit 0 "$PROGRAM" --json - < "$example" > from-stdin
 cmp from-file from-stdin
 
 expect_exit 1 "$PROGRAM" - < /dev/null
