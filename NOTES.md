@@ -32,3 +32,13 @@ SPEC.md is a short brief, and each answer here moves money. The owner should con
 - A figure that equals its threshold meets it.
 - With no crew pay at all, the resident crew test isn't met.
 - The base rate and the bonuses together can't be over 100%.
+- A cost that isn't local never qualifies. It doesn't use up a pay cap or count in the crew's pay,
+  and a finding against it changes nothing.
+- Disallowances come before the cap, so disallowing pay that was over the cap costs nothing.
+- A disputed finding counts in the final award. Disputes of equal worth stay in the auditor's order.
+- Disallowing a person as a payee doesn't disallow their company.
+- Ids are compared exactly, so "ann" and "Ann" are two people, each with a cap.
+- A case is refused if an id or a date is listed twice, or is named but not listed. People,
+  companies and vendors can't share an id.
+- A case is also refused if a part goes past the end of its cost, if findings give a vendor two
+  owners, or if `pay_for` names someone who isn't the person paid or one of the company's people.
