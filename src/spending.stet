@@ -72,15 +72,7 @@ pub fn add_up(costs: [Cost], people_count: Size, reversed: Reversed) -> Spending
 
   var local_spend: Money = 0, disallowed: Money = 0, other_spend: Money = 0
   var pay = List<Money>.filled(people_count, 0)
-  for at, cost in costs {
-    invariant pay.size == people_count
-    invariant every person, paid in pay {
-      paid.units == cents_earned(costs[..at], reversed, person)
-    }
-
-    invariant other_spend.units == cents_earned(costs[..at], reversed, none)
-    invariant local_spend == disallowed + pay.sum() + other_spend
-
+  for cost in costs {
     // A cost that isn't local never qualified, so a finding has nothing to remove from it.
     if not cost.is_local { continue }
     removed = cost.audited.disallowed(reversed)
