@@ -42,6 +42,7 @@ fn Assertion.holds(self, reversed: Reversed) -> Bool {
 }
 
 pub fn audit(books: Books, cap: Money, reversed: Reversed) -> Audit {
+  claim result.spending == spending.add_up(books.costs, books.people.size, reversed)
   claim result.figures.qualified_spend.units
     == spending.cents_earned(books.costs, reversed, none)
       + capped_pay(books, cap, reversed, _ => true)

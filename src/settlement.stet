@@ -53,7 +53,10 @@ fn capped_people(case: Case, pay: [Money]) -> List<CappedPerson> {
 pub fn settle(case: Case) -> Settlement {
   claim if succeeds {
     if intake.books(case) returns books {
-      result.figures == audit.audit(books, case.award.pay_cap, Reversed()).figures
+      audited = audit.audit(books, case.award.pay_cap, Reversed())
+      result.figures == audited.figures
+        and result.local_spend == audited.spending.local_spend
+        and result.disallowed == audited.spending.disallowed
         and result.disputes == disputes.rank(case.award, books, case.findings)
     }
   }
