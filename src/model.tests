@@ -1,11 +1,11 @@
 // Compares `settle` with a slow model that judges the ledger a cent at a time. The model reads the
-// case by its ids, and calls none of the library, so it covers intake.stet, which isn't proved.
-import random { Rng }
-import ./award { Bonus, Terms }
-import ./case { Advance, Case, Effect, Finding, LedgerLine, Ownership, Part, Person, ShootingDay }
-import ./money { Money }
-import ./samples { may, sample }
-import ./settlement { settle }
+// case by its ids, and calls none of the library.
+import ./award { BonusResult, Figures }
+import ./case { Case, Effect, Finding, LedgerLine }
+import ./disputes { Dispute }
+import ./money { Money, Percent }
+import ./random_cases { random_case }
+import ./settlement { CappedPerson, Settlement, settle }
 
 fn names_cent(effect: Effect, line: LedgerLine, cent: Int) -> Bool {
   match effect {
@@ -31,148 +31,176 @@ fn whose_pay(case: Case, line: LedgerLine) -> Text? {
   none
 }
 
-// In cents.
-fn model_award(case: Case) -> Int {
+const one_cent: Money = 0.01
+
+data Tally {
+  local: Money = 0,
+  disallowed: Money = 0,
+  over_cap: Money = 0,
+  pay: Map<Text, Money> = Map(),
+  figures: Figures = Figures { qualified_spend: 0, crew_pay: 0, resident_pay: 0, rural_days: 0 },
+}
+
+fn tally_cents(case: Case) -> Tally {
   effects = case.findings.map(finding => finding.effect)
-  var qualified = 0, crew = 0, residents = 0, counted = Map<Text, Int>()
-  for line in case.ledger {
+  var tally = Tally {}
+  for line in case.ledger.filter(listed => listed.local) {
     for cent in 0..line.amount.units {
-      if not line.local or effects.any(effect => names_cent(effect, line, cent)) { continue }
+      tally.local += one_cent
+      if effects.any(effect => names_cent(effect, line, cent)) {
+        tally.disallowed += one_cent
+        continue
+      }
+
       if whose_pay(case, line) is some(id) {
-        counted.increment(id)
-        if counted[id] > case.award.pay_cap.units { continue }
+        tally.pay.get_or_insert(id, 0) += one_cent
+        if tally.pay[id] > case.award.pay_cap {
+          tally.over_cap += one_cent
+          continue
+        }
+
         person = case.people.first_where(listed => listed.id == id) else panic("it's listed")
         if person.role is :crew {
-          crew += 1
-          if person.resident and not effects.has(:not_resident(id)) { residents += 1 }
+          tally.figures.crew_pay += one_cent
+          if person.resident and not effects.has(:not_resident(id)) {
+            tally.figures.resident_pay += one_cent
+          }
         }
       }
 
-      qualified += 1
+      tally.figures.qualified_spend += one_cent
     }
   }
 
-  rural = case.shooting_days.count(day => day.rural and not effects.has(:not_rural(day.date)))
-  var rate = case.award.base_rate.units
-  for bonus in case.award.bonuses {
-    is_met = match bonus.test {
-      :resident_pay_share(share) => crew > 0 and residents * 10_000 >= crew * share.units
-      :rural_days(days) => rural >= days
-    }
-
-    if is_met { rate += bonus.rate.units }
-  }
-
-  if qualified < case.award.minimum_spend.units { return 0 }
-  min(qualified * rate / 10_000, case.award.reserved.units)
+  tally.figures.rural_days =
+    case.shooting_days.count(day => day.rural and not effects.has(:not_rural(day.date)))
+  tally
 }
 
-fn model_award_without(case: Case, is_reversed: fn(Finding) -> Bool) -> Int {
-  model_award(Case { ..case, findings: case.findings.filter(finding => not is_reversed(finding)) })
-}
-
-fn cents_below(edit rng: Rng, limit: Int) -> Money { Money.units(rng.below(limit)) }
-
-fn pick(edit rng: Rng, ids: [Str]) -> Text { ids[rng.below(ids.size)] }
-
-fn random_line(edit rng: Rng, id: Str) -> LedgerLine {
-  payee = pick(edit rng, ["ann", "bo", "cy", "ann-ltd", "duo-ltd", "hotel", "trucks"])
-  pay_for: Text? = match payee {
-    "duo-ltd" => pick(edit rng, ["ann", "bo"])
-    "hotel" if rng.below(2) == 0 => pick(edit rng, ["ann", "bo", "cy"])
-    else => none
-  }
-
-  LedgerLine { id, payee, amount: cents_below(edit rng, 40), local: rng.below(8) > 0, pay_for }
-}
-
-fn random_effect(edit rng: Rng, ledger: [LedgerLine]) -> Effect {
-  line = ledger[rng.below(min(ledger.size, 4))]  // With so few, findings often overlap.
-  match rng.below(9) {
-    0 => :disallow_cost(line.id)
-    1 => :disallow_payee(line.payee)
-    2 => :owned_by(Ownership { vendor: pick(edit rng, ["hotel", "trucks"]), person: "bo" })
-    3 => :not_resident(pick(edit rng, ["ann", "bo", "cy"]))
-    4 => :not_rural(may(1 + rng.below(3)))
-    else => {
-      from = cents_below(edit rng, line.amount.units + 1)
-      amount = cents_below(edit rng, (line.amount - from).units + 1)
-      :disallow_part(Part { cost: line.id, amount, from })
-    }
-  }
-}
-
-fn random_case(seed: u64) -> Case {
-  var rng = random.new(seed)
-  ledger = List.filled_by(1 + rng.below(12), at => random_line(edit rng, "L{at}"))
-  Case {
-    ..sample(),
-    award: Terms {
-      reserved: cents_below(edit rng, 200),
-      base_rate: 61.25,  // A high rate keeps rounding from hiding a wrong cent.
-      minimum_spend: cents_below(edit rng, 60),
-      pay_cap: cents_below(edit rng, 60),
-      bonuses: [
-        Bonus { name: "crew", rate: 25, test: :resident_pay_share(50) },
-        Bonus { name: "rural", rate: 13.75, test: :rural_days(2) },
-      ],
+// The settlement, as if nothing were disputed.
+fn model_undisputed(case: Case) -> Settlement {
+  terms = case.award
+  Tally { local, disallowed, over_cap, pay, figures } = tally_cents(case)
+  bonuses = terms.bonuses.map(bonus => BonusResult {
+    bonus,
+    survives: match bonus.test {
+      :resident_pay_share(share) => figures.crew_pay > 0
+        and figures.resident_pay.units * 10_000 >= figures.crew_pay.units * share.units
+      :rural_days(days) => figures.rural_days >= days
     },
-    advances: List.filled_by(rng.below(3), at => Advance {
-      id: "A{at}",
-      amount: cents_below(edit rng, 60),
-    }),
-    people: sample().people.map(person => Person {
-      id: person.id,
-      role: if rng.below(4) > 0 { :crew } else { :cast },
-      resident: rng.below(3) > 0,
-    }),
-    shooting_days: [1, 2, 3].map(day => ShootingDay { date: may(day), rural: rng.below(4) > 0 }),
-    ledger,
-    findings: List.filled_by(rng.below(8), at => Finding {
-      id: "F{at}",
-      effect: random_effect(edit rng, ledger),
-      disputed: rng.below(3) > 0,
-    }),
-  }
-}
-
-test "the award, the repayment and the ranking match the model" (seed: u64) {
-  case = random_case(seed)
-  settled = settle(case)
-  expected = model_award(case)
-  advanced = case.advances.sum(advance => advance.amount.units)
-  expect settled.final_award.units == expected
-  expect settled.repayment.units == max(advanced - expected, 0)
-  expect settled.still_due.units == max(expected - advanced, 0)
-  expect settled.award_if_all_reversed.units
-    == model_award_without(case, finding => finding.disputed)
-
-  worths = case.findings.filter(finding => finding.disputed).map(finding => {
-    (Text(finding.id), model_award_without(case, other => other.id == finding.id) - expected)
   })
 
-  expect settled.disputes.map(dispute => (dispute.finding, dispute.worth.units))
-    == worths.sorted_by(((_, worth)) => -worth)
+  rate = terms.base_rate.units
+    + bonuses.sum(tested => if tested.survives { tested.bonus.rate.units } else { 0 })
+  is_short = figures.qualified_spend < terms.minimum_spend
+  earned = Money.units(if is_short { 0 } else { figures.qualified_spend.units * rate / 10_000 })
+  final_award = min(earned, terms.reserved)
+  advanced = case.advances.sum(advance => advance.amount)
+  Settlement {
+    production: case.production,
+    reserved: terms.reserved,
+    final_award,
+    advanced,
+    repayment: Money.units(max(advanced.units - final_award.units, 0)),
+    still_due: Money.units(max(final_award.units - advanced.units, 0)),
+    disputes: [],
+    award_if_all_reversed: final_award,
+    local_spend: local,
+    disallowed,
+    over_cap,
+    capped_people: case.people.filter_map(person => {
+      paid = try pay.get(person.id)
+      if paid <= terms.pay_cap { return none }
+      CappedPerson { id: person.id, pay: paid, over_cap: paid - terms.pay_cap }
+    }),
+    figures,
+    minimum_spend: terms.minimum_spend,
+    meets_minimum_spend: not is_short,
+    bonuses,
+    rate: Percent.units(rate),
+    earned,
+  }
+}
+
+fn without(case: Case, is_reversed: fn(Finding) -> Bool) -> Case {
+  Case { ..case, findings: case.findings.filter(finding => not is_reversed(finding)) }
+}
+
+fn model(case: Case) -> Settlement {
+  settled = model_undisputed(case)
+  var disputes = List<Dispute>()
+  for finding in case.findings.filter(listed => listed.disputed) {
+    award_if_reversed = model_undisputed(without(case, other => other == finding)).final_award
+    worth = award_if_reversed - settled.final_award
+    disputes.insert(disputes.count(earlier => earlier.worth >= worth), Dispute {
+      finding: finding.id,
+      reason: finding.reason,
+      award_if_reversed,
+      worth,
+    })
+  }
+
+  all_reversed = model_undisputed(without(case, finding => finding.disputed))
+  Settlement { ..settled, disputes, award_if_all_reversed: all_reversed.final_award }
+}
+
+test "every field of the settlement matches the model" (seed: u64) {
+  case = random_case(seed)
+  expect settle(case) == model(case)
+}
+
+test "winning a dispute gives the award that was promised for it" (seed: u64) {
+  case = random_case(seed)
+  settled = settle(case)
+  expect settle(without(case, finding => finding.disputed)).final_award
+    == settled.award_if_all_reversed
+  for dispute in settled.disputes {
+    expect settle(without(case, finding => finding.id == dispute.finding)).final_award
+      == settled.final_award + dispute.worth
+  }
 }
 
 test "repeating every finding and reordering the records doesn't change the award" (seed: u64) {
   case = random_case(seed)
-  repeats = case.findings.map(finding => Finding { ..finding, id: "{finding.id} again" })
+
+  // Once a part is repeated, it has to say where it starts.
+  var placed = copy case.findings
+  for edit finding in placed {
+    if edit finding.effect is :disallow_part(part) { part.from = part.from else Money(0) }
+  }
+
+  repeats = placed.map(finding => Finding { ..finding, id: "{finding.id} again" })
   reordered = Case {
     ..case,
     people: case.people.reversed(),
+    companies: case.companies.reversed(),
+    vendors: case.vendors.reversed(),
+    shooting_days: case.shooting_days.reversed(),
     ledger: case.ledger.reversed(),
-    findings: repeats.reversed() + case.findings,
+    findings: repeats.reversed() + placed,
   }
 
   expect settle(reordered).final_award == settle(case).final_award
 }
 
 test "the random cases reach every kind of outcome" {
-  outcomes = List.filled_by(300, seed => settle(random_case(u64(seed))))
+  cases = List.filled_by(300, seed => random_case(u64(seed)))
+  expect cases.any(case => case.people.is_empty())
+  expect cases.any(case => random_cases.parts(case).any(part => part.from is none))
+  expect cases.any(
+    case => Set.of(case.findings.filter_map(finding => {
+      if finding.effect is :owned_by(owned) { Text(owned.person) } else { none }
+    })).size > 1
+  )
+
+  outcomes = cases.map(case => settle(case))
   expect outcomes.any(settled => settled.earned > settled.reserved)
   expect outcomes.any(settled => not settled.meets_minimum_spend)
   expect outcomes.any(settled => settled.over_cap > 0 and settled.repayment > 0)
+  expect outcomes.any(settled => settled.capped_people.size > 1)
   expect outcomes.any(settled => settled.disputes.any(dispute => dispute.worth < 0))
-  expect Set.of(outcomes.map(settled => settled.rate.units)).size == 4
+
+  // Two bonuses are kept or lost in all four ways.
+  pairs = outcomes.filter(settled => settled.bonuses.size == 2)
+  expect Set.of(pairs.map(settled => settled.bonuses.map(tested => tested.survives))).size == 4
 }
