@@ -1,0 +1,199 @@
+// Spoils random cases, and compares what `settle` refuses with a slow list of all that's wrong.
+import random { Rng }
+import ./case { Advance, Case, Effect, Finding, Id, LedgerLine, Ownership, Part }
+import ./money { Money }
+import ./problem { Problem }
+import ./random_cases { parts, payees, pick, random_case }
+import ./samples { may }
+import ./settlement { settle }
+
+fn repeats(kind: Str, ids: [Id]) -> List<Problem> {
+  ids.filter(id => ids.count(other => other == id) > 1).map(id => Problem.duplicate(kind, id))
+}
+
+fn missing(kind: Str, id: Str, listed: [Id], named_by: Str) -> List<Problem> {
+  if listed.any(other => other == id) { [] } else { [:unknown(kind, id, named_by)] }
+}
+
+fn excess(of: Str, amounts: [Money]) -> List<Problem> {
+  var total: i128 = 0
+  for amount in amounts { total += amount.units }
+  if total > Int.max_value() { [:total_too_large(of)] } else { [] }
+}
+
+fn people(case: Case) -> List<Id> { case.people.map(person => person.id) }
+
+fn costs(case: Case) -> List<Id> { case.ledger.map(line => line.id) }
+
+fn days(case: Case) -> List<Id> { case.shooting_days.map(day => Id("{day.date}")) }
+
+fn line_problems(case: Case, line: LedgerLine) -> List<Problem> {
+  var found = missing("payee", line.payee, payees(case), line.id)
+  behind = people(case).filter(id => id == line.payee)
+    + case.companies.filter(company => company.id == line.payee).flat_map(company => company.people)
+  if line.pay_for is some(id) {
+    found += missing("person", id, people(case), line.id)
+    if behind.size > 0 and not behind.has(id) { found.push(:pay_for_outsider(line.id, id)) }
+  } else if behind.any(id => id != behind[0]) {
+    found.push(:pay_not_attributed(line.id))
+  }
+
+  found
+}
+
+fn part_problems(case: Case, name: Str, part: Part) -> List<Problem> {
+  var found = missing("cost", part.cost, costs(case), name)
+  end: i128 = (part.from else Money(0)).units + part.amount.units
+  if case.ledger.any(line => line.id == part.cost and end > line.amount.units) {
+    found.push(:part_outside_cost(name, part.cost))
+  }
+
+  if part.from is none and parts(case).count(other => other.cost == part.cost) > 1 {
+    found.push(:part_not_placed(name, part.cost))
+  }
+
+  found
+}
+
+fn ownership_problems(case: Case, name: Str, owned: Ownership) -> List<Problem> {
+  var found = missing("vendor", owned.vendor, case.vendors, name)
+    + missing("person", owned.person, people(case), name)
+  for finding in case.findings {
+    if finding.effect is :owned_by(other) and other.vendor == owned.vendor and other != owned {
+      found.push(:two_owners(owned.vendor))
+    }
+  }
+
+  found
+}
+
+fn problems(case: Case) -> List<Problem> {
+  repeats("person", people(case))
+    + repeats("vendor", case.vendors)
+    + repeats("payee", payees(case))
+    + repeats("cost", costs(case))
+    + repeats("shooting day", days(case))
+    + repeats("finding", case.findings.map(finding => finding.id))
+    + repeats("advance", case.advances.map(advance => advance.id))
+    + excess("ledger", case.ledger.map(line => line.amount))
+    + excess("advances", case.advances.map(advance => advance.amount))
+    + case.companies.flat_map(company => {
+      company.people.flat_map(id => missing("person", id, people(case), company.id))
+    })
+    + case.ledger.flat_map(line => line_problems(case, line))
+    + case.findings.flat_map(finding => match finding.effect {
+      :disallow_cost(id) => missing("cost", id, costs(case), finding.id)
+      :disallow_part(part) => part_problems(case, finding.id, part)
+      :disallow_payee(id) => missing("payee", id, payees(case), finding.id)
+      :owned_by(owned) => ownership_problems(case, finding.id, owned)
+      :not_resident(id) => missing("person", id, people(case), finding.id)
+      :not_rural(date) => missing("shooting day", "{date}", days(case), finding.id)
+    })
+}
+
+// Often an id of the wrong kind, or one that's taken.
+fn any_id(edit rng: Rng, case: Case) -> Id {
+  pick(edit rng, payees(case) + costs(case).first_items(2) + [Id("nobody")])
+}
+
+fn nearly_most(edit rng: Rng) -> Money { Money.units(Int.max_value() - rng.below(60)) }
+
+fn any_amount(edit rng: Rng) -> Money {
+  if rng.below(3) == 0 { nearly_most(edit rng) } else { Money.units(rng.below(40)) }
+}
+
+fn any_effect(edit rng: Rng, case: Case) -> Effect {
+  match rng.below(8) {
+    0 => :disallow_cost(any_id(edit rng, case))
+    1 => :disallow_payee(any_id(edit rng, case))
+    2 => :not_resident(any_id(edit rng, case))
+    3 => :not_rural(may(1 + rng.below(4)))
+    4 => :owned_by(Ownership { vendor: any_id(edit rng, case), person: any_id(edit rng, case) })
+    5 => :owned_by(Ownership { vendor: case.vendors[0], person: any_id(edit rng, case) })
+    else => :disallow_part(Part {
+      cost: "{rng.below(3)}",
+      amount: any_amount(edit rng),
+      from: if rng.below(2) == 0 { any_amount(edit rng) } else { none },
+    })
+  }
+}
+
+fn repeat_one<T: Copy>(edit rng: Rng, edit items: List<T>) {
+  if not items.is_empty() { items.push(pick(edit rng, items)) }
+}
+
+// Makes one careless change, which may or may not leave the case fit to settle.
+fn spoil(edit rng: Rng, edit case: Case) {
+  id = any_id(edit rng, case)
+  line = rng.below(case.ledger.size)
+  match rng.below(21) {
+    0 => repeat_one(edit rng, edit case.people)
+    1 => repeat_one(edit rng, edit case.companies)
+    2 => repeat_one(edit rng, edit case.shooting_days)
+    3 => repeat_one(edit rng, edit case.advances)
+    4 => repeat_one(edit rng, edit case.findings)
+    5 => case.vendors.push(id)
+    6 => if edit case.companies.first() is some(company) { company.people.push(id) }
+    7 => case.advances.push(Advance { id: "huge", amount: nearly_most(edit rng) })
+    8 => case.ledger[line].id = "{rng.below(3)}"
+    9 => case.ledger[line].amount = any_amount(edit rng)
+    10 | 11 => case.ledger[line].payee = id
+    12 | 13 => case.ledger[line].pay_for = id
+    14 => case.ledger[line].pay_for = none
+    15 => for edit finding in case.findings {
+      if edit finding.effect is :owned_by(owned) { owned.person = pick(edit rng, case.people).id }
+    }
+    else => {
+      effect = any_effect(edit rng, case)
+      at = rng.below(case.findings.size + 1)
+      case.findings.insert(at, Finding { id: "new {case.findings.size}", effect })
+    }
+  }
+}
+
+fn spoiled_case(seed: u64) -> Case {
+  var case = random_case(seed), rng = random.new(~seed)
+  for _ in 0..1 + rng.below(2) { spoil(edit rng, edit case) }
+  case
+}
+
+fn refusal(case: Case) -> Problem? {
+  _ = settle(case) catch reason { return reason }
+  none
+}
+
+fn is_judged_rightly(case: Case) -> Bool {
+  if refusal(case) is some(reason) { problems(case).has(reason) } else { problems(case).is_empty() }
+}
+
+test "a case is refused only for something that's wrong with it, and otherwise settled" (
+  seed: u64,
+) {
+  expect is_judged_rightly(spoiled_case(seed))
+}
+
+test "the spoiled cases reach every kind of refusal, and some are still settled" {
+  var reached = Set<Text>()
+  for seed in 0..1000 {
+    case = spoiled_case(u64(seed))
+    expect is_judged_rightly(case)
+    reached.add(match refusal(case) {
+      none => "settled"
+      some(:duplicate(kind, _)) => "duplicate {kind}"
+      some(:unknown(kind, _, _)) => "unknown {kind}"
+      some(:pay_not_attributed(_)) => "pay not attributed"
+      some(:pay_for_outsider(_, _)) => "pay for outsider"
+      some(:part_outside_cost(_, _)) => "part outside cost"
+      some(:part_not_placed(_, _)) => "part not placed"
+      some(:two_owners(_)) => "two owners"
+      some(:total_too_large(of)) => "{of} too large"
+    })
+  }
+
+  listed = ["person", "vendor", "payee", "cost", "shooting day"]
+  expected = listed.flat_map(kind => ["duplicate {kind}", "unknown {kind}"])
+    + ["duplicate finding", "duplicate advance", "ledger too large", "advances too large"]
+    + ["pay not attributed", "pay for outsider", "part outside cost", "part not placed"]
+    + ["two owners", "settled"]
+  expect expected.filter(outcome => not reached.has(outcome)) == []
+}
