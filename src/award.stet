@@ -31,7 +31,7 @@ pub data Award {
   amount: Money,
 }
 
-spec fn meets(figures: Figures, bonus_test: BonusTest) -> Bool {
+pub spec fn meets(figures: Figures, bonus_test: BonusTest) -> Bool {
   match bonus_test {
     :resident_pay_share(share) => figures.crew_pay > 0
       and figures.resident_pay.units * 10_000 >= figures.crew_pay.units * share.units
@@ -40,15 +40,20 @@ spec fn meets(figures: Figures, bonus_test: BonusTest) -> Bool {
 }
 
 // In hundredths of a percent.
-spec fn rate_earned(terms: Terms, figures: Figures) -> Int {
+pub spec fn rate_earned(terms: Terms, figures: Figures) -> Int {
   terms.base_rate.units
     + terms.bonuses.sum(bonus => if meets(figures, bonus.test) { bonus.rate.units } else { 0 })
 }
 
+// In cents, before the reservation limits it.
+pub spec fn amount_earned(terms: Terms, figures: Figures) -> Int {
+  if figures.qualified_spend < terms.minimum_spend { return 0 }
+  figures.qualified_spend.units * rate_earned(terms, figures) / 10_000
+}
+
 // In cents.
 pub spec fn amount_due(terms: Terms, figures: Figures) -> Int {
-  if figures.qualified_spend < terms.minimum_spend { return 0 }
-  min(figures.qualified_spend.units * rate_earned(terms, figures) / 10_000, terms.reserved.units)
+  min(amount_earned(terms, figures), terms.reserved.units)
 }
 
 fn BonusTest.is_met_by(self, figures: Figures) -> Bool {
@@ -63,6 +68,8 @@ fn BonusTest.is_met_by(self, figures: Figures) -> Bool {
 
 pub fn decide(terms: Terms, figures: Figures) -> Award {
   claim result.amount.units == amount_due(terms, figures)
+  claim result.rate.units == rate_earned(terms, figures)
+  claim result.earned.units == amount_earned(terms, figures)
   claim result.meets_minimum_spend == (figures.qualified_spend >= terms.minimum_spend)
   claim result.bonuses.size == terms.bonuses.size
   claim every at, bonus in terms.bonuses {

@@ -39,11 +39,18 @@ pub fn award_if_all_reversed(terms: Terms, books: Books, findings: [Finding]) ->
 // Whether this is the right entry for the finding at this position.
 pub spec fn Dispute.values(self, terms: Terms, books: Books, finding: Finding, at: Int) -> Bool {
   @finding == finding.id
+    and @reason == finding.reason
     and @award_if_reversed == award_without(terms, books, Set.of([FindingId(at)]))
     and @worth == @award_if_reversed - award_without(terms, books, Reversed())
 }
 
-// Findings that are worth the same stay in the auditor's order.
+// Whether the auditor listed the first of these findings before the second.
+pub spec fn is_listed_before(findings: [Finding], first: Str, second: Str) -> Bool {
+  any later in 0..findings.size {
+    findings[later].id == second and any earlier in 0..later { findings[earlier].id == first }
+  }
+}
+
 pub fn rank(terms: Terms, books: Books, findings: [Finding]) -> List<Dispute> {
   claim result.size == findings.count(finding => finding.disputed)
   claim every at, finding in findings {
@@ -54,6 +61,13 @@ pub fn rank(terms: Terms, books: Books, findings: [Finding]) -> List<Dispute> {
 
   claim every at in 1..result.size { result[at - 1].worth >= result[at].worth }
 
+  // Findings that are worth the same stay in the auditor's order.
+  claim every at in 1..result.size {
+    if result[at - 1].worth == result[at].worth {
+      is_listed_before(findings, result[at - 1].finding, result[at].finding)
+    }
+  }
+
   // No appeal is promised more than was reserved.
   claim every dispute in result { dispute.award_if_reversed <= terms.reserved }
 
@@ -63,6 +77,16 @@ pub fn rank(terms: Terms, books: Books, findings: [Finding]) -> List<Dispute> {
     invariant every done in 0..at {
       if findings[done].disputed {
         any dispute in disputes { dispute.values(terms, books, findings[done], done) }
+      }
+    }
+
+    invariant every dispute in disputes {
+      any done in 0..at { findings[done].id == dispute.finding }
+    }
+
+    invariant every later in 0..disputes.size {
+      every earlier in 0..later {
+        is_listed_before(findings, disputes[earlier].finding, disputes[later].finding)
       }
     }
 

@@ -66,6 +66,18 @@ pub fn settle(case: Case) -> Settlement {
   }
 
   claim if succeeds {
+    result.rate.units == award.rate_earned(case.award, result.figures)
+      and result.earned.units == award.amount_earned(case.award, result.figures)
+      and result.meets_minimum_spend == (result.figures.qualified_spend >= case.award.minimum_spend)
+  }
+
+  claim if succeeds {
+    result.production == case.production
+      and result.reserved == case.award.reserved
+      and result.minimum_spend == case.award.minimum_spend
+  }
+
+  claim if succeeds {
     result.bonuses == award.decide(case.award, result.figures).bonuses
   }
 
