@@ -6,13 +6,23 @@ import ./findings { FindingId }
 import ./money { Money, SignedMoney }
 import ./problem { Problem }
 import ./spending { Cost, Earner }
+import ./validity
+
+part intake_proofs
 
 // Finds the records of one kind by their ids.
 type Index { kind: Text, positions: Map<Text, Int> }
 
 fn Index.new(kind: Str, take ids: List<Text>) -> Index {
+  claim succeeds == (old ids).all_distinct(id => id)
+  claim if succeeds { result.lists(old ids) }
+
   var positions = Map<Text, Int>()
   for at, id in take ids {
+    invariant positions.size == at
+    invariant every done in 0..at { positions.get((old ids)[done]) == done }
+    invariant every key, done in positions { 0 <= done < at and (old ids)[done] == key }
+
     if positions.has(id) { fail Problem.duplicate(kind, id) }
     positions[id] = at
   }
@@ -29,6 +39,9 @@ type Directory { people: Index, vendors: Index, payees: Index, costs: Index, day
 // People, companies and vendors share one set of ids, in that order, so that a payee is never
 // ambiguous.
 fn Directory.new(case: Case) -> Directory {
+  claim succeeds == validity.lists_each_record_once(case)
+  claim if succeeds { result.lists(case) }
+
   people = case.people.map(person => Text(person.id))
   companies = case.companies.map(company => Text(company.id))
   vendors = case.vendors.map(vendor => Text(vendor))
@@ -43,12 +56,25 @@ fn Directory.new(case: Case) -> Directory {
 
 // For each payee, the people who are paid through it. A vendor has none.
 fn people_behind_payees(case: Case, people: Index) -> List<Set<Int>> {
+  proved require validity.lists_each_record_once(case)
+  proved require people.lists(case.people.map(person => Text(person.id)))
+  claim succeeds == validity.has_valid_companies(case)
+  claim if succeeds { are_behind_payees(case, result) }
+
   List.filled_by(case.people.size, person => Set.of([person]))
     + case.companies.map(company => Set.of(company.people.map(id => people.find(id, company.id))))
     + List.filled(case.vendors.size, Set<Int>())
 }
 
 fn declared_earner(line: LedgerLine, behind_payee: Set<Int>, people: Index) -> Earner {
+  claim succeeds
+    == if line.pay_for is some(id) {
+      people.positions.get(id) is some(person)
+        and (behind_payee.is_empty() or behind_payee.has(person))
+    } else {
+      behind_payee.size <= 1
+    }
+
   if line.pay_for is some(id) {
     person = people.find(id, line.id)
 
@@ -68,6 +94,7 @@ fn declared_earner(line: LedgerLine, behind_payee: Set<Int>, people: Index) -> E
 }
 
 fn checked_total(of: Str, amounts: [Money]) -> Money {
+  claim succeeds == (amounts.sum(amount => amount.units) <= Int.max_value())
   claim if succeeds { result == amounts.sum() }
 
   var total: SignedMoney = 0
@@ -79,6 +106,7 @@ fn checked_total(of: Str, amounts: [Money]) -> Money {
 }
 
 pub fn total_advanced(case: Case) -> Money {
+  claim succeeds == validity.has_valid_advances(case)
   claim if succeeds { result == case.advances.sum(advance => advance.amount) }
 
   _ = Index("advance", case.advances.map(advance => Text(advance.id)))
@@ -109,8 +137,14 @@ fn part_of_cost(finding: FindingId, part: Part, line: LedgerLine) -> Span? {
 
 // Two findings of 100 on one cost could remove 100 or 200, unless each says where it starts.
 fn check_parts_are_placed(findings: [Finding]) {
+  claim succeeds == validity.parts_are_placed(findings)
+
   var part_counts = Map<Text, Int>()
-  for finding in findings {
+  for at, finding in findings {
+    invariant every cost: Text {
+      (part_counts.get(cost) else 0) == validity.count_parts(findings[..at], cost)
+    }
+
     if finding.effect is :disallow_part(part) { part_counts.increment(part.cost) }
   }
 
@@ -133,7 +167,49 @@ fn PayeeFindings.add_owner(edit self, finding: FindingId, person: Int) -> Bool {
   true
 }
 
+// Files the finding at this position, after all those before it.
+fn Filed.add(edit self, case: Case, directory: Directory, at: Int) {
+  proved require directory.lists(case), 0 <= at < case.findings.size
+  proved require @fits(case, case.findings[..at])
+  claim if succeeds { validity.is_valid_effect(case, case.findings[at].effect) }
+  claim if fails {
+    not validity.is_valid_effect(case, case.findings[at].effect)
+      or not validity.owners_agree(case.findings)
+  }
+
+  claim if succeeds { @fits(case, case.findings[..at + 1]) }
+
+  Finding { id: name, effect, .. } = case.findings[at]
+  finding = FindingId(at)
+  match effect {
+    :disallow_cost(id) => {
+      cost = directory.costs.find(id, name)
+      @costs[cost].push(whole_cost(finding, case.ledger[cost]))
+    }
+    :disallow_part(part) => {
+      cost = directory.costs.find(part.cost, name)
+      span = part_of_cost(finding, part, case.ledger[cost])
+        else fail Problem.part_outside_cost(name, part.cost)
+      @costs[cost].push(span)
+    }
+    :disallow_payee(id) => @payees[directory.payees.find(id, name)].disallowed_by.push(finding)
+    :owned_by(Ownership { vendor, person }) => {
+      _ = directory.vendors.find(vendor, name)
+      edit payee = @payees[directory.payees.find(vendor, name)]
+      if not payee.add_owner(finding, directory.people.find(person, name)) {
+        fail Problem.two_owners(vendor)
+      }
+    }
+    :not_resident(id) => @people[directory.people.find(id, name)].push(finding)
+    :not_rural(date) => @days[directory.days.find("{date}", name)].push(finding)
+  }
+}
+
 fn file_findings(case: Case, directory: Directory) -> Filed {
+  proved require directory.lists(case)
+  claim succeeds == validity.has_valid_findings(case)
+  claim if succeeds { result.fits(case, case.findings) }
+
   _ = Index("finding", case.findings.map(finding => Text(finding.id)))
 
   var filed = Filed {
@@ -143,38 +219,46 @@ fn file_findings(case: Case, directory: Directory) -> Filed {
     days: List.filled(case.shooting_days.size, List<FindingId>()),
   }
 
-  for at, Finding { id: name, effect, .. } in case.findings {
-    finding = FindingId(at)
-    match effect {
-      :disallow_cost(id) => {
-        cost = directory.costs.find(id, name)
-        filed.costs[cost].push(whole_cost(finding, case.ledger[cost]))
-      }
-      :disallow_part(part) => {
-        cost = directory.costs.find(part.cost, name)
-        span = part_of_cost(finding, part, case.ledger[cost])
-          else fail Problem.part_outside_cost(name, part.cost)
-        filed.costs[cost].push(span)
-      }
-      :disallow_payee(id) =>
-        filed.payees[directory.payees.find(id, name)].disallowed_by.push(finding)
-      :owned_by(Ownership { vendor, person }) => {
-        _ = directory.vendors.find(vendor, name)
-        edit payee = filed.payees[directory.payees.find(vendor, name)]
-        if not payee.add_owner(finding, directory.people.find(person, name)) {
-          fail Problem.two_owners(vendor)
-        }
-      }
-      :not_resident(id) => filed.people[directory.people.find(id, name)].push(finding)
-      :not_rural(date) => filed.days[directory.days.find("{date}", name)].push(finding)
-    }
+  for at in 0..case.findings.size {
+    invariant filed.fits(case, case.findings[..at])
+    invariant every done in 0..at { validity.is_valid_effect(case, case.findings[done].effect) }
+
+    filed.add(case, directory, at)
   }
 
   check_parts_are_placed(case.findings)
   filed
 }
 
+// The ledger line at this position, with its findings and the person whose pay it is.
+fn line_cost(
+  case: Case,
+  directory: Directory,
+  behind_payees: [Set<Int>],
+  filed: Filed,
+  at: Int,
+) -> Cost {
+  proved require validity.lists_each_record_once(case), validity.has_valid_companies(case)
+  proved require directory.lists(case), are_behind_payees(case, behind_payees)
+  proved require filed.fits(case, case.findings), 0 <= at < case.ledger.size
+  claim succeeds == validity.is_valid_line(case, case.ledger[at])
+
+  line = case.ledger[at]
+  payee = directory.payees.find(line.payee, line.id)
+  PayeeFindings { disallowed_by, owner } = filed.payees[payee]
+  spans = filed.costs[at] + disallowed_by.map(finding => whole_cost(finding, line))
+  proof behind_payee_decides_validity(case, line, behind_payees[payee])
+  declared = declared_earner(line, behind_payees[payee], directory.people)
+  Cost {
+    audited: Audited(line.amount, spans),
+    is_local: line.local,
+    earner: if declared is :nobody { owner } else { declared },
+  }
+}
+
 pub fn books(case: Case) -> Books {
+  claim succeeds == validity.has_valid_books(case)
+
   // Every later sum is a part of this one, so none of them can overflow.
   _ = checked_total("ledger", case.ledger.map(line => line.amount))
 
@@ -183,16 +267,10 @@ pub fn books(case: Case) -> Books {
   filed = file_findings(case, directory)
 
   var costs = List<Cost>()
-  for at, line in case.ledger {
-    payee = directory.payees.find(line.payee, line.id)
-    PayeeFindings { disallowed_by, owner } = filed.payees[payee]
-    spans = filed.costs[at] + disallowed_by.map(finding => whole_cost(finding, line))
-    declared = declared_earner(line, behind_payees[payee], directory.people)
-    costs.push(Cost {
-      audited: Audited(line.amount, spans),
-      is_local: line.local,
-      earner: if declared is :nobody { owner } else { declared },
-    })
+  for at in 0..case.ledger.size {
+    invariant every done in 0..at { validity.is_valid_line(case, case.ledger[done]) }
+
+    costs.push(line_cost(case, directory, behind_payees, filed, at))
   }
 
   Books {

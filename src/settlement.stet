@@ -8,6 +8,7 @@ import ./disputes { Dispute }
 import ./findings { Reversed }
 import ./intake
 import ./money { Money, Percent }
+import ./validity
 
 pub data Settlement {
   production: Text,
@@ -51,6 +52,8 @@ fn capped_people(case: Case, pay: [Money]) -> List<CappedPerson> {
 
 // Fails with a `problem.Problem` if the case contradicts itself or leaves the award in doubt.
 pub fn settle(case: Case) -> Settlement {
+  claim succeeds == validity.is_valid(case)
+
   claim if succeeds {
     if intake.books(case) returns books {
       audited = audit.audit(books, case.award.pay_cap, Reversed())

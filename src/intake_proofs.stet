@@ -1,0 +1,68 @@
+// What intake.stet's working tables hold, for the proofs of its steps.
+part of intake
+
+// Whether this finds each of the ids at its position, and nothing else.
+spec fn Index.lists(self, ids: [Text]) -> Bool {
+  @positions.size == ids.size
+    and (every at, id in ids { @positions.get(id) == at })
+    and every id, at in @positions { 0 <= at < ids.size and ids[at] == id }
+}
+
+spec fn payee_ids(case: Case) -> [Text] {
+  case.people.map(person => Text(person.id))
+    + case.companies.map(company => Text(company.id))
+    + case.vendors.map(vendor => Text(vendor))
+}
+
+spec fn Directory.lists(self, case: Case) -> Bool {
+  @people.lists(case.people.map(person => Text(person.id)))
+    and @vendors.lists(case.vendors.map(vendor => Text(vendor)))
+    and @payees.lists(payee_ids(case))
+    and @costs.lists(case.ledger.map(line => Text(line.id)))
+    and @days.lists(case.shooting_days.map(day => "{day.date}"))
+}
+
+// Whether these are the positions of all the people who are paid through this payee.
+spec fn are_behind(case: Case, payee: Text, behind: Set<Int>) -> Bool {
+  (every at in behind { 0 <= at < case.people.size }) and every at, person in case.people {
+    behind.has(at) == validity.is_paid_through(case, payee, person.id)
+  }
+}
+
+spec fn are_behind_payees(case: Case, behind_payees: [Set<Int>]) -> Bool {
+  behind_payees.size == payee_ids(case).size
+    and every at, behind in behind_payees { are_behind(case, payee_ids(case)[at], behind) }
+}
+
+// Whether `owner` is the person whom these findings say the payee belongs to, if they name one.
+spec fn is_owner_in(findings: [Finding], case: Case, payee: Text, owner: Earner) -> Bool {
+  if owner is :found(person, _) {
+    0 <= person < case.people.size
+      and (any finding in findings { finding.effect is :owned_by(owned) and owned.vendor == payee })
+      and every finding in findings {
+        if finding.effect is :owned_by(owned) and owned.vendor == payee {
+          owned.person == case.people[person].id
+        }
+      }
+  } else {
+    owner is :nobody and every finding in findings {
+      not (finding.effect is :owned_by(owned) and owned.vendor == payee)
+    }
+  }
+}
+
+// Whether this has a place for each of the case's records, and the owners that `done` gives.
+spec fn Filed.fits(self, case: Case, done: [Finding]) -> Bool {
+  @costs.size == case.ledger.size
+    and @payees.size == payee_ids(case).size
+    and @people.size == case.people.size
+    and @days.size == case.shooting_days.size
+    and every at, payee in @payees { is_owner_in(done, case, payee_ids(case)[at], payee.owner) }
+}
+
+proof fn behind_payee_decides_validity(case: Case, line: LedgerLine, behind: Set<Int>) {
+  require validity.lists_each_record_once(case), validity.has_valid_companies(case)
+  require validity.is_payee(case, line.payee), are_behind(case, line.payee, behind)
+  claim behind.is_empty() == validity.is_vendor(case, line.payee)
+  claim if line.pay_for is none { validity.is_valid_line(case, line) == (behind.size <= 1) }
+}

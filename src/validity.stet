@@ -1,0 +1,120 @@
+// Which cases must be settled. All others are refused. Only claims use this, so it reads the case
+// by its ids in the plainest way, and shares no code with intake.stet.
+import ./case { Case, Effect, Finding, LedgerLine }
+import ./money { Money }
+
+pub spec fn is_valid(case: Case) -> Bool { has_valid_advances(case) and has_valid_books(case) }
+
+pub spec fn has_valid_advances(case: Case) -> Bool {
+  case.advances.all_distinct(advance => advance.id)
+    and case.advances.sum(advance => advance.amount.units) <= Int.max_value()
+}
+
+pub spec fn has_valid_books(case: Case) -> Bool {
+  case.ledger.sum(line => line.amount.units) <= Int.max_value()
+    and lists_each_record_once(case)
+    and has_valid_companies(case)
+    and has_valid_findings(case)
+    and every line in case.ledger { is_valid_line(case, line) }
+}
+
+pub spec fn is_person(case: Case, id: Text) -> Bool {
+  any person in case.people { person.id == id }
+}
+
+pub spec fn is_company(case: Case, id: Text) -> Bool {
+  any company in case.companies { company.id == id }
+}
+
+pub spec fn is_vendor(case: Case, id: Text) -> Bool {
+  any vendor in case.vendors { vendor == id }
+}
+
+pub spec fn is_payee(case: Case, id: Text) -> Bool {
+  is_person(case, id) or is_company(case, id) or is_vendor(case, id)
+}
+
+pub spec fn lists_each_record_once(case: Case) -> Bool {
+  case.people.all_distinct(person => person.id)
+    and case.companies.all_distinct(company => company.id)
+    and case.vendors.all_distinct(vendor => vendor)
+    and case.ledger.all_distinct(line => line.id)
+    and case.shooting_days.all_distinct(day => day.date)
+    and (every company in case.companies { not is_person(case, company.id) })
+    and (every vendor in case.vendors {
+      not is_person(case, vendor) and not is_company(case, vendor)
+    })
+}
+
+pub spec fn has_valid_companies(case: Case) -> Bool {
+  every company in case.companies {
+    every id in company.people { is_person(case, id) }
+  }
+}
+
+// Whether this payee is the person, or one of their companies.
+pub spec fn is_paid_through(case: Case, payee: Text, person: Text) -> Bool {
+  payee == person and is_person(case, person) or any company in case.companies {
+    company.id == payee and any id in company.people { id == person }
+  }
+}
+
+pub spec fn is_valid_line(case: Case, line: LedgerLine) -> Bool {
+  if not is_payee(case, line.payee) { return false }
+  if line.pay_for is some(id) {
+    return is_person(case, id)
+      and (is_vendor(case, line.payee) or is_paid_through(case, line.payee, id))
+  }
+
+  // Without `pay_for`, the payee can't stand for two people.
+  every company in case.companies {
+    if company.id == line.payee {
+      every id in company.people { id == company.people[0] }
+    }
+  }
+}
+
+pub spec fn has_valid_findings(case: Case) -> Bool {
+  case.findings.all_distinct(finding => finding.id)
+    and (every finding in case.findings { is_valid_effect(case, finding.effect) })
+    and owners_agree(case.findings)
+    and parts_are_placed(case.findings)
+}
+
+// What a finding names is listed, and a part lies inside its cost.
+pub spec fn is_valid_effect(case: Case, effect: Effect) -> Bool {
+  match effect {
+    :disallow_cost(id) => any line in case.ledger { line.id == id }
+    :disallow_part(part) => any line in case.ledger {
+      line.id == part.cost
+        and (part.from else Money(0)).units + part.amount.units <= line.amount.units
+    }
+    :disallow_payee(id) => is_payee(case, id)
+    :owned_by(owned) => is_vendor(case, owned.vendor) and is_person(case, owned.person)
+    :not_resident(id) => is_person(case, id)
+    :not_rural(date) => any day in case.shooting_days { day.date == date }
+  }
+}
+
+pub spec fn owners_agree(findings: [Finding]) -> Bool {
+  every one in findings {
+    every other in findings {
+      if one.effect is :owned_by(a) and other.effect is :owned_by(b) and a.vendor == b.vendor {
+        a.person == b.person
+      }
+    }
+  }
+}
+
+pub spec fn count_parts(findings: [Finding], cost: Text) -> Int {
+  findings.count(finding => finding.effect is :disallow_part(part) and part.cost == cost)
+}
+
+// A part may leave out where it starts only if it's the only part of its cost.
+pub spec fn parts_are_placed(findings: [Finding]) -> Bool {
+  every finding in findings {
+    if finding.effect is :disallow_part(part) and part.from is none {
+      count_parts(findings, part.cost) <= 1
+    }
+  }
+}
