@@ -16,7 +16,7 @@ pub data Books { people: List<Person>, costs: List<Cost>, rural_days: List<Asser
 
 pub data Audit { spending: Spending, over_cap: Money, figures: Figures }
 
-spec fn Assertion.is_upheld(self, reversed: Reversed) -> Bool {
+pub spec fn Assertion.is_upheld(self, reversed: Reversed) -> Bool {
   @is_claimed and every finding in @findings { reversed.has(finding) }
 }
 

@@ -2,9 +2,11 @@
 import ./audit { Assertion, Books }
 import ./case { Case, Finding, LedgerLine, Ownership, Part }
 import ./disallowance { Audited, Span }
-import ./findings { FindingId }
+import ./findings { FindingId, Reversed }
+import ./matching
 import ./money { Money, SignedMoney }
 import ./problem { Problem }
+import ./rules
 import ./spending { Cost, Earner }
 import ./validity
 
@@ -170,7 +172,7 @@ fn PayeeFindings.add_owner(edit self, finding: FindingId, person: Int) -> Bool {
 // Files the finding at this position, after all those before it.
 fn Filed.add(edit self, case: Case, directory: Directory, at: Int) {
   proved require directory.lists(case), 0 <= at < case.findings.size
-  proved require @fits(case, case.findings[..at])
+  proved require @fits(case, case.findings[..at]), @has_findings(case, at)
   claim if succeeds { validity.is_valid_effect(case, case.findings[at].effect) }
   claim if fails {
     not validity.is_valid_effect(case, case.findings[at].effect)
@@ -178,6 +180,11 @@ fn Filed.add(edit self, case: Case, directory: Directory, at: Int) {
   }
 
   claim if succeeds { @fits(case, case.findings[..at + 1]) }
+  claim if succeeds { @has_costs(case, at + 1) }
+  claim if succeeds { @has_payees(case, at + 1) }
+  claim if succeeds { @has_owners(case, at + 1) }
+  claim if succeeds { @has_people(case, at + 1) }
+  claim if succeeds { @has_days(case, at + 1) }
 
   Finding { id: name, effect, .. } = case.findings[at]
   finding = FindingId(at)
@@ -208,7 +215,9 @@ fn Filed.add(edit self, case: Case, directory: Directory, at: Int) {
 fn file_findings(case: Case, directory: Directory) -> Filed {
   proved require directory.lists(case)
   claim succeeds == validity.has_valid_findings(case)
-  claim if succeeds { result.fits(case, case.findings) }
+  claim if succeeds {
+    result.fits(case, case.findings) and result.has_findings(case, case.findings.size)
+  }
 
   _ = Index("finding", case.findings.map(finding => Text(finding.id)))
 
@@ -220,7 +229,7 @@ fn file_findings(case: Case, directory: Directory) -> Filed {
   }
 
   for at in 0..case.findings.size {
-    invariant filed.fits(case, case.findings[..at])
+    invariant filed.fits(case, case.findings[..at]), filed.has_findings(case, at)
     invariant every done in 0..at { validity.is_valid_effect(case, case.findings[done].effect) }
 
     filed.add(case, directory, at)
@@ -241,7 +250,19 @@ fn line_cost(
   proved require validity.lists_each_record_once(case), validity.has_valid_companies(case)
   proved require directory.lists(case), are_behind_payees(case, behind_payees)
   proved require filed.fits(case, case.findings), 0 <= at < case.ledger.size
+  proved require filed.has_findings(case, case.findings.size), validity.has_valid_findings(case)
   claim succeeds == validity.is_valid_line(case, case.ledger[at])
+  claim if succeeds {
+    every reversed: Reversed {
+      matching.has_same_cents(result, case.ledger[at], case, reversed)
+    }
+  }
+
+  claim if succeeds {
+    every reversed: Reversed {
+      matching.has_same_earner(result, case.ledger[at], case, reversed)
+    }
+  }
 
   line = case.ledger[at]
   payee = directory.payees.find(line.payee, line.id)
@@ -258,6 +279,9 @@ fn line_cost(
 
 pub fn books(case: Case) -> Books {
   claim succeeds == validity.has_valid_books(case)
+  claim if succeeds {
+    every reversed: Reversed { matching.matches(result, case, reversed) }
+  }
 
   // Every later sum is a part of this one, so none of them can overflow.
   _ = checked_total("ledger", case.ledger.map(line => line.amount))
@@ -269,6 +293,13 @@ pub fn books(case: Case) -> Books {
   var costs = List<Cost>()
   for at in 0..case.ledger.size {
     invariant every done in 0..at { validity.is_valid_line(case, case.ledger[done]) }
+    invariant costs.size == at
+    invariant every done in 0..at {
+      every reversed: Reversed {
+        matching.has_same_cents(costs[done], case.ledger[done], case, reversed)
+          and matching.has_same_earner(costs[done], case.ledger[done], case, reversed)
+      }
+    }
 
     costs.push(line_cost(case, directory, behind_payees, filed, at))
   }

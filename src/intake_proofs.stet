@@ -66,3 +66,72 @@ proof fn behind_payee_decides_validity(case: Case, line: LedgerLine, behind: Set
   claim behind.is_empty() == validity.is_vendor(case, line.payee)
   claim if line.pay_for is none { validity.is_valid_line(case, line) == (behind.size <= 1) }
 }
+
+spec fn stands(ids: [FindingId], reversed: Reversed) -> Bool {
+  any id in ids { not reversed.has(id) }
+}
+
+spec fn Filed.has_costs(self, case: Case, count: Int) -> Bool {
+  @costs.size == case.ledger.size and every at, line in case.ledger {
+    every reversed: Reversed {
+      every cent in 0..line.amount.units {
+        disallowance.covers(@costs[at], reversed, cent)
+          == any finding in matching.standing(case, count, reversed) {
+            finding.effect is not :disallow_payee(_)
+              and rules.names_cent(finding.effect, line, cent)
+          }
+      }
+    }
+  }
+}
+
+spec fn Filed.has_payees(self, case: Case, count: Int) -> Bool {
+  @payees.size == payee_ids(case).size and every at, id in payee_ids(case) {
+    every reversed: Reversed {
+      stands(@payees[at].disallowed_by, reversed)
+        == any finding in matching.standing(case, count, reversed) {
+          finding.effect is :disallow_payee(named) and named == id
+        }
+    }
+  }
+}
+
+spec fn Filed.has_owners(self, case: Case, count: Int) -> Bool {
+  @payees.size == payee_ids(case).size and every at, id in payee_ids(case) {
+    every reversed: Reversed {
+      (@payees[at].owner is :found(_, ids) and stands(ids, reversed))
+        == any finding in matching.standing(case, count, reversed) {
+          finding.effect is :owned_by(owned) and owned.vendor == id
+        }
+    }
+  }
+}
+
+spec fn Filed.has_people(self, case: Case, count: Int) -> Bool {
+  @people.size == case.people.size and every at, person in case.people {
+    every reversed: Reversed {
+      stands(@people[at], reversed) == any finding in matching.standing(case, count, reversed) {
+        finding.effect == :not_resident(person.id)
+      }
+    }
+  }
+}
+
+spec fn Filed.has_days(self, case: Case, count: Int) -> Bool {
+  @days.size == case.shooting_days.size and every at, day in case.shooting_days {
+    every reversed: Reversed {
+      stands(@days[at], reversed) == any finding in matching.standing(case, count, reversed) {
+        finding.effect == :not_rural(day.date)
+      }
+    }
+  }
+}
+
+// Whether what's filed says the same as the case's first `count` findings, whichever are reversed.
+spec fn Filed.has_findings(self, case: Case, count: Int) -> Bool {
+  @has_costs(case, count)
+    and @has_payees(case, count)
+    and @has_owners(case, count)
+    and @has_people(case, count)
+    and @has_days(case, count)
+}
