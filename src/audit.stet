@@ -1,6 +1,6 @@
 // Applies the findings and the pay cap to the books, giving the figures that the award is tested
 // on.
-import ./award { Figures }
+import ./award { ExactFigures, Figures }
 import ./findings { FindingId, Reversed }
 import ./money { Money }
 import ./spending { Cost, Spending }
@@ -35,6 +35,21 @@ spec fn capped_pay(
   })
 }
 
+pub spec fn figures(books: Books, cap: Money, reversed: Reversed) -> ExactFigures {
+  ExactFigures {
+    qualified_spend: spending.cents_earned(books.costs, reversed, none)
+      + capped_pay(books, cap, reversed, _ => true),
+    crew_pay: capped_pay(books, cap, reversed, person => person.is_crew),
+    resident_pay: capped_pay(
+      books,
+      cap,
+      reversed,
+      person => person.is_crew and person.residency.is_upheld(reversed),
+    ),
+    rural_days: books.rural_days.count(day => day.is_upheld(reversed)),
+  }
+}
+
 fn Assertion.holds(self, reversed: Reversed) -> Bool {
   claim result == @is_upheld(reversed)
 
@@ -43,17 +58,7 @@ fn Assertion.holds(self, reversed: Reversed) -> Bool {
 
 pub fn audit(books: Books, cap: Money, reversed: Reversed) -> Audit {
   claim result.spending == spending.add_up(books.costs, books.people.size, reversed)
-  claim result.figures.qualified_spend.units
-    == spending.cents_earned(books.costs, reversed, none)
-      + capped_pay(books, cap, reversed, _ => true)
-  claim result.figures.crew_pay.units == capped_pay(books, cap, reversed, person => person.is_crew)
-  claim result.figures.resident_pay.units == capped_pay(
-    books,
-    cap,
-    reversed,
-    person => person.is_crew and person.residency.is_upheld(reversed),
-  )
-  claim result.figures.rural_days == books.rural_days.count(day => day.is_upheld(reversed))
+  claim result.figures.exact() == figures(books, cap, reversed)
 
   // Every local cent is disallowed, over a cap or qualified, and only one of those.
   claim result.spending.local_spend
@@ -68,6 +73,18 @@ pub fn audit(books: Books, cap: Money, reversed: Reversed) -> Audit {
   for at, person in books.people {
     invariant qualified_spend + over_cap == spent.other_spend + spent.pay[..at].sum()
     invariant qualified_spend <= spent.other_spend + cap * at
+    invariant crew_pay.units == range_list(0, at)
+      .sum(done => if books.people[done].is_crew { min(spent.pay[done], cap).units } else { 0 })
+    invariant resident_pay.units
+      == range_list(0, at)
+        .sum(
+          done => if books.people[done].is_crew
+              and books.people[done].residency.is_upheld(reversed) {
+            min(spent.pay[done], cap).units
+          } else {
+            0
+          }
+        )
 
     capped = min(spent.pay[at], cap)
     qualified_spend += capped

@@ -31,33 +31,50 @@ pub data Award {
   amount: Money,
 }
 
-pub spec fn meets(figures: Figures, bonus_test: BonusTest) -> Bool {
+// Figures as claims work them out, in cents and with no limit on their size.
+pub spec data ExactFigures {
+  qualified_spend: Int,
+  crew_pay: Int,
+  resident_pay: Int,
+  rural_days: Int,
+}
+
+pub spec fn Figures.exact(self) -> ExactFigures {
+  ExactFigures {
+    qualified_spend: @qualified_spend.units,
+    crew_pay: @crew_pay.units,
+    resident_pay: @resident_pay.units,
+    rural_days: @rural_days,
+  }
+}
+
+pub spec fn meets(figures: ExactFigures, bonus_test: BonusTest) -> Bool {
   match bonus_test {
-    :resident_pay_share(share) => figures.crew_pay > 0
-      and figures.resident_pay.units * 10_000 >= figures.crew_pay.units * share.units
+    :resident_pay_share(share) =>
+      figures.crew_pay > 0 and figures.resident_pay * 10_000 >= figures.crew_pay * share.units
     :rural_days(days) => figures.rural_days >= days
   }
 }
 
 // In hundredths of a percent.
-pub spec fn rate_earned(terms: Terms, figures: Figures) -> Int {
+pub spec fn rate_earned(terms: Terms, figures: ExactFigures) -> Int {
   terms.base_rate.units
     + terms.bonuses.sum(bonus => if meets(figures, bonus.test) { bonus.rate.units } else { 0 })
 }
 
 // In cents, before the reservation limits it.
-pub spec fn amount_earned(terms: Terms, figures: Figures) -> Int {
-  if figures.qualified_spend < terms.minimum_spend { return 0 }
-  figures.qualified_spend.units * rate_earned(terms, figures) / 10_000
+pub spec fn amount_earned(terms: Terms, figures: ExactFigures) -> Int {
+  if figures.qualified_spend < terms.minimum_spend.units { return 0 }
+  figures.qualified_spend * rate_earned(terms, figures) / 10_000
 }
 
 // In cents.
-pub spec fn amount_due(terms: Terms, figures: Figures) -> Int {
+pub spec fn amount_due(terms: Terms, figures: ExactFigures) -> Int {
   min(amount_earned(terms, figures), terms.reserved.units)
 }
 
 fn BonusTest.is_met_by(self, figures: Figures) -> Bool {
-  claim result == meets(figures, self)
+  claim result == meets(figures.exact(), self)
 
   match self {
     :resident_pay_share(share) =>
@@ -67,13 +84,13 @@ fn BonusTest.is_met_by(self, figures: Figures) -> Bool {
 }
 
 pub fn decide(terms: Terms, figures: Figures) -> Award {
-  claim result.amount.units == amount_due(terms, figures)
-  claim result.rate.units == rate_earned(terms, figures)
-  claim result.earned.units == amount_earned(terms, figures)
+  claim result.amount.units == amount_due(terms, figures.exact())
+  claim result.rate.units == rate_earned(terms, figures.exact())
+  claim result.earned.units == amount_earned(terms, figures.exact())
   claim result.meets_minimum_spend == (figures.qualified_spend >= terms.minimum_spend)
   claim result.bonuses.size == terms.bonuses.size
   claim every at, bonus in terms.bonuses {
-    result.bonuses[at] == BonusResult { bonus, survives: meets(figures, bonus.test) }
+    result.bonuses[at] == BonusResult { bonus, survives: meets(figures.exact(), bonus.test) }
   }
 
   // The commission never pays more than it set aside, or more than the production spent.

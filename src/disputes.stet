@@ -14,7 +14,7 @@ pub data Dispute {
 }
 
 pub fn award_without(terms: Terms, books: Books, reversed: Reversed) -> Money {
-  claim result.units == award.amount_due(terms, audit.audit(books, terms.pay_cap, reversed).figures)
+  claim result.units == award.amount_due(terms, audit.figures(books, terms.pay_cap, reversed))
   claim result <= terms.reserved
 
   award.decide(terms, audit.audit(books, terms.pay_cap, reversed).figures).amount

@@ -63,3 +63,61 @@ pub spec fn matches(books: Books, case: Case, reversed: Reversed) -> Bool {
     and has_same_people(books, case, reversed)
     and has_same_days(books, case, reversed)
 }
+
+pub proof fn nothing_reversed(case: Case, count: Int, reversed: Reversed) {
+  require 0 <= count <= case.findings.size, reversed.is_empty()
+  claim identical(standing(case, count, reversed), case.findings[..count])
+
+  if count > 0 { nothing_reversed(case, count - 1, reversed) }
+}
+
+proof fn line_agrees(cost: Cost, line: LedgerLine, case: Case, reversed: Reversed) {
+  require has_same_cents(cost, line, case, reversed), has_same_earner(cost, line, case, reversed)
+
+  spec findings = in_force(case, reversed)
+  claim cost.audited.disallowed_cents(reversed) == rules.disallowed_cents(findings, line)
+  claim cost.allowed_cents(reversed) == rules.allowed_cents(findings, line)
+  claim (cost.earned_by(reversed) is not none)
+    == case.people.any(person => rules.is_pay_of(case, findings, line, person.id))
+
+  if cost.earned_by(reversed) is some(at) {
+    prove rules.is_pay_of(case, findings, line, case.people[at].id)
+  }
+}
+
+// Books that match a case add up to what the case does.
+pub proof fn spending_agrees(books: Books, case: Case, reversed: Reversed) {
+  require has_same_costs(books, case, reversed)
+
+  spec findings = in_force(case, reversed)
+  claim books.costs.sum(cost => if cost.is_local { cost.audited.amount.units } else { 0 })
+    == rules.local_spend(case)
+  claim books.costs.sum(cost => if cost.is_local {
+    cost.audited.disallowed_cents(reversed)
+  } else {
+    0
+  }) == rules.disallowed(case, findings)
+
+  claim spending.cents_earned(books.costs, reversed, none) == rules.other_spend(case, findings)
+  claim every at, person in case.people {
+    spending.cents_earned(books.costs, reversed, at) == rules.pay(case, findings, person)
+  }
+
+  prove every at, line in case.ledger {
+    cost = books.costs[at]
+    cost.audited.disallowed_cents(reversed) == rules.disallowed_cents(findings, line)
+      and cost.allowed_cents(reversed) == rules.allowed_cents(findings, line)
+      and (cost.earned_by(reversed) is not none)
+        == case.people.any(person => rules.is_pay_of(case, findings, line, person.id))
+  } by {
+    line_agrees(books.costs[at], line, case, reversed)
+  }
+}
+
+pub proof fn figures_agree(books: Books, case: Case, reversed: Reversed) {
+  require matches(books, case, reversed)
+  claim audit.figures(books, case.award.pay_cap, reversed)
+    == rules.figures(case, in_force(case, reversed))
+
+  spending_agrees(books, case, reversed)
+}

@@ -1,5 +1,6 @@
 // What a valid case comes to, in terms of its own ledger lines, payees and findings. Only claims
 // use this, so it's as slow and plain as it can be. Each rule takes the findings that are in force.
+import ./award { ExactFigures }
 import ./case { Case, Effect, Finding, LedgerLine, Person, ShootingDay }
 import ./money { Money }
 import ./validity
@@ -37,4 +38,65 @@ pub spec fn is_resident(findings: [Finding], person: Person) -> Bool {
 
 pub spec fn is_rural(findings: [Finding], day: ShootingDay) -> Bool {
   day.rural and not any finding in findings { finding.effect == :not_rural(day.date) }
+}
+
+// The amounts below are in cents. A cent counts once, however many findings name it.
+pub spec fn disallowed_cents(findings: [Finding], line: LedgerLine) -> Int {
+  range_list(0, line.amount.units).count(cent => is_disallowed(findings, line, cent))
+}
+
+pub spec fn allowed_cents(findings: [Finding], line: LedgerLine) -> Int {
+  if line.local { line.amount.units - disallowed_cents(findings, line) } else { 0 }
+}
+
+pub spec fn local_spend(case: Case) -> Int {
+  case.ledger.sum(line => if line.local { line.amount.units } else { 0 })
+}
+
+pub spec fn disallowed(case: Case, findings: [Finding]) -> Int {
+  case.ledger.sum(line => if line.local { disallowed_cents(findings, line) } else { 0 })
+}
+
+// All of a person's allowed local pay, before the cap.
+pub spec fn pay(case: Case, findings: [Finding], person: Person) -> Int {
+  case.ledger.sum(line => if is_pay_of(case, findings, line, person.id) {
+    allowed_cents(findings, line)
+  } else {
+    0
+  })
+}
+
+// The allowed local spend that's nobody's pay.
+pub spec fn other_spend(case: Case, findings: [Finding]) -> Int {
+  case.ledger.sum(line => if case.people.any(person => is_pay_of(case, findings, line, person.id)) {
+    0
+  } else {
+    allowed_cents(findings, line)
+  })
+}
+
+// The qualified pay of the people who are `chosen`. The cap applies once, to each one's total.
+pub spec fn capped_pay(case: Case, findings: [Finding], chosen: fn(Person) -> Bool) -> Int {
+  case.people.sum(person => if chosen(person) {
+    min(pay(case, findings, person), case.award.pay_cap.units)
+  } else {
+    0
+  })
+}
+
+pub spec fn figures(case: Case, findings: [Finding]) -> ExactFigures {
+  ExactFigures {
+    qualified_spend: other_spend(case, findings) + capped_pay(case, findings, _ => true),
+    crew_pay: capped_pay(case, findings, person => person.role is :crew),
+    resident_pay: capped_pay(
+      case,
+      findings,
+      person => person.role is :crew and is_resident(findings, person),
+    ),
+    rural_days: case.shooting_days.count(day => is_rural(findings, day)),
+  }
+}
+
+pub spec fn final_award(case: Case, findings: [Finding]) -> Int {
+  award.amount_due(case.award, figures(case, findings))
 }

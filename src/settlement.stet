@@ -7,7 +7,9 @@ import ./case { Case }
 import ./disputes { Dispute }
 import ./findings { Reversed }
 import ./intake
+import ./matching
 import ./money { Money, Percent }
+import ./rules
 import ./validity
 
 pub data Settlement {
@@ -54,6 +56,17 @@ fn capped_people(case: Case, pay: [Money]) -> List<CappedPerson> {
 pub fn settle(case: Case) -> Settlement {
   claim succeeds == validity.is_valid(case)
 
+  // The figures and the award are those of the case's own ledger and findings.
+  claim if succeeds { result.figures.exact() == rules.figures(case, case.findings) }
+  claim if succeeds {
+    result.final_award.units == rules.final_award(case, case.findings)
+  }
+
+  claim if succeeds { result.local_spend.units == rules.local_spend(case) }
+  claim if succeeds {
+    result.disallowed.units == rules.disallowed(case, case.findings)
+  }
+
   claim if succeeds {
     if intake.books(case) returns books {
       audited = audit.audit(books, case.award.pay_cap, Reversed())
@@ -65,12 +78,12 @@ pub fn settle(case: Case) -> Settlement {
   }
 
   claim if succeeds {
-    result.final_award.units == award.amount_due(case.award, result.figures)
+    result.final_award.units == award.amount_due(case.award, result.figures.exact())
   }
 
   claim if succeeds {
-    result.rate.units == award.rate_earned(case.award, result.figures)
-      and result.earned.units == award.amount_earned(case.award, result.figures)
+    result.rate.units == award.rate_earned(case.award, result.figures.exact())
+      and result.earned.units == award.amount_earned(case.award, result.figures.exact())
       and result.meets_minimum_spend == (result.figures.qualified_spend >= case.award.minimum_spend)
   }
 
@@ -107,7 +120,12 @@ pub fn settle(case: Case) -> Settlement {
   terms = case.award
   books = intake.books(case)
   advanced = intake.total_advanced(case)
-  audited = audit.audit(books, terms.pay_cap, Reversed())
+  none_reversed = Reversed()
+  audited = audit.audit(books, terms.pay_cap, none_reversed)
+  proof matching.nothing_reversed(case, case.findings.size, none_reversed)
+  proof matching.spending_agrees(books, case, none_reversed)
+  proof matching.figures_agree(books, case, none_reversed)
+
   decided = award.decide(terms, audited.figures)
   balance = advances.balance(decided.amount, advanced)
   Settlement {
