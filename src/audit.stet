@@ -59,6 +59,7 @@ fn Assertion.holds(self, reversed: Reversed) -> Bool {
 pub fn audit(books: Books, cap: Money, reversed: Reversed) -> Audit {
   claim result.spending == spending.add_up(books.costs, books.people.size, reversed)
   claim result.figures.exact() == figures(books, cap, reversed)
+  claim result.over_cap.units == result.spending.pay.sum(paid => max(paid.units - cap.units, 0))
 
   // Every local cent is disallowed, over a cap or qualified, and only one of those.
   claim result.spending.local_spend

@@ -1,10 +1,12 @@
 // Ranks the disputed findings by what reversing each would be worth. Caps, thresholds and overlaps
 // make that quite unlike a finding's own amount, so the whole award is worked out again for each.
 import ./audit { Books }
-import ./award { Terms }
-import ./case { Finding }
+import ./award
+import ./case { Case, Finding }
 import ./findings { FindingId, Reversed }
+import ./matching
 import ./money { Money, SignedMoney }
+import ./rules
 
 pub data Dispute {
   finding: Text,
@@ -13,14 +15,18 @@ pub data Dispute {
   worth: SignedMoney,  // This is negative if the reversal would lose a bonus.
 }
 
-pub fn award_without(terms: Terms, books: Books, reversed: Reversed) -> Money {
-  claim result.units == award.amount_due(terms, audit.figures(books, terms.pay_cap, reversed))
-  claim result <= terms.reserved
+fn award_without(case: Case, books: Books, reversed: Reversed) -> Money {
+  proved require matching.always_match(books, case)
+  claim result.units == rules.final_award(case, matching.in_force(case, reversed))
+  claim result <= case.award.reserved
 
-  award.decide(terms, audit.audit(books, terms.pay_cap, reversed).figures).amount
+  proof matching.figures_agree(books, case, reversed)
+  award.decide(case.award, audit.audit(books, case.award.pay_cap, reversed).figures).amount
 }
 
 fn disputed(findings: [Finding]) -> List<FindingId> {
+  claim every at, finding in findings { result.has(FindingId(at)) == finding.disputed }
+
   var ids = List<FindingId>()
   for at, finding in findings {
     if finding.disputed { ids.push(FindingId(at)) }
@@ -30,53 +36,71 @@ fn disputed(findings: [Finding]) -> List<FindingId> {
 }
 
 // Some findings only matter together, so this needn't be what their worths add up to.
-pub fn award_if_all_reversed(terms: Terms, books: Books, findings: [Finding]) -> Money {
-  claim result <= terms.reserved
+pub fn award_if_all_reversed(case: Case, books: Books) -> Money {
+  proved require matching.always_match(books, case)
+  claim result.units
+    == rules.final_award(case, case.findings.filter(finding => not finding.disputed))
+  claim result <= case.award.reserved
 
-  award_without(terms, books, Set.of(disputed(findings)))
+  reversed = Set.of(disputed(case.findings))
+  proof matching.disputed_reversed(case, case.findings.size, reversed)
+  award_without(case, books, reversed)
 }
 
-// Whether this is the right entry for the finding at this position.
-pub spec fn Dispute.values(self, terms: Terms, books: Books, finding: Finding, at: Int) -> Bool {
-  @finding == finding.id
-    and @reason == finding.reason
-    and @award_if_reversed == award_without(terms, books, Set.of([FindingId(at)]))
-    and @worth == @award_if_reversed - award_without(terms, books, Reversed())
+// Whether this is the right entry for the finding at this position. Reversing a finding means
+// settling the case as if it had never been made.
+spec fn Dispute.values(self, case: Case, at: Int) -> Bool {
+  0 <= at < case.findings.size
+    and @finding == case.findings[at].id
+    and @reason == case.findings[at].reason
+    and @award_if_reversed.units == rules.final_award(case, case.findings.without(at))
+    and @worth.units == @award_if_reversed.units - rules.final_award(case, case.findings)
+}
+
+// Whether there's a right entry for each disputed finding, and no other.
+pub spec fn are_valued(disputes: [Dispute], case: Case) -> Bool {
+  disputes.size == case.findings.count(finding => finding.disputed)
+    and every at, finding in case.findings {
+      if finding.disputed {
+        any dispute in disputes { dispute.values(case, at) }
+      }
+    }
 }
 
 // Whether the auditor listed the first of these findings before the second.
-pub spec fn is_listed_before(findings: [Finding], first: Str, second: Str) -> Bool {
+spec fn is_listed_before(findings: [Finding], first: Str, second: Str) -> Bool {
   any later in 0..findings.size {
     findings[later].id == second and any earlier in 0..later { findings[earlier].id == first }
   }
 }
 
-pub fn rank(terms: Terms, books: Books, findings: [Finding]) -> List<Dispute> {
-  claim result.size == findings.count(finding => finding.disputed)
-  claim every at, finding in findings {
-    if finding.disputed {
-      any dispute in result { dispute.values(terms, books, finding, at) }
-    }
+// The most valuable is first, and those that are worth the same stay in the auditor's order.
+pub spec fn are_in_order(disputes: [Dispute], findings: [Finding]) -> Bool {
+  every at in 1..disputes.size {
+    above = disputes[at - 1]
+    below = disputes[at]
+    above.worth > below.worth
+      or above.worth == below.worth and is_listed_before(findings, above.finding, below.finding)
   }
+}
 
-  claim every at in 1..result.size { result[at - 1].worth >= result[at].worth }
-
-  // Findings that are worth the same stay in the auditor's order.
-  claim every at in 1..result.size {
-    if result[at - 1].worth == result[at].worth {
-      is_listed_before(findings, result[at - 1].finding, result[at].finding)
-    }
-  }
+pub fn rank(case: Case, books: Books) -> List<Dispute> {
+  proved require matching.always_match(books, case)
+  claim are_valued(result, case)
+  claim are_in_order(result, case.findings)
 
   // No appeal is promised more than was reserved.
-  claim every dispute in result { dispute.award_if_reversed <= terms.reserved }
+  claim every dispute in result { dispute.award_if_reversed <= case.award.reserved }
 
-  final_award = award_without(terms, books, Reversed())
+  findings = case.findings
+  none_reversed = Reversed()
+  proof matching.nothing_reversed(case, findings.size, none_reversed)
+  final_award = award_without(case, books, none_reversed)
   var disputes = List<Dispute>()
   for at, finding in findings {
     invariant every done in 0..at {
       if findings[done].disputed {
-        any dispute in disputes { dispute.values(terms, books, findings[done], done) }
+        any dispute in disputes { dispute.values(case, done) }
       }
     }
 
@@ -91,7 +115,9 @@ pub fn rank(terms: Terms, books: Books, findings: [Finding]) -> List<Dispute> {
     }
 
     if not finding.disputed { continue }
-    award_if_reversed = award_without(terms, books, Set.of([FindingId(at)]))
+    reversed = Set.of([FindingId(at)])
+    proof matching.one_reversed(case, findings.size, reversed, at)
+    award_if_reversed = award_without(case, books, reversed)
     disputes.push(Dispute {
       finding: finding.id,
       reason: finding.reason,

@@ -1,10 +1,8 @@
-import ./case { Case }
 import ./intake
 import ./samples { may, with_findings }
 
 fn worths(case: Case) -> List<(Text, SignedMoney)> {
-  rank(case.award, intake.books(case), case.findings)
-    .map(dispute => (dispute.finding, dispute.worth))
+  rank(case, intake.books(case)).map(dispute => (dispute.finding, dispute.worth))
 }
 
 test "a finding that costs a bonus outranks a larger one that doesn't" {
@@ -16,13 +14,13 @@ test "a finding that isn't disputed isn't ranked, and still counts" {
   var case = with_findings([:not_resident("bo"), :disallow_cost("L6")])
   case.findings[0].disputed = false
   expect worths(case) == [("F2", 48)]
-  expect award_if_all_reversed(case.award, intake.books(case), case.findings) == 240
+  expect award_if_all_reversed(case, intake.books(case)) == 240
 }
 
 test "findings that only matter together are each worth nothing, and keep their order" {
   case = with_findings([:not_rural(may(5)), :not_rural(may(4))])
   expect worths(case) == [("F1", 0), ("F2", 0)]
-  expect award_if_all_reversed(case.award, intake.books(case), case.findings) == 300
+  expect award_if_all_reversed(case, intake.books(case)) == 300
 }
 
 test "a reversal is worth no more than what's left of the reservation" {

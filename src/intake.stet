@@ -279,9 +279,7 @@ fn line_cost(
 
 pub fn books(case: Case) -> Books {
   claim succeeds == validity.has_valid_books(case)
-  claim if succeeds {
-    every reversed: Reversed { matching.matches(result, case, reversed) }
-  }
+  claim if succeeds { matching.always_match(result, case) }
 
   // Every later sum is a part of this one, so none of them can overflow.
   _ = checked_total("ledger", case.ledger.map(line => line.amount))

@@ -64,11 +64,39 @@ pub spec fn matches(books: Books, case: Case, reversed: Reversed) -> Bool {
     and has_same_days(books, case, reversed)
 }
 
+pub spec fn always_match(books: Books, case: Case) -> Bool {
+  every reversed: Reversed { matches(books, case, reversed) }
+}
+
 pub proof fn nothing_reversed(case: Case, count: Int, reversed: Reversed) {
   require 0 <= count <= case.findings.size, reversed.is_empty()
   claim identical(standing(case, count, reversed), case.findings[..count])
 
   if count > 0 { nothing_reversed(case, count - 1, reversed) }
+}
+
+pub proof fn one_reversed(case: Case, count: Int, reversed: Reversed, at: Int) {
+  require 0 <= count <= case.findings.size, 0 <= at
+  require every other in 0..count { reversed.has(FindingId(other)) == (other == at) }
+
+  spec first = case.findings[..count]
+  claim identical(
+    standing(case, count, reversed),
+    if at < count { first.without(at) } else { first },
+  )
+
+  if count > 0 { one_reversed(case, count - 1, reversed, at) }
+}
+
+pub proof fn disputed_reversed(case: Case, count: Int, reversed: Reversed) {
+  require 0 <= count <= case.findings.size
+  require every at, finding in case.findings { reversed.has(FindingId(at)) == finding.disputed }
+  claim identical(
+    standing(case, count, reversed),
+    case.findings[..count].filter(finding => not finding.disputed),
+  )
+
+  if count > 0 { disputed_reversed(case, count - 1, reversed) }
 }
 
 proof fn line_agrees(cost: Cost, line: LedgerLine, case: Case, reversed: Reversed) {

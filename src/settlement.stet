@@ -3,7 +3,7 @@ import json { Json }
 import ./advances
 import ./audit
 import ./award { BonusResult, Figures }
-import ./case { Case }
+import ./case { Case, Person }
 import ./disputes { Dispute }
 import ./findings { Reversed }
 import ./intake
@@ -40,10 +40,34 @@ pub Settlement is Json
 // Someone whose allowed local pay, from all sources, is more than the cap.
 pub data CappedPerson { id: Text, pay: Money, over_cap: Money }
 
+// Whether these are just those of the people who are over the cap, in order, with their amounts.
+pub spec fn are_all_over_cap(capped: [CappedPerson], people: [Person], case: Case) -> Bool {
+  cap = case.award.pay_cap.units
+  over = people.filter(person => rules.pay(case, case.findings, person) > cap)
+  capped.size == over.size and every at, person in over {
+    capped[at].id == person.id
+      and capped[at].pay.units == rules.pay(case, case.findings, person)
+      and capped[at].over_cap.units == capped[at].pay.units - cap
+  }
+}
+
 fn capped_people(case: Case, pay: [Money]) -> List<CappedPerson> {
+  proved require pay.size == case.people.size
+  proved require every at, person in case.people {
+    pay[at].units == rules.pay(case, case.findings, person)
+  }
+
+  claim are_all_over_cap(result, case.people, case)
+  claim result.sum(person => person.over_cap.units)
+    == pay.sum(paid => max(paid.units - case.award.pay_cap.units, 0))
+
   cap = case.award.pay_cap
   var capped = List<CappedPerson>()
   for at, person in case.people {
+    invariant are_all_over_cap(capped, case.people[..at], case)
+    invariant capped.sum(over => over.over_cap.units)
+      == pay[..at].sum(paid => max(paid.units - cap.units, 0))
+
     if pay[at] > cap {
       capped.push(CappedPerson { id: person.id, pay: pay[at], over_cap: pay[at] - cap })
     }
@@ -67,14 +91,16 @@ pub fn settle(case: Case) -> Settlement {
     result.disallowed.units == rules.disallowed(case, case.findings)
   }
 
+  claim if succeeds { disputes.are_valued(result.disputes, case) }
+  claim if succeeds { disputes.are_in_order(result.disputes, case.findings) }
   claim if succeeds {
-    if intake.books(case) returns books {
-      audited = audit.audit(books, case.award.pay_cap, Reversed())
-      result.figures == audited.figures
-        and result.local_spend == audited.spending.local_spend
-        and result.disallowed == audited.spending.disallowed
-        and result.disputes == disputes.rank(case.award, books, case.findings)
-    }
+    result.award_if_all_reversed.units
+      == rules.final_award(case, case.findings.filter(finding => not finding.disputed))
+  }
+
+  claim if succeeds { are_all_over_cap(result.capped_people, case.people, case) }
+  claim if succeeds {
+    result.over_cap == result.capped_people.sum(person => person.over_cap)
   }
 
   claim if succeeds {
@@ -135,8 +161,8 @@ pub fn settle(case: Case) -> Settlement {
     advanced,
     repayment: balance.repayment,
     still_due: balance.still_due,
-    disputes: disputes.rank(terms, books, case.findings),
-    award_if_all_reversed: disputes.award_if_all_reversed(terms, books, case.findings),
+    disputes: disputes.rank(case, books),
+    award_if_all_reversed: disputes.award_if_all_reversed(case, books),
     local_spend: audited.spending.local_spend,
     disallowed: audited.spending.disallowed,
     over_cap: audited.over_cap,
