@@ -14,6 +14,8 @@ pub data Person { is_crew: Bool, residency: Assertion }
 // The production's records, with each finding attached to what it's about.
 pub data Books { people: List<Person>, costs: List<Cost>, rural_days: List<Assertion> }
 
+pub spec fn Books.can_be_added_up(self) -> Bool { spending.can_be_added_up(@costs, @people.size) }
+
 pub data Audit { spending: Spending, over_cap: Money, figures: Figures }
 
 pub spec fn Assertion.is_upheld(self, reversed: Reversed) -> Bool {
@@ -57,7 +59,9 @@ fn Assertion.holds(self, reversed: Reversed) -> Bool {
 }
 
 pub fn audit(books: Books, cap: Money, reversed: Reversed) -> Audit {
-  claim result.spending == spending.add_up(books.costs, books.people.size, reversed)
+  proved require books.can_be_added_up()
+  claim never panics
+  claim result.spending.is_total_of(books.costs, books.people.size, reversed)
   claim result.figures.exact() == figures(books, cap, reversed)
   claim result.over_cap.units == result.spending.pay.sum(paid => max(paid.units - cap.units, 0))
 
@@ -95,6 +99,11 @@ pub fn audit(books: Books, cap: Money, reversed: Reversed) -> Audit {
       if person.residency.holds(reversed) { resident_pay += capped }
     }
   }
+
+  // These steps keep the proof of the figures quick.
+  prove qualified_spend.units == figures(books, cap, reversed).qualified_spend
+  prove crew_pay.units == figures(books, cap, reversed).crew_pay
+  prove resident_pay.units == figures(books, cap, reversed).resident_pay
 
   rural_days = books.rural_days.count(day => day.holds(reversed))
   Audit {

@@ -16,7 +16,7 @@ pub data Dispute {
 }
 
 fn award_without(case: Case, books: Books, reversed: Reversed) -> Money {
-  proved require matching.always_match(books, case)
+  proved require matching.always_match(books, case), books.can_be_added_up()
   claim result.units == rules.final_award(case, matching.in_force(case, reversed))
   claim result <= case.award.reserved
 
@@ -37,7 +37,8 @@ fn disputed(findings: [Finding]) -> List<FindingId> {
 
 // Some findings only matter together, so this needn't be what their worths add up to.
 pub fn award_if_all_reversed(case: Case, books: Books) -> Money {
-  proved require matching.always_match(books, case)
+  proved require matching.always_match(books, case), books.can_be_added_up()
+  claim never panics
   claim result.units
     == rules.final_award(case, case.findings.filter(finding => not finding.disputed))
   claim result <= case.award.reserved
@@ -85,7 +86,8 @@ pub spec fn are_in_order(disputes: [Dispute], findings: [Finding]) -> Bool {
 }
 
 pub fn rank(case: Case, books: Books) -> List<Dispute> {
-  proved require matching.always_match(books, case)
+  proved require matching.always_match(books, case), books.can_be_added_up()
+  claim never panics
   claim are_valued(result, case)
   claim are_in_order(result, case.findings)
 
@@ -104,6 +106,7 @@ pub fn rank(case: Case, books: Books) -> List<Dispute> {
       }
     }
 
+    invariant every dispute in disputes { dispute.worth >= -final_award }
     invariant every dispute in disputes {
       any done in 0..at { findings[done].id == dispute.finding }
     }

@@ -108,6 +108,7 @@ fn checked_total(of: Str, amounts: [Money]) -> Money {
 }
 
 pub fn total_advanced(case: Case) -> Money {
+  claim never panics
   claim succeeds == validity.has_valid_advances(case)
   claim if succeeds { result == case.advances.sum(advance => advance.amount) }
 
@@ -251,7 +252,12 @@ fn line_cost(
   proved require directory.lists(case), are_behind_payees(case, behind_payees)
   proved require filed.fits(case, case.findings), 0 <= at < case.ledger.size
   proved require filed.has_findings(case, case.findings.size), validity.has_valid_findings(case)
+  claim never panics
   claim succeeds == validity.is_valid_line(case, case.ledger[at])
+  claim if succeeds {
+    result.audited.amount == case.ledger[at].amount and result.earner.is_among(case.people.size)
+  }
+
   claim if succeeds {
     every reversed: Reversed {
       matching.has_same_cents(result, case.ledger[at], case, reversed)
@@ -278,8 +284,10 @@ fn line_cost(
 }
 
 pub fn books(case: Case) -> Books {
+  claim never panics
   claim succeeds == validity.has_valid_books(case)
   claim if succeeds { matching.always_match(result, case) }
+  claim if succeeds { result.can_be_added_up() }
 
   // Every later sum is a part of this one, so none of them can overflow.
   _ = checked_total("ledger", case.ledger.map(line => line.amount))
@@ -292,6 +300,9 @@ pub fn books(case: Case) -> Books {
   for at in 0..case.ledger.size {
     invariant every done in 0..at { validity.is_valid_line(case, case.ledger[done]) }
     invariant costs.size == at
+    invariant costs.sum(cost => cost.audited.amount.units)
+      == case.ledger[..at].sum(line => line.amount.units)
+    invariant every cost in costs { cost.earner.is_among(case.people.size) }
     invariant every done in 0..at {
       every reversed: Reversed {
         matching.has_same_cents(costs[done], case.ledger[done], case, reversed)

@@ -57,6 +57,9 @@ spec fn Filed.fits(self, case: Case, done: [Finding]) -> Bool {
     and @payees.size == payee_ids(case).size
     and @people.size == case.people.size
     and @days.size == case.shooting_days.size
+    and (every at, line in case.ledger {
+      every span in @costs[at] { span.end <= line.amount }
+    })
     and every at, payee in @payees { is_owner_in(done, case, payee_ids(case)[at], payee.owner) }
 }
 

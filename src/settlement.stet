@@ -57,6 +57,7 @@ fn capped_people(case: Case, pay: [Money]) -> List<CappedPerson> {
     pay[at].units == rules.pay(case, case.findings, person)
   }
 
+  claim never panics
   claim are_all_over_cap(result, case.people, case)
   claim result.sum(person => person.over_cap.units)
     == pay.sum(paid => max(paid.units - case.award.pay_cap.units, 0))
@@ -78,6 +79,8 @@ fn capped_people(case: Case, pay: [Money]) -> List<CappedPerson> {
 
 // Fails with a `problem.Problem` if the case contradicts itself or leaves the award in doubt.
 pub fn settle(case: Case) -> Settlement {
+  claim never panics
+  claim terminates
   claim succeeds == validity.is_valid(case)
 
   // The figures and the award are those of the case's own ledger and findings.
@@ -120,7 +123,10 @@ pub fn settle(case: Case) -> Settlement {
   }
 
   claim if succeeds {
-    result.bonuses == award.decide(case.award, result.figures).bonuses
+    result.bonuses.size == case.award.bonuses.size and every at, bonus in case.award.bonuses {
+      result.bonuses[at].bonus == bonus
+        and result.bonuses[at].survives == award.meets(result.figures.exact(), bonus.test)
+    }
   }
 
   claim if succeeds {

@@ -46,6 +46,34 @@ pub spec fn cents_earned(costs: [Cost], reversed: Reversed, person: Int?) -> Int
   })
 }
 
+pub spec fn Spending.is_total_of(
+  self,
+  costs: [Cost],
+  people_count: Int,
+  reversed: Reversed,
+) -> Bool {
+  @pay.size == people_count
+    and (every person, pay in @pay { pay.units == cents_earned(costs, reversed, person) })
+    and @other_spend.units == cents_earned(costs, reversed, none)
+    and @local_spend.units
+      == costs.sum(cost => if cost.is_local { cost.audited.amount.units } else { 0 })
+    and @disallowed.units
+      == costs.sum(cost => if cost.is_local { cost.audited.disallowed_cents(reversed) } else { 0 })
+}
+
+pub spec fn Earner.is_among(self, people_count: Int) -> Bool {
+  match self {
+    :nobody => true
+    :declared(person) | :found(person, _) => 0 <= person < people_count
+  }
+}
+
+// Whether the total fits in an amount, and each earner is one of the people.
+pub spec fn can_be_added_up(costs: [Cost], people_count: Int) -> Bool {
+  costs.sum(cost => cost.audited.amount.units) <= Int.max_value()
+    and every cost in costs { cost.earner.is_among(people_count) }
+}
+
 fn Earner.person(self, reversed: Reversed) -> Int? {
   match self {
     :nobody => none
@@ -59,20 +87,20 @@ fn Earner.person(self, reversed: Reversed) -> Int? {
 }
 
 pub fn add_up(costs: [Cost], people_count: Size, reversed: Reversed) -> Spending {
-  claim result.pay.size == people_count
-  claim every person, pay in result.pay { pay.units == cents_earned(costs, reversed, person) }
-  claim result.other_spend.units == cents_earned(costs, reversed, none)
-  claim result.local_spend.units
-    == costs.sum(cost => if cost.is_local { cost.audited.amount.units } else { 0 })
-  claim result.disallowed.units
-    == costs.sum(cost => if cost.is_local { cost.audited.disallowed_cents(reversed) } else { 0 })
+  proved require can_be_added_up(costs, people_count)
+  claim never panics
+  claim result.is_total_of(costs, people_count, reversed)
 
   // No cent is lost, or counted in two places.
   claim result.local_spend == result.disallowed + result.pay.sum() + result.other_spend
 
   var local_spend: Money = 0, disallowed: Money = 0, other_spend: Money = 0
   var pay = List<Money>.filled(people_count, 0)
-  for cost in costs {
+  for at, cost in costs {
+    invariant local_spend.units <= costs[..at].sum(done => done.audited.amount.units)
+    invariant local_spend == disallowed + pay.sum() + other_spend
+    invariant pay.size == people_count
+
     // A cost that isn't local never qualified, so a finding has nothing to remove from it.
     if not cost.is_local { continue }
     removed = cost.audited.disallowed(reversed)
