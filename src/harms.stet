@@ -1,0 +1,90 @@
+// What must never happen, worded from the side of whoever it would hurt. `settle` is proved to
+// follow rules.stet, and these catch a mistake in the rules themselves.
+import ./case { Case, Finding, LedgerLine, Person }
+import ./rules
+import ./validity
+
+// A production isn't charged twice because the auditor said something twice.
+pub proof fn repeating_a_finding_costs_nothing(case: Case, findings: [Finding], repeat: Finding) {
+  require any finding in findings { finding.effect == repeat.effect }
+
+  spec repeated = findings + [repeat]
+  claim rules.final_award(case, repeated) == rules.final_award(case, findings)
+
+  prove every line in case.ledger {
+    rules.disallowed_cents(repeated, line) == rules.disallowed_cents(findings, line)
+  }
+
+  prove every line in case.ledger {
+    every person in case.people {
+      rules.is_pay_of(case, repeated, line, person.id)
+        == rules.is_pay_of(case, findings, line, person.id)
+    }
+  }
+
+  prove every person in case.people {
+    rules.pay(case, repeated, person) == rules.pay(case, findings, person)
+  }
+
+  prove rules.other_spend(case, repeated) == rules.other_spend(case, findings)
+  prove rules.figures(case, repeated) == rules.figures(case, findings)
+}
+
+// The commission never counts one payment for two people.
+pub proof fn no_line_is_two_peoples_pay(case: Case, line: LedgerLine, one: Text, other: Text) {
+  require validity.is_valid(case), validity.is_valid_line(case, line)
+  require rules.is_pay_of(case, case.findings, line, one)
+  require rules.is_pay_of(case, case.findings, line, other)
+  claim one == other
+}
+
+spec fn goes_only_to(case: Case, line: LedgerLine, star: Text) -> Bool {
+  line.payee == star or any company in case.companies {
+    company.id == line.payee and every id in company.people { id == star }
+  }
+}
+
+// However a star's pay is split among them and their own companies, and whatever the lines'
+// `pay_for` says, it never adds more than one cap.
+pub proof fn splitting_pay_gains_nothing(case: Case, at: Int) {
+  require validity.is_valid(case), 0 <= at < case.people.size
+  require every line in case.ledger { goes_only_to(case, line, case.people[at].id) }
+  claim rules.figures(case, case.findings).qualified_spend <= case.award.pay_cap.units
+
+  spec star = case.people[at]
+  prove every line in case.ledger { rules.is_pay_of(case, case.findings, line, star.id) }
+  prove rules.other_spend(case, case.findings) == 0
+  prove every other, person in case.people {
+    if other != at { rules.pay(case, case.findings, person) == 0 }
+  } by {
+    prove every line in case.ledger {
+      not rules.is_pay_of(case, case.findings, line, person.id)
+    } by {
+      if rules.is_pay_of(case, case.findings, line, person.id) {
+        no_line_is_two_peoples_pay(case, line, star.id, person.id)
+      }
+    }
+  }
+
+  sum_differs_at(
+    case.people,
+    at,
+    person => min(rules.pay(case, case.findings, person), case.award.pay_cap.units),
+    _ => 0,
+  )
+}
+
+// The commission pays nothing for a ledger that the auditor threw out.
+pub proof fn disallowed_costs_earn_nothing(case: Case) {
+  require every line in case.ledger {
+    any finding in case.findings {
+      finding.effect == :disallow_cost(line.id) or finding.effect == :disallow_payee(line.payee)
+    }
+  }
+
+  claim rules.final_award(case, case.findings) == 0
+
+  prove every line in case.ledger { rules.allowed_cents(case.findings, line) == 0 }
+  prove every person in case.people { rules.pay(case, case.findings, person) == 0 }
+  prove rules.figures(case, case.findings).qualified_spend == 0
+}
