@@ -1,10 +1,12 @@
 // These tests run the real main on a simulated machine.
 import tasks
 import server/scenarios { CommandResult, run_command }
+import ./random_cases { random_case }
 import ./settlement { Settlement }
 
 const example: [u8] = embed "../examples/salt-road.json"
 const example_report: [u8] = embed "../examples/salt-road.txt"
+const example_json: [u8] = embed "../examples/salt-road.settled.json"
 
 fn example_text() -> Text { example.utf8() else panic("the example is text") }
 
@@ -34,6 +36,22 @@ test "the example is settled" with scenarios {
   })
 }
 
+// Reading the output back as a Settlement wouldn't notice a field that had been renamed.
+test "the JSON keeps its field names" with scenarios {
+  with_tool(() => {
+    expect run_command("case.json --json") == CommandResult { stdout: example_json.utf8_lossy() }
+  })
+}
+
+test "the command prints what the library works out" (seed: u64) with scenarios {
+  case = random_case(seed)
+  with_tool(() => {
+    outcome = run_command("- --json", input: json.encode(case))
+    expect outcome.exit_code == 0 and outcome.stderr == ""
+    expect json.decode_strict<Settlement>(outcome.stdout) == settlement.settle(case)
+  })
+}
+
 test "without --json, it prints a report" with scenarios {
   with_tool(() => {
     expect run_command("case.json") == CommandResult { stdout: example_report.utf8_lossy() }
@@ -45,6 +63,27 @@ test "a bad number or field is refused, with its place" with scenarios {
     expect refusal("164500.50", each("-1", "1.005", "1e30")).contains("ledger[7].amount")
     expect refusal(`"disputed"`, `"disputd"`)
       .contains(`"findings[0]": line 41: disputd isn't allowed here`)
+  })
+}
+
+test "a second list of findings can't replace the first" with scenarios {
+  with_tool(() => {
+    expect refusal(`"vendors":`, `"findings": [], "vendors":`)
+      == "incentive: \"findings\": appears twice\n"
+  })
+}
+
+test "a blank id and a company of nobody are refused" with scenarios {
+  with_tool(() => {
+    expect refusal(`"id": "L4"`, `"id": " "`) == "incentive: \"ledger[3].id\": can't be blank\n"
+    expect refusal(`["ada"]`, "[]") == "incentive: \"companies[0]\": a company needs a person\n"
+  })
+}
+
+test "an id in a refusal can't forge a line or control the terminal" with scenarios {
+  with_tool(() => {
+    expect refusal(`"not_resident": "cleo"`, `"not_resident": "x\n\u001b[2J"`)
+      == `incentive: 'F3' names the person 'x\x0a\x1b[2J', which isn't listed` + "\n"
   })
 }
 

@@ -1,7 +1,8 @@
-import ./samples { sample, with_findings }
+import ./case { Person }
+import ./samples { line, sample, with_findings }
 
 fn has_row(report: Str, row: Str) -> Bool {
-  report.lines().any(line => line.words().list().join(" ") == row)
+  report.lines().any(printed => printed.words().list().join(" ") == row)
 }
 
 test "a clean audit shows what's still due" {
@@ -22,4 +23,37 @@ test "text in a case can't forge a line or control the terminal" {
   case.findings[0].reason = "x\nFinal award 9\n\u{1b}[2J"
   report = text(settlement.settle(case))
   expect not has_row(report, "Final award 9") and not report.contains("\u{1b}")
+}
+
+test "nor can an id or a bonus's name" {
+  forged = "x\nFinal award 9\n\u{1b}[2J"
+  var case = with_findings([:not_resident("bo")])
+  case.people.push(Person { id: forged, role: :cast, resident: false })
+  case.ledger.push(line("L7", forged, 300))
+  case.award.bonuses[0].name = forged
+  case.findings[0].id = forged
+  report = text(settlement.settle(case))
+  expect report.count("Final award 9") == 3
+  expect not has_row(report, "Final award 9") and not report.contains("\u{1b}")
+}
+
+// In the other reports, the award equals what was earned, and no dispute is worth less than
+// nothing.
+test "each amount is in its own row" {
+  var case = with_findings([:disallow_cost("L4")])
+  case.ledger[3].amount = 111
+  case.award.reserved = 270
+  report = text(settlement.settle(case))
+  expect has_row(report, "Reserved 270.00") and has_row(report, "Final award 270.00")
+  expect has_row(report, "Earned at 30% 273.00") and has_row(report, "Still due 20.00")
+  expect has_row(report, "F1 -24.96") and has_row(report, "All together -24.96")
+}
+
+test "everyone over the cap has a row" {
+  var case = sample()
+  case.award.pay_cap = 100
+  report = text(settlement.settle(case))
+  expect has_row(report, "Over the pay cap: ann -150.00")
+  expect has_row(report, "Over the pay cap: bo -10.00")
+  expect report.count("Over the pay cap") == 2
 }
