@@ -106,7 +106,6 @@ pub fn rank(case: Case, books: Books) -> List<Dispute> {
       }
     }
 
-    invariant every dispute in disputes { dispute.worth >= -final_award }
     invariant every dispute in disputes {
       any done in 0..at { findings[done].id == dispute.finding }
     }

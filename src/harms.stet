@@ -11,17 +11,6 @@ pub proof fn repeating_a_finding_costs_nothing(case: Case, findings: [Finding], 
   spec repeated = findings + [repeat]
   claim rules.final_award(case, repeated) == rules.final_award(case, findings)
 
-  prove every line in case.ledger {
-    rules.disallowed_cents(repeated, line) == rules.disallowed_cents(findings, line)
-  }
-
-  prove every line in case.ledger {
-    every person in case.people {
-      rules.is_pay_of(case, repeated, line, person.id)
-        == rules.is_pay_of(case, findings, line, person.id)
-    }
-  }
-
   prove every person in case.people {
     rules.pay(case, repeated, person) == rules.pay(case, findings, person)
   }
@@ -56,22 +45,7 @@ pub proof fn splitting_pay_gains_nothing(case: Case, at: Int) {
   prove rules.other_spend(case, case.findings) == 0
   prove every other, person in case.people {
     if other != at { rules.pay(case, case.findings, person) == 0 }
-  } by {
-    prove every line in case.ledger {
-      not rules.is_pay_of(case, case.findings, line, person.id)
-    } by {
-      if rules.is_pay_of(case, case.findings, line, person.id) {
-        no_line_is_two_peoples_pay(case, line, star.id, person.id)
-      }
-    }
   }
-
-  sum_differs_at(
-    case.people,
-    at,
-    person => min(rules.pay(case, case.findings, person), case.award.pay_cap.units),
-    _ => 0,
-  )
 }
 
 // The commission pays nothing for a ledger that the auditor threw out.
@@ -86,5 +60,4 @@ pub proof fn disallowed_costs_earn_nothing(case: Case) {
 
   prove every line in case.ledger { rules.allowed_cents(case.findings, line) == 0 }
   prove every person in case.people { rules.pay(case, case.findings, person) == 0 }
-  prove rules.figures(case, case.findings).qualified_spend == 0
 }

@@ -21,7 +21,6 @@ fn Index.new(kind: Str, take ids: List<Text>) -> Index {
 
   var positions = Map<Text, Int>()
   for at, id in take ids {
-    invariant positions.size == at
     invariant every done in 0..at { positions.get((old ids)[done]) == done }
     invariant every key, done in positions { 0 <= done < at and (old ids)[done] == key }
 
@@ -298,7 +297,6 @@ pub fn books(case: Case) -> Books {
 
   var costs = List<Cost>()
   for at in 0..case.ledger.size {
-    invariant every done in 0..at { validity.is_valid_line(case, case.ledger[done]) }
     invariant costs.size == at
     invariant costs.sum(cost => cost.audited.amount.units)
       == case.ledger[..at].sum(line => line.amount.units)

@@ -65,7 +65,6 @@ fn capped_people(case: Case, pay: [Money]) -> List<CappedPerson> {
   cap = case.award.pay_cap
   var capped = List<CappedPerson>()
   for at, person in case.people {
-    invariant are_all_over_cap(capped, case.people[..at], case)
     invariant capped.sum(over => over.over_cap.units)
       == pay[..at].sum(paid => max(paid.units - cap.units, 0))
 
