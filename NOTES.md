@@ -15,6 +15,11 @@ SPEC.md is a short brief, and each answer here moves money. The owner should con
    isn't divided by shareholding.
 7. **Can the ledger hold a refund?** No. A negative amount is refused, so a refund has to be netted
    against the cost that it refunds.
+8. **If the auditor finds that a person owns a vendor, can its lines still be someone else's pay?**
+   Yes. A line's `pay_for` wins over the finding, so that line stays outside the owner's cap. No
+   kind of finding can overrule a `pay_for`, short of disallowing the line.
+9. **Is a bonus that's listed twice paid twice?** Yes. A bonus's name is only a label, and each entry
+   is tested and paid by itself.
 
 ## Rules that must always hold
 1. The final award never exceeds the amount reserved.
@@ -26,6 +31,7 @@ SPEC.md is a short brief, and each answer here moves money. The owner should con
    never repays more than it was advanced.
 6. A disputed finding is worth just what the final award would change by if it alone were reversed,
    and the most valuable comes first.
+7. A case is refused only for a reason given here or in README.md. Every other case is settled.
 
 ## Other rules
 - The rates are added up and applied once, and the award is rounded down to a cent.
@@ -42,3 +48,4 @@ SPEC.md is a short brief, and each answer here moves money. The owner should con
   companies and vendors can't share an id.
 - A case is also refused if a part goes past the end of its cost, if findings give a vendor two
   owners, or if `pay_for` names someone who isn't the person paid or one of the company's people.
+- A company may name the same person twice, and they count as one.

@@ -38,8 +38,9 @@ prints
     F5                             0.00  Shot inside the city limits
     All together             109,725.02
 
-Add `--json` for JSON, and give `-` to read standard input. It exits with 1 if the case is refused,
-2 for a wrong command line or a file that can't be read, and 3 if the output can't be written.
+Add `--json` for [JSON](examples/salt-road.settled.json), and give `-` to read standard input. It
+exits with 1 if the case is refused, 2 for a wrong command line or a file that can't be read, and 3
+if the output can't be written.
 
 ## A case
 [examples/salt-road.json](examples/salt-road.json) is a whole one. Amounts and percentages have at
@@ -94,27 +95,52 @@ The ledger is added up again for each disputed finding. With 200,000 lines, 1,00
 about a second, and 10,000 about ten.
 
 ## What's proved
-These hold for every case that is settled.
+These are claims on `settle`, for every `Case`. They're stated in terms of the case's own ledger
+lines, payees and findings, by src/validity.stet, src/rules.stet and the spec functions in
+src/award.stet and src/disputes.stet. The program runs none of those.
 
+- A case is settled exactly when it's valid, and otherwise refused. Valid means that it breaks none
+  of the rules here and in NOTES.md on ids, dates, `pay_for`, parts and owners, and that neither its
+  ledger nor its advances total more than about 92 quadrillion.
+- Settling always ends, and never overflows or panics, unless memory runs out.
 - The final award never exceeds the amount reserved, or the local spend that the audit allowed.
-- The award is the qualified spend at the base rate plus the surviving bonuses, rounded down and
-  limited to the reservation. Below the minimum spend it's nothing.
-- A bonus survives exactly when the audited figures meet its test.
+- A person's allowed local pay is added up, whether it went to them, their company, a vendor that
+  they're found to own or a vendor on their behalf. The cap applies once, to the total. Just those
+  who are over it are listed, with the right amounts.
+- A local cent is removed once if any finding names it, however many do, and otherwise isn't. Every
+  local cent is disallowed, over a cap or qualified, and only one of those.
+- A bonus survives exactly when the audited figures meet its test. A person counts as a resident,
+  and a day as rural, only if the case says so and no finding says otherwise.
+- The rate is the base rate plus the surviving bonuses. What's earned is the qualified spend at that
+  rate, rounded down, or nothing below the minimum spend. The award is that or the reservation,
+  whichever is less.
 - After the repayment or the balance, the production has had exactly its award. It never repays
   more than it was advanced.
+- Each disputed finding is listed once, and is worth what the award would change by without it. The
+  most valuable is first, and equals stay in the auditor's order. The award with all reversed is the
+  award without any disputed finding.
 
-These hold once each payment has been matched to its person, and each finding to what it names.
-That matching, in src/intake.stet, is only tested.
+As a check on the rules themselves, src/harms.stet proves that:
 
-- All of a person's allowed local pay is added up, and the cap applies once, to the total.
-- A local cent is removed once if any finding names it, however many do, and otherwise isn't.
-- Each disputed finding is ranked, most valuable first, by the change in the final award if it alone
-  were reversed.
+- Repeating a finding doesn't change the award. (A repeated part with no `from` is refused.)
+- No ledger line is two people's pay.
+- A ledger that's all paid to one person and their one-person companies qualifies for one cap at
+  most.
+- If every line is disallowed, by its id or its payee, the award is nothing.
+
+The proofs begin at a `Case` and end at a `Settlement`, and take Stet's own library on trust. They
+can't tell whether the case is true: a person who is listed under two ids gets two caps.
 
 ## What's only tested
-- The matching, the order of ties and the award with all disputes reversed are compared with a slow
-  model, on random cases.
-- Which cases are refused, the list of people over the cap, the JSON, the report and the exit codes
-  have example tests.
-- A ledger or advances whose total is over about 92 quadrillion are refused. That no later sum
-  overflows, and that no lookup is out of range, is checked at run time.
+- That the reason given for a refusal is true of the case is tested on randomly spoiled cases. Its
+  wording has example tests.
+- Reading and writing JSON are tested on examples and random cases, and reading on damaged input too.
+- The report and the exit codes have example tests.
+- That the rules say what NOTES.md means is tested on cases worked by hand. Every field of a
+  settlement is also compared with a slow model, on random cases.
+- A script settles a ledger of 200,000 lines. No limit on time or memory is proved.
+
+## What's checked at run time
+A `Case` can't hold a negative amount or number of days, a percentage outside 0 to 100, rates that
+add up to over 100%, a blank id or a company of nobody. JSON that has one is refused as it's read.
+Stet code that tries to build one doesn't compile, or panics.
