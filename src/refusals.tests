@@ -140,7 +140,7 @@ fn spoil(edit rng: Rng, edit case: Case) {
     10 | 11 => case.ledger[line].payee = id
     12 | 13 => case.ledger[line].pay_for = id
     14 => case.ledger[line].pay_for = none
-    15 => for edit finding in case.findings {
+    15 if not case.people.is_empty() => for edit finding in case.findings {
       if edit finding.effect is :owned_by(owned) { owned.person = pick(edit rng, case.people).id }
     }
     else => {
