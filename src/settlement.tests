@@ -28,6 +28,16 @@ test "a company that the auditor traces to a person shares their cap" {
   expect settled.final_award == 240
 }
 
+test "a payment to a company that the auditor traces to a person can't be someone else's pay" {
+  var case = with_findings([:owned_by(Ownership { vendor: "trucks", person: "ann" })])
+  case.findings[0].disputed = each(true, false)
+  case.ledger[5].pay_for = "bo"
+  expect settle(case) fails :pay_for_outsider("L6", "bo")
+
+  case.ledger[5].pay_for = "ann"
+  expect settle(case).final_award == 240
+}
+
 test "an empty ledger earns nothing" { expect settle(with_lines([])).repayment == 250 }
 
 test "the largest amounts don't overflow" {
