@@ -27,14 +27,29 @@ pub proof fn no_line_is_two_peoples_pay(case: Case, line: LedgerLine, one: Text,
   claim one == other
 }
 
+// Whether the payee is the star, or a business that the case or the auditor says is theirs alone.
 spec fn goes_only_to(case: Case, line: LedgerLine, star: Text) -> Bool {
-  line.payee == star or any company in case.companies {
-    company.id == line.payee and every id in company.people { id == star }
+  line.payee == star
+    or (any company in case.companies {
+      company.id == line.payee and every id in company.people { id == star }
+    })
+    or any finding in case.findings {
+      finding.effect is :owned_by(owned) and owned.vendor == line.payee and owned.person == star
+    }
+}
+
+// No label or finding gets a payment out of the cap of someone whom it was paid to, or paid for.
+pub proof fn no_payment_escapes_its_cap(case: Case, at: Int, star: Person) {
+  require validity.is_valid(case), 0 <= at < case.ledger.size, validity.is_person(case, star.id)
+
+  spec line = case.ledger[at]
+  claim if goes_only_to(case, line, star.id) or line.pay_for == star.id {
+    rules.is_pay_of(case, case.findings, line, star.id)
   }
 }
 
-// However a star's pay is split among them and their own companies, and whatever the lines'
-// `pay_for` says, it never adds more than one cap.
+// However a star's pay is split among them and their own companies, listed or found, and whatever
+// the lines' `pay_for` says, it never adds more than one cap.
 pub proof fn splitting_pay_gains_nothing(case: Case, at: Int) {
   require validity.is_valid(case), 0 <= at < case.people.size
   require every line in case.ledger { goes_only_to(case, line, case.people[at].id) }
