@@ -16,8 +16,9 @@ SPEC.md is a short brief, and each answer here moves money. The owner should con
 7. **Can the ledger hold a refund?** No. A negative amount is refused, so a refund has to be netted
    against the cost that it refunds.
 8. **If the auditor finds that a person owns a vendor, can its lines still be someone else's pay?**
-   Yes. A line's `pay_for` wins over the finding, so that line stays outside the owner's cap. No
-   kind of finding can overrule a `pay_for`, short of disallowing the line.
+   No. The case is refused, as it is for a listed company, since choosing either person would take
+   the line out of the other's cap. If the line really is the other's, such as their room at the
+   owner's hotel, list it under a second vendor id.
 9. **Is a bonus that's listed twice paid twice?** Yes. A bonus's name is only a label, and each entry
    is tested and paid by itself.
 
@@ -47,5 +48,6 @@ SPEC.md is a short brief, and each answer here moves money. The owner should con
 - A case is refused if an id or a date is listed twice, or is named but not listed. People,
   companies and vendors can't share an id.
 - A case is also refused if a part goes past the end of its cost, if findings give a vendor two
-  owners, or if `pay_for` names someone who isn't the person paid or one of the company's people.
+  owners, or if `pay_for` names someone who isn't the person paid or one of the company's people,
+  or isn't the owner that a finding gives the vendor.
 - A company may name the same person twice, and they count as one.

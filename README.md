@@ -60,14 +60,15 @@ most two decimal places. A field marked ? may be left out, and an unknown field 
 | `findings` | `id`, `effect`, `disputed`? and `reason`? |
 
 `pay_for` says whose pay a line is. It's needed if the payee is a company of several people. Use it
-too when a vendor, such as a payroll service or a hotel, is paid on someone's behalf.
+too when a vendor, such as a payroll service or a hotel, is paid on someone's behalf. If the auditor
+finds that a person owns the vendor, it can name only them.
 
 | A finding's `effect` | What it says |
 |-|-|
 | `{"disallow_cost": "L3"}` | This ledger line is disallowed. |
 | `{"disallow_part": {"cost": "L7", "from": 80, "amount": 70}}` | So is the part of this one from 80 to 150. `from` is needed only if the line has several such findings. |
 | `{"disallow_payee": "hotel"}` | So is every line with this payee. |
-| `{"owned_by": {"vendor": "hotel", "person": "ada"}}` | This vendor's lines are this person's pay, unless they have a `pay_for`. |
+| `{"owned_by": {"vendor": "hotel", "person": "ada"}}` | This vendor is this person's company, so its lines are their pay. |
 | `{"not_resident": "cleo"}` | This person isn't a resident. |
 | `{"not_rural": "2026-05-06"}` | This shooting day wasn't rural. |
 
@@ -124,8 +125,9 @@ As a check on the rules themselves, src/harms.stet proves that:
 
 - Repeating a finding doesn't change the award. (A repeated part with no `from` is refused.)
 - No ledger line is two people's pay.
-- A ledger that's all paid to one person and their one-person companies qualifies for one cap at
-  most.
+- A payment to a person, to a company that's theirs alone or on their behalf always comes under
+  their cap. That includes a vendor that they're found to own.
+- A ledger that's all paid to one person and such companies qualifies for one cap at most.
 - If every line is disallowed, by its id or its payee, the award is nothing.
 
 The proofs begin at a `Case` and end at a `Settlement`, and take Stet's own library on trust. They

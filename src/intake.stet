@@ -67,11 +67,18 @@ fn people_behind_payees(case: Case, people: Index) -> List<Set<Int>> {
     + List.filled(case.vendors.size, Set<Int>())
 }
 
-fn declared_earner(line: LedgerLine, behind_payee: Set<Int>, people: Index) -> Earner {
+// `owner` is the person whom the auditor found to own the payee, if there is one.
+fn declared_earner(
+  line: LedgerLine,
+  behind_payee: Set<Int>,
+  owner: Earner,
+  people: Index,
+) -> Earner {
   claim succeeds
     == if line.pay_for is some(id) {
       people.positions.get(id) is some(person)
         and (behind_payee.is_empty() or behind_payee.has(person))
+        and (if owner is :found(found, _) { found == person })
     } else {
       behind_payee.size <= 1
     }
@@ -80,7 +87,9 @@ fn declared_earner(line: LedgerLine, behind_payee: Set<Int>, people: Index) -> E
     person = people.find(id, line.id)
 
     // Otherwise one person's pay could be passed off as another's, and escape its cap.
-    if not behind_payee.is_empty() and not behind_payee.has(person) {
+    is_listed_as_anothers = not behind_payee.is_empty() and not behind_payee.has(person)
+    is_found_to_be_anothers = owner is :found(found, _) and found != person
+    if is_listed_as_anothers or is_found_to_be_anothers {
       fail Problem.pay_for_outsider(line.id, id)
     }
 
@@ -274,7 +283,7 @@ fn line_cost(
   PayeeFindings { disallowed_by, owner } = filed.payees[payee]
   spans = filed.costs[at] + disallowed_by.map(finding => whole_cost(finding, line))
   proof behind_payee_decides_validity(case, line, behind_payees[payee])
-  declared = declared_earner(line, behind_payees[payee], directory.people)
+  declared = declared_earner(line, behind_payees[payee], owner, directory.people)
   Cost {
     audited: Audited(line.amount, spans),
     is_local: line.local,

@@ -89,11 +89,14 @@ test "two parts of one cost have to say where they start" {
   expect disallowed([part("L1", 10, 0), part("L1", 10)]) fails :part_not_placed("F2", "L1")
 }
 
-test "a vendor's owner earns its costs, apart from those that are someone else's pay" {
-  ledger = [line("L1", "hotel", 1), line("L2", "hotel", 1, "bo"), line("L3", "trucks", 1)]
+test "a vendor's owner earns its costs, and none can be someone else's pay" {
+  ledger = [line("L1", "hotel", 1), line("L2", "hotel", 1, "cy"), line("L3", "trucks", 1)]
   case = Case { ..with_findings([owned_by("hotel", "cy"), owned_by("hotel", "cy")]), ledger }
   expect books(case).costs.map(cost => cost.earner)
-    == [:found(2, [FindingId(0), FindingId(1)]), :declared(1), :nobody]
+    == [:found(2, [FindingId(0), FindingId(1)]), :declared(2), :nobody]
+
+  relabeled = [line("L2", "hotel", 1, "bo")]
+  expect books(Case { ..case, ledger: relabeled }) fails :pay_for_outsider("L2", "bo")
   expect books(with_findings([owned_by("hotel", "cy"), owned_by("hotel", "bo")])) fails :two_owners(
     "hotel"
   )

@@ -152,6 +152,14 @@ pub fn random_case(seed: u64) -> Case {
     case.findings.push(Finding { id: "{at}", effect, disputed: rng.below(3) > 0, reason: "r{at}" })
   }
 
+  // A vendor that has an owner can't be paid for anyone else.
+  for finding in case.findings {
+    :owned_by(owned) = finding.effect else continue
+    for edit line in case.ledger {
+      if line.payee == owned.vendor and line.pay_for is not none { line.pay_for = owned.person }
+    }
+  }
+
   // The only part of a cost needn't say where it starts.
   all_parts = parts(case)
   for edit finding in case.findings {

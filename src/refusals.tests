@@ -33,7 +33,13 @@ fn line_problems(case: Case, line: LedgerLine) -> List<Problem> {
     + case.companies.filter(company => company.id == line.payee).flat_map(company => company.people)
   if line.pay_for is some(id) {
     found += missing("person", id, people(case), line.id)
-    if behind.size > 0 and not behind.has(id) { found.push(:pay_for_outsider(line.id, id)) }
+    is_found_to_be_anothers = case.findings.any(finding => {
+      finding.effect is :owned_by(owned) and owned.vendor == line.payee and owned.person != id
+    })
+
+    if behind.size > 0 and not behind.has(id) or is_found_to_be_anothers {
+      found.push(:pay_for_outsider(line.id, id))
+    }
   } else if behind.any(id => id != behind[0]) {
     found.push(:pay_not_attributed(line.id))
   }
@@ -172,6 +178,10 @@ test "a case is refused only for something that's wrong with it, and otherwise s
   expect is_judged_rightly(spoiled_case(seed))
 }
 
+fn is_paid_to_vendor(case: Case, cost: Str) -> Bool {
+  case.ledger.any(line => line.id == cost and case.vendors.has(line.payee))
+}
+
 test "the spoiled cases reach every kind of refusal, and some are still settled" {
   var reached = Set<Text>()
   for seed in 0..1000 {
@@ -182,6 +192,7 @@ test "the spoiled cases reach every kind of refusal, and some are still settled"
       some(:duplicate(kind, _)) => "duplicate {kind}"
       some(:unknown(kind, _, _)) => "unknown {kind}"
       some(:pay_not_attributed(_)) => "pay not attributed"
+      some(:pay_for_outsider(cost, _)) if is_paid_to_vendor(case, cost) => "pay for non-owner"
       some(:pay_for_outsider(_, _)) => "pay for outsider"
       some(:part_outside_cost(_, _)) => "part outside cost"
       some(:part_not_placed(_, _)) => "part not placed"
@@ -194,6 +205,6 @@ test "the spoiled cases reach every kind of refusal, and some are still settled"
   expected = listed.flat_map(kind => ["duplicate {kind}", "unknown {kind}"])
     + ["duplicate finding", "duplicate advance", "ledger too large", "advances too large"]
     + ["pay not attributed", "pay for outsider", "part outside cost", "part not placed"]
-    + ["two owners", "settled"]
+    + ["pay for non-owner", "two owners", "settled"]
   expect expected.filter(outcome => not reached.has(outcome)) == []
 }

@@ -59,11 +59,18 @@ pub spec fn is_paid_through(case: Case, payee: Text, person: Text) -> Bool {
   }
 }
 
+pub spec fn has_no_other_owner(findings: [Finding], vendor: Text, person: Text) -> Bool {
+  every finding in findings {
+    if finding.effect is :owned_by(owned) and owned.vendor == vendor { owned.person == person }
+  }
+}
+
 pub spec fn is_valid_line(case: Case, line: LedgerLine) -> Bool {
   if not is_payee(case, line.payee) { return false }
   if line.pay_for is some(id) {
     return is_person(case, id)
       and (is_vendor(case, line.payee) or is_paid_through(case, line.payee, id))
+      and has_no_other_owner(case.findings, line.payee, id)
   }
 
   // Without `pay_for`, the payee can't stand for two people.
