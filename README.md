@@ -75,16 +75,16 @@ finds that a person owns the vendor, it can name only them.
 ## The library
 Build a `Case` (src/case.stet), or read one from JSON, and pass it to `settle`. That returns a
 `Settlement` (src/settlement.stet), or fails with a `Problem` (src/problem.stet). It does no input or
-output. From a module in src/:
+output. Add it to your project with `stet add FOLDER film/incentive`, and import those names from
+incentive.stet:
 
 ```stet
 import json
-import ./case { Case }
-import ./settlement
+import film/incentive { Case }
 
 pub fn advice(case_json: Str) -> Text {
   case = json.decode_strict<Case>(case_json)
-  settled = settlement.settle(case) catch problem { return problem.message() }
+  settled = incentive.settle(case) catch problem { return problem.message() }
   match settled.disputes.first() {
     some(best) if best.worth > 0 => "Appeal {best.finding}, which is worth {best.worth}."
     else => "Accept {settled.final_award}, unless some findings are worth more together."
@@ -140,6 +140,7 @@ can't tell whether the case is true: a person who is listed under two ids gets t
 - The report and the exit codes have example tests.
 - That the rules say what NOTES.md means is tested on cases worked by hand. Every field of a
   settlement is also compared with a slow model, on random cases.
+- A script calls the library from another project.
 - A script settles a ledger of 200,000 lines. No limit on time or memory is proved.
 
 ## What's checked at run time

@@ -1,4 +1,4 @@
-// The library's entry point: `settle` turns a case into its final award.
+// `settle` turns a case into its final award.
 import json { Json }
 import ./advances
 import ./audit

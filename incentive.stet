@@ -1,0 +1,57 @@
+// Turns a film's provisional regional incentive into its final award, after the audit. This is all
+// that other projects see: `settle`, and the types that it takes and returns.
+
+pub module
+
+import ./src/award
+import ./src/case as cases
+import ./src/disputes
+import ./src/money
+import ./src/problem
+import ./src/settlement
+import ./src/validity
+
+pub type Money = money.Money
+pub type SignedMoney = money.SignedMoney
+pub type Percent = money.Percent
+pub type Points = money.Points
+
+// A case and its parts.
+pub type Case = cases.Case
+pub type Id = cases.Id
+pub type Terms = award.Terms
+pub type Bonus = award.Bonus
+pub type BonusTest = award.BonusTest
+pub type DayCount = award.DayCount
+pub type Advance = cases.Advance
+pub type Person = cases.Person
+pub type Role = cases.Role
+pub type Company = cases.Company
+pub type ShootingDay = cases.ShootingDay
+pub type LedgerLine = cases.LedgerLine
+pub type Finding = cases.Finding
+pub type Effect = cases.Effect
+pub type Part = cases.Part
+pub type Ownership = cases.Ownership
+
+// What a case comes to.
+pub type Settlement = settlement.Settlement
+pub type Dispute = disputes.Dispute
+pub type CappedPerson = settlement.CappedPerson
+pub type Figures = award.Figures
+pub type BonusResult = award.BonusResult
+pub type Problem = problem.Problem
+
+// Only claims use this, but a method of `Figures` returns it.
+pub type ExactFigures = award.ExactFigures
+
+// Fails if the case contradicts itself or leaves the award in doubt. What's proved of the answer is
+// in src/settlement.stet.
+pub fn settle(case: Case) -> Settlement fails Problem {
+  claim never panics
+  claim terminates
+  claim succeeds == validity.is_valid(case)
+  claim if succeeds { result == settlement.settle(case) }
+
+  settlement.settle(case)
+}
