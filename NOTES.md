@@ -20,7 +20,14 @@ SPEC.md is a short brief, and each answer here moves money. The owner should con
    the line out of the other's cap. If the line really is the other's, such as their room at the
    owner's hotel, list it under a second vendor id.
 9. **Is a bonus that's listed twice paid twice?** Yes. A bonus's name is only a label, and each entry
-   is tested and paid by itself.
+   is tested and paid by itself. The alternative is to refuse a repeated name.
+10. **Can the auditor overrule the production on whose pay a line is?** Only by `owned_by`, on a
+    vendor. No finding can change a `pay_for` or a listed company's people. So a star's pay escapes
+    their cap if it goes to a shared company under a partner's name, until the case is corrected.
+11. **Should pay that isn't local count in the resident crew test?** It doesn't. So a production
+    can win the bonus by paying its non-resident crew outside the region.
+12. **Are "ann", "Ann" and "ann " one person?** No. Ids are compared exactly, so if all are listed,
+    each has a cap. The alternative is to refuse ids that differ only in capitals or spaces.
 
 ## Rules that must always hold
 1. The final award never exceeds the amount reserved.
@@ -44,7 +51,6 @@ SPEC.md is a short brief, and each answer here moves money. The owner should con
 - Disallowances come before the cap, so disallowing pay that was over the cap costs nothing.
 - A disputed finding counts in the final award. Disputes of equal worth stay in the auditor's order.
 - Disallowing a person as a payee doesn't disallow their company.
-- Ids are compared exactly, so "ann" and "Ann" are two people, each with a cap.
 - A case is refused if an id or a date is listed twice, or is named but not listed. People,
   companies and vendors can't share an id.
 - A case is also refused if a part goes past the end of its cost, if findings give a vendor two

@@ -93,7 +93,9 @@ pub fn advice(case_json: Str) -> Text {
 ```
 
 The ledger is added up again for each disputed finding. With 200,000 lines, 1,000 disputes take
-about a second, and 10,000 about ten.
+about a second, and 10,000 about ten. A finding on a payee or its owner is also copied to each of
+that payee's lines, so don't repeat it for every line: 5,000 repeats on 5,000 lines need 600 MB,
+and 2,000 disputed repeats on 2,000 lines take about ten seconds.
 
 ## What's proved
 These are claims on `settle`, for every `Case`. They're stated in terms of the case's own ledger
@@ -131,7 +133,9 @@ As a check on the rules themselves, src/harms.stet proves that:
 - If every line is disallowed, by its id or its payee, the award is nothing.
 
 The proofs begin at a `Case` and end at a `Settlement`, and take Stet's own library on trust. They
-can't tell whether the case is true: a person who is listed under two ids gets two caps.
+can't tell whether the case is true. A person who is listed under two ids gets two caps, and a bonus
+that's listed twice is paid twice. For a shared company, or a vendor with no known owner, the
+ledger's `pay_for` is believed.
 
 ## What's only tested
 - That the reason given for a refusal is true of the case is tested on randomly spoiled cases. Its
