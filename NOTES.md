@@ -1,31 +1,13 @@
 # Notes
 
 ## Open questions
-SPEC.md is a short brief, and each answer here moves money. The owner should confirm them.
+The owner has answered these in TICKET.md, and the program doesn't follow the answers yet.
 
-1. **How is the resident crew bonus tested?** By pay, not by head count: residents' share of the
-   crew's local pay, after disallowances and caps. Cast are capped, but are outside this test. So
-   restoring a non-resident's pay can lose the bonus, and a dispute can be worth less than nothing.
-2. **How is the rural bonus tested?** By a number of rural shooting days, not a share of them.
-3. **What does a bonus pay on?** All qualified spend, not just residents' pay or rural costs.
-4. **Is the minimum spend tested before or after pay caps?** After. A cent short means no award.
-5. **Do two findings on parts of one cost mean the same cents?** Their amounts can't tell us, so
-   each has to say where its part starts. Otherwise the case is refused.
-6. **Whose pay is a payment to a company with several owners?** The ledger line has to say. It
-   isn't divided by shareholding.
-7. **Can the ledger hold a refund?** No. A negative amount is refused, so a refund has to be netted
-   against the cost that it refunds.
-8. **If the auditor finds that a person owns a vendor, can its lines still be someone else's pay?**
-   No. The case is refused, as it is for a listed company, since choosing either person would take
-   the line out of the other's cap. If the line really is the other's, such as their room at the
-   owner's hotel, list it under a second vendor id.
 9. **Is a bonus that's listed twice paid twice?** Yes. A bonus's name is only a label, and each entry
    is tested and paid by itself. The alternative is to refuse a repeated name.
 10. **Can the auditor overrule the production on whose pay a line is?** Only by `owned_by`, on a
     vendor. No finding can change a `pay_for` or a listed company's people. So a star's pay escapes
     their cap if it goes to a shared company under a partner's name, until the case is corrected.
-11. **Should pay that isn't local count in the resident crew test?** It doesn't. So a production
-    can win the bonus by paying its non-resident crew outside the region.
 12. **Are "ann", "Ann" and "ann " one person?** No. Ids are compared exactly, so if all are listed,
     each has a cap. The alternative is to refuse ids that differ only in capitals or spaces.
 
@@ -42,6 +24,12 @@ SPEC.md is a short brief, and each answer here moves money. The owner should con
 7. A case is refused only for a reason given here or in README.md. Every other case is settled.
 
 ## Other rules
+- The resident crew bonus is tested by pay, not by head count: residents' share of the crew's local
+  pay, after disallowances and caps. Cast are capped, but are outside this test. So restoring a
+  non-resident's pay can lose the bonus, and a dispute can be worth less than nothing.
+- The rural bonus is tested by a number of rural shooting days, not a share of them.
+- A bonus pays on all qualified spend, not just residents' pay or rural costs.
+- The minimum spend is tested after pay caps. A cent short means no award.
 - The rates are added up and applied once, and the award is rounded down to a cent.
 - A figure that equals its threshold meets it.
 - With no crew pay at all, the resident crew test isn't met.
@@ -54,6 +42,14 @@ SPEC.md is a short brief, and each answer here moves money. The owner should con
 - A case is refused if an id or a date is listed twice, or is named but not listed. People,
   companies and vendors can't share an id.
 - A case is also refused if a part goes past the end of its cost, if findings give a vendor two
-  owners, or if `pay_for` names someone who isn't the person paid or one of the company's people,
-  or isn't the owner that a finding gives the vendor.
+  owners, or if `pay_for` names someone who isn't the person paid or one of the company's people.
+- If several findings name parts of one cost, each has to say where its part starts, since their
+  amounts can't tell us whether they mean the same cents. Otherwise the case is refused.
+- A payment to a company of several people has to say whose pay it is. It isn't divided by
+  shareholding.
+- If the auditor finds that a person owns a vendor, a `pay_for` on its lines that names anyone else
+  refuses the case. If the line really is the other's, such as their room at the owner's hotel, list
+  it under a second vendor id.
+- The ledger can't hold a refund. A negative amount is refused, so a refund has to be netted against
+  the cost that it refunds.
 - A company may name the same person twice, and they count as one.

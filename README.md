@@ -5,7 +5,7 @@ final award. It removes the costs that the auditor disallowed, caps each person'
 and their companies, and retests each bonus and the minimum spend. It returns the final award, any
 repayment, and the disputed findings ranked by what reversing each would be worth.
 
-NOTES.md lists the choices made where the spec is silent. Read them before you rely on an award.
+NOTES.md has the rules that apply where the spec is silent. Read them before you rely on an award.
 
 ## The command
 
@@ -62,6 +62,9 @@ most two decimal places. A field marked ? may be left out, and an unknown field 
 `pay_for` says whose pay a line is. It's needed if the payee is a company of several people. Use it
 too when a vendor, such as a payroll service or a hotel, is paid on someone's behalf. If the auditor
 finds that a person owns the vendor, it can name only them.
+
+The resident crew test doesn't see pay that isn't local, since the commission judges only what's
+spent in its region. So paying non-resident crew elsewhere can win the bonus.
 
 | A finding's `effect` | What it says |
 |-|-|
