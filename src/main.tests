@@ -1,6 +1,7 @@
 // These tests run the real main on a simulated machine.
 import tasks
 import server/scenarios { CommandResult, run_command }
+import ./award { Bonus }
 import ./random_cases { random_case }
 import ./settlement { Settlement }
 
@@ -10,15 +11,27 @@ const example_json: [u8] = embed "../examples/salt-road.settled.json"
 
 fn example_text() -> Text { example.utf8() else panic("the example is text") }
 
+fn example_case() -> Case { json.decode_strict<Case>(example) }
+
 fn with_tool(scene: fn()) {
   scenarios.run(main, autostart: false, files: [("case.json", example_text())], scene)
 }
 
-// Runs the example with one change that spoils it, and returns the message.
-fn refusal(original: Str, replacement: Str) -> Text {
-  outcome = run_command("-", input: example_text().replace(original, replacement))
+fn settlement_of(input: Str) -> Settlement {
+  outcome = run_command("- --json", input: input)
+  expect outcome.exit_code == 0 and outcome.stderr == ""
+  json.decode_strict<Settlement>(outcome.stdout)
+}
+
+fn refusal_of(input: Str) -> Text {
+  outcome = run_command("-", input: input)
   expect outcome.exit_code == 1 and outcome.stdout == ""
   outcome.stderr
+}
+
+// Runs the example with one change that spoils it, and returns the message.
+fn refusal(original: Str, replacement: Str) -> Text {
+  refusal_of(example_text().replace(original, replacement))
 }
 
 // These amounts were worked out by hand.
@@ -99,6 +112,22 @@ test "a case that contradicts itself is refused" with scenarios {
       == "incentive: 'F3' names the person 'clio', which isn't listed\n"
     expect refusal(`"from": 0, `, "")
       == "incentive: several findings disallow parts of the cost 'L7', so 'F1' needs a from\n"
+  })
+}
+
+fn with_third_bonus(name: Str) -> Text {
+  var case = example_case()
+  case.award.bonuses.push(Bonus { name, rate: 2.5, test: :rural_days(2) })
+  json.encode(case)
+}
+
+test "a bonus can't be listed twice, though two may share a test" with scenarios {
+  with_tool(() => {
+    expect refusal_of(with_third_bonus("Rural shooting"))
+      == "incentive: the bonus 'Rural shooting' is listed twice\n"
+    expect refusal_of(with_third_bonus("rural  Shooting"))
+      == "incentive: the bonus 'Rural shooting' is listed again as 'rural  Shooting'\n"
+    expect settlement_of(with_third_bonus("County top-up")).final_award == 356_125.12
   })
 }
 
