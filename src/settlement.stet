@@ -136,6 +136,11 @@ pub fn settle(case: Case) -> Settlement {
   claim if succeeds { result.final_award <= case.award.reserved }
   claim if succeeds { result.final_award <= result.local_spend - result.disallowed }
 
+  // It never pays one bonus twice, however its name is typed.
+  claim if succeeds {
+    result.bonuses.all_distinct(tested => validity.plain_spelling(tested.bonus.name))
+  }
+
   // The production ends up with exactly its award, and never gives back more than it got.
   claim if succeeds {
     result.advanced == case.advances.sum(advance => advance.amount)

@@ -3,7 +3,20 @@
 import ./case { Case, Effect, Finding, LedgerLine }
 import ./money { Money }
 
-pub spec fn is_valid(case: Case) -> Bool { has_valid_advances(case) and has_valid_books(case) }
+pub spec fn is_valid(case: Case) -> Bool {
+  lists_each_bonus_once(case) and has_valid_advances(case) and has_valid_books(case)
+}
+
+// Two names are the same if they're equal once spaces are dropped and A to Z are read as a to z.
+pub spec fn plain_spelling(name: Text) -> [u8] {
+  name.bytes
+    .filter(byte => byte != ' ')
+    .map(byte => if byte is 'A'..='Z' { byte + 32 } else { byte })
+}
+
+pub spec fn lists_each_bonus_once(case: Case) -> Bool {
+  case.award.bonuses.all_distinct(bonus => plain_spelling(bonus.name))
+}
 
 pub spec fn has_valid_advances(case: Case) -> Bool {
   case.advances.all_distinct(advance => advance.id)
