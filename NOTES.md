@@ -3,8 +3,6 @@
 ## Open questions
 The owner has answered these in TICKET.md, and the program doesn't follow the answers yet.
 
-9. **Is a bonus that's listed twice paid twice?** Yes. A bonus's name is only a label, and each entry
-   is tested and paid by itself. The alternative is to refuse a repeated name.
 10. **Can the auditor overrule the production on whose pay a line is?** Only by `owned_by`, on a
     vendor. No finding can change a `pay_for` or a listed company's people. So a star's pay escapes
     their cap if it goes to a shared company under a partner's name, until the case is corrected.
@@ -22,6 +20,7 @@ The owner has answered these in TICKET.md, and the program doesn't follow the an
 6. A disputed finding is worth just what the final award would change by if it alone were reversed,
    and the most valuable comes first.
 7. A case is refused only for a reason given here or in README.md. Every other case is settled.
+8. No award comes from a case that lists a bonus twice, under names that README.md calls the same.
 
 ## Other rules
 - The resident crew bonus is tested by pay, not by head count: residents' share of the crew's local

@@ -63,6 +63,10 @@ most two decimal places. A field marked ? may be left out, and an unknown field 
 too when a vendor, such as a payroll service or a hotel, is paid on someone's behalf. If the auditor
 finds that a person owns the vendor, it can name only them.
 
+A case is refused if two bonuses have the same name, though bonuses may share a test. "The same"
+means equal once spaces (U+0020) are dropped and A to Z are read as a to z. Nothing else is matched,
+so names that differ by a hyphen, a tab, a no-break space or as `É` does from `é` are different.
+
 The resident crew test doesn't see pay that isn't local, since the commission judges only what's
 spent in its region. So paying non-resident crew elsewhere can win the bonus.
 
@@ -106,7 +110,7 @@ lines, payees and findings, by src/validity.stet, src/rules.stet and the spec fu
 src/award.stet and src/disputes.stet. The program runs none of those.
 
 - A case is settled exactly when it's valid, and otherwise refused. Valid means that it breaks none
-  of the rules here and in NOTES.md on ids, dates, `pay_for`, parts and owners, and that neither its
+  of the rules here and in NOTES.md on ids, names, dates, `pay_for`, parts and owners, and that neither its
   ledger nor its advances total more than about 92 quadrillion.
 - Settling always ends, and never overflows or panics, unless memory runs out.
 - The final award never exceeds the amount reserved, or the local spend that the audit allowed.
@@ -137,7 +141,7 @@ As a check on the rules themselves, src/harms.stet proves that:
 
 The proofs begin at a `Case` and end at a `Settlement`, and take Stet's own library on trust. They
 can't tell whether the case is true. A person who is listed under two ids gets two caps, and a bonus
-that's listed twice is paid twice. For a shared company, or a vendor with no known owner, the
+that's listed under two different names is paid twice. For a shared company, or a vendor with no known owner, the
 ledger's `pay_for` is believed.
 
 ## What's only tested

@@ -35,6 +35,34 @@ fn Index.find(self, id: Str, named_by: Str) -> Int {
   @positions.get(id) else fail Problem.unknown(@kind, id, named_by)
 }
 
+// Refuses two names that are equal but for their spaces and the capitals A to Z.
+fn check_names_differ(kind: Str, names: [Text]) {
+  claim succeeds == names.all_distinct(name => validity.plain_spelling(name))
+
+  var positions = Map<List<u8>, Int>()
+  for at, name in names {
+    invariant every done in 0..at { positions.get(validity.plain_spelling(names[done])) == done }
+    invariant every key, done in positions {
+      0 <= done < at and validity.plain_spelling(names[done]) == key
+    }
+
+    key = name.bytes.filter(byte => byte != ' ').lower_ascii()
+    if positions.get(key) is some(first) {
+      if names[first] == name { fail Problem.duplicate(kind, name) }
+      fail Problem.respelled(kind, names[first], name)
+    }
+
+    positions[key] = at
+  }
+}
+
+pub fn check_bonuses(case: Case) {
+  claim never panics
+  claim succeeds == validity.lists_each_bonus_once(case)
+
+  check_names_differ("bonus", case.award.bonuses.map(bonus => bonus.name))
+}
+
 type Directory { people: Index, vendors: Index, payees: Index, costs: Index, days: Index }
 
 // People, companies and vendors share one set of ids, in that order, so that a payee is never

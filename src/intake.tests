@@ -1,3 +1,4 @@
+import ./award { Bonus, Terms }
 import ./case { Advance, Company, Effect }
 import ./samples { line, may, sample, with_findings, with_lines }
 
@@ -44,6 +45,21 @@ test "nothing can be listed twice" {
     "advance",
     "A1",
   )
+}
+
+fn with_bonuses(names: [Str]) -> Case {
+  bonuses = names.map(name => Bonus { name, rate: 1, test: :rural_days(1) })
+  Case { ..sample(), award: Terms { ..sample().award, bonuses } }
+}
+
+test "spaces and the capitals A to Z don't make a name different, and all else does" {
+  expect check_bonuses(with_bonuses(["az", "b", " A  Z "])) fails :respelled(
+    "bonus",
+    "az",
+    " A  Z ",
+  )
+  expect check_bonuses(with_bonuses(["", " "])) fails :respelled("bonus", "", " ")
+  check_bonuses(with_bonuses(["az", "a-z", "a\tz", "a\u{a0}z", "é", "É", "@", "`", "[", "\{"]))
 }
 
 test "totals that don't fit are refused" {

@@ -2,6 +2,7 @@
 
 pub type Problem =
   | duplicate(kind: Text, id: Text)
+  | respelled(kind: Text, first: Text, second: Text)
   | unknown(kind: Text, id: Text, named_by: Text)
   | pay_not_attributed(cost: Text)
   | pay_for_outsider(cost: Text, person: Text)
@@ -13,6 +14,7 @@ pub type Problem =
 pub fn Problem.message(self) -> Text {
   match self {
     :duplicate(kind, id) => "the {kind} '{id}' is listed twice"
+    :respelled(kind, first, second) => "the {kind} '{first}' is listed again as '{second}'"
     :unknown(kind, id, named_by) => "'{named_by}' names the {kind} '{id}', which isn't listed"
     :pay_not_attributed(cost) =>
       "the cost '{cost}' was paid to a company of several people, so it needs pay_for"

@@ -1,5 +1,6 @@
 // Spoils random cases, and compares what `settle` refuses with a slow list of all that's wrong.
 import random { Rng }
+import ./award { Bonus, Terms }
 import ./case { Advance, Case, Effect, Finding, Id, LedgerLine, Ownership, Part }
 import ./money { Money }
 import ./problem { Problem }
@@ -9,6 +10,25 @@ import ./settlement { settle }
 
 fn repeats(kind: Str, ids: [Id]) -> List<Problem> {
   ids.filter(id => ids.count(other => other == id) > 1).map(id => Problem.duplicate(kind, id))
+}
+
+// Goes by characters, where the library goes by bytes.
+fn is_same(one: Str, other: Str) -> Bool {
+  one.replace(" ", "").char_list().map(letter => letter.lower_ascii())
+    == other.replace(" ", "").char_list().map(letter => letter.lower_ascii())
+}
+
+fn repeated_names(kind: Str, names: [Text]) -> List<Problem> {
+  var found = List<Problem>()
+  for at, second in names {
+    for first in names[..at].filter(name => is_same(name, second)) {
+      found.push(
+        if first == second { :duplicate(kind, first) } else { :respelled(kind, first, second) }
+      )
+    }
+  }
+
+  found
 }
 
 fn missing(kind: Str, id: Str, listed: [Id], named_by: Str) -> List<Problem> {
@@ -81,6 +101,7 @@ fn problems(case: Case) -> List<Problem> {
     + repeats("shooting day", days(case))
     + repeats("finding", case.findings.map(finding => finding.id))
     + repeats("advance", case.advances.map(advance => advance.id))
+    + repeated_names("bonus", case.award.bonuses.map(bonus => bonus.name))
     + excess("ledger", case.ledger.map(line => line.amount))
     + excess("advances", case.advances.map(advance => advance.amount))
     + case.companies.flat_map(company => {
@@ -124,6 +145,19 @@ fn any_effect(edit rng: Rng, case: Case) -> Effect {
   }
 }
 
+// The name as someone else might type it, which may or may not count as the same.
+fn retyped(edit rng: Rng, name: Str) -> Text {
+  pick(edit rng, [
+    Text(name),
+    name.upper_ascii(),
+    " {name.upper_ascii()} ",
+    name.replace(" ", ""),
+    name.replace(" ", "-"),
+    "{name}\t",
+    "{name}\u{a0}",
+  ])
+}
+
 fn repeat_one<T: Copy>(edit rng: Rng, edit items: List<T>) {
   if not items.is_empty() { items.push(pick(edit rng, items)) }
 }
@@ -132,7 +166,7 @@ fn repeat_one<T: Copy>(edit rng: Rng, edit items: List<T>) {
 fn spoil(edit rng: Rng, edit case: Case) {
   id = any_id(edit rng, case)
   line = rng.below(case.ledger.size)
-  match rng.below(21) {
+  match rng.below(23) {
     0 => repeat_one(edit rng, edit case.people)
     1 => repeat_one(edit rng, edit case.companies)
     2 => repeat_one(edit rng, edit case.shooting_days)
@@ -148,6 +182,11 @@ fn spoil(edit rng: Rng, edit case: Case) {
     14 => case.ledger[line].pay_for = none
     15 if not case.people.is_empty() => for edit finding in case.findings {
       if edit finding.effect is :owned_by(owned) { owned.person = pick(edit rng, case.people).id }
+    }
+    16 | 17 if not case.award.bonuses.is_empty() => {
+      bonus = pick(edit rng, case.award.bonuses)
+      again = Bonus { ..bonus, name: retyped(edit rng, bonus.name), rate: 0 }
+      case.award = Terms { ..case.award, bonuses: case.award.bonuses + [again] }
     }
     else => {
       effect = any_effect(edit rng, case)
@@ -190,6 +229,7 @@ test "the spoiled cases reach every kind of refusal, and some are still settled"
     reached.add(match refusal(case) {
       none => "settled"
       some(:duplicate(kind, _)) => "duplicate {kind}"
+      some(:respelled(kind, _, _)) => "respelled {kind}"
       some(:unknown(kind, _, _)) => "unknown {kind}"
       some(:pay_not_attributed(_)) => "pay not attributed"
       some(:pay_for_outsider(cost, _)) if is_paid_to_vendor(case, cost) => "pay for non-owner"
@@ -205,6 +245,7 @@ test "the spoiled cases reach every kind of refusal, and some are still settled"
   expected = listed.flat_map(kind => ["duplicate {kind}", "unknown {kind}"])
     + ["duplicate finding", "duplicate advance", "ledger too large", "advances too large"]
     + ["pay not attributed", "pay for outsider", "part outside cost", "part not placed"]
+    + ["duplicate bonus", "respelled bonus"]
     + ["pay for non-owner", "two owners", "settled"]
   expect expected.filter(outcome => not reached.has(outcome)) == []
 }

@@ -156,6 +156,7 @@ pub fn settle(case: Case) -> Settlement {
   terms = case.award
   books = intake.books(case)
   advanced = intake.total_advanced(case)
+  intake.check_bonuses(case)
   none_reversed = Reversed()
   audited = audit.audit(books, terms.pay_cap, none_reversed)
   proof matching.nothing_reversed(case, case.findings.size, none_reversed)
