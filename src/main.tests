@@ -2,6 +2,7 @@
 import tasks
 import server/scenarios { CommandResult, run_command }
 import ./award { Bonus }
+import ./case { Person }
 import ./random_cases { random_case }
 import ./settlement { Settlement }
 
@@ -128,6 +129,20 @@ test "a bonus can't be listed twice, though two may share a test" with scenarios
     expect refusal_of(with_third_bonus("rural  Shooting"))
       == "incentive: the bonus 'Rural shooting' is listed again as 'rural  Shooting'\n"
     expect settlement_of(with_third_bonus("County top-up")).final_award == 356_125.12
+  })
+}
+
+test "a payee can't be listed twice, however it's typed" with scenarios {
+  with_tool(() => {
+    var case = example_case()
+    case.people.push(Person { id: "Ada", role: :cast, resident: false })
+    case.ledger[0].payee = "Ada"
+    expect refusal_of(json.encode(case)) == "incentive: the payee 'ada' is listed again as 'Ada'\n"
+    expect refusal(`"vendors": [`, `"vendors": ["a da", `)
+      == "incentive: the payee 'ada' is listed again as 'a da'\n"
+
+    hyphenless = example_text().replace(`"vendors": [`, `"vendors": ["post house", `)
+    expect settlement_of(hyphenless).final_award == 320_512.61
   })
 }
 
