@@ -27,6 +27,14 @@ pub proof fn no_line_is_two_peoples_pay(case: Case, line: LedgerLine, one: Text,
   claim one == other
 }
 
+// Nobody gets a second cap, or gets out of their own, by being listed again with other capitals or
+// spaces, whether as a person, a company or a vendor.
+pub proof fn retyping_an_id_makes_no_new_payee(case: Case, one: Text, other: Text) {
+  require validity.is_valid(case), validity.is_payee(case, one), validity.is_payee(case, other)
+  require validity.plain_spelling(one) == validity.plain_spelling(other)
+  claim one == other
+}
+
 // Whether the payee is the star, or a business that the case or the auditor says is theirs alone.
 spec fn goes_only_to(case: Case, line: LedgerLine, star: Text) -> Bool {
   line.payee == star

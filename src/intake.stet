@@ -8,7 +8,7 @@ import ./money { Money, SignedMoney }
 import ./problem { Problem }
 import ./rules
 import ./spending { Cost, Earner }
-import ./validity
+import ./validity { payee_ids }
 
 part intake_proofs
 

@@ -8,12 +8,6 @@ spec fn Index.lists(self, ids: [Text]) -> Bool {
     and every id, at in @positions { 0 <= at < ids.size and ids[at] == id }
 }
 
-spec fn payee_ids(case: Case) -> [Text] {
-  case.people.map(person => Text(person.id))
-    + case.companies.map(company => Text(company.id))
-    + case.vendors.map(vendor => Text(vendor))
-}
-
 spec fn Directory.lists(self, case: Case) -> Bool {
   @people.lists(case.people.map(person => Text(person.id)))
     and @vendors.lists(case.vendors.map(vendor => Text(vendor)))

@@ -26,6 +26,7 @@ pub spec fn has_valid_advances(case: Case) -> Bool {
 pub spec fn has_valid_books(case: Case) -> Bool {
   case.ledger.sum(line => line.amount.units) <= Int.max_value()
     and lists_each_record_once(case)
+    and spells_each_payee_one_way(case)
     and has_valid_companies(case)
     and has_valid_findings(case)
     and every line in case.ledger { is_valid_line(case, line) }
@@ -45,6 +46,16 @@ pub spec fn is_vendor(case: Case, id: Text) -> Bool {
 
 pub spec fn is_payee(case: Case, id: Text) -> Bool {
   is_person(case, id) or is_company(case, id) or is_vendor(case, id)
+}
+
+pub spec fn payee_ids(case: Case) -> [Text] {
+  case.people.map(person => Text(person.id))
+    + case.companies.map(company => Text(company.id))
+    + case.vendors.map(vendor => Text(vendor))
+}
+
+pub spec fn spells_each_payee_one_way(case: Case) -> Bool {
+  payee_ids(case).all_distinct(id => plain_spelling(id))
 }
 
 pub spec fn lists_each_record_once(case: Case) -> Bool {
