@@ -6,8 +6,6 @@ The owner has answered these in TICKET.md, and the program doesn't follow the an
 10. **Can the auditor overrule the production on whose pay a line is?** Only by `owned_by`, on a
     vendor. No finding can change a `pay_for` or a listed company's people. So a star's pay escapes
     their cap if it goes to a shared company under a partner's name, until the case is corrected.
-12. **Are "ann", "Ann" and "ann " one person?** No. Ids are compared exactly, so if all are listed,
-    each has a cap. The alternative is to refuse ids that differ only in capitals or spaces.
 
 ## Rules that must always hold
 1. The final award never exceeds the amount reserved.
@@ -20,7 +18,8 @@ The owner has answered these in TICKET.md, and the program doesn't follow the an
 6. A disputed finding is worth just what the final award would change by if it alone were reversed,
    and the most valuable comes first.
 7. A case is refused only for a reason given here or in README.md. Every other case is settled.
-8. No award comes from a case that lists a bonus twice, under names that README.md calls the same.
+8. No award comes from a case that lists a bonus or a payee twice, under names or ids that README.md
+   calls the same.
 
 ## Other rules
 - The resident crew bonus is tested by pay, not by head count: residents' share of the crew's local
@@ -38,8 +37,7 @@ The owner has answered these in TICKET.md, and the program doesn't follow the an
 - Disallowances come before the cap, so disallowing pay that was over the cap costs nothing.
 - A disputed finding counts in the final award. Disputes of equal worth stay in the auditor's order.
 - Disallowing a person as a payee doesn't disallow their company.
-- A case is refused if an id or a date is listed twice, or is named but not listed. People,
-  companies and vendors can't share an id.
+- A case is refused if an id or a date is listed twice, or is named but not listed.
 - A case is also refused if a part goes past the end of its cost, if findings give a vendor two
   owners, or if `pay_for` names someone who isn't the person paid or one of the company's people.
 - If several findings name parts of one cost, each has to say where its part starts, since their

@@ -63,9 +63,11 @@ most two decimal places. A field marked ? may be left out, and an unknown field 
 too when a vendor, such as a payroll service or a hotel, is paid on someone's behalf. If the auditor
 finds that a person owns the vendor, it can name only them.
 
-A case is refused if two bonuses have the same name, though bonuses may share a test. "The same"
-means equal once spaces (U+0020) are dropped and A to Z are read as a to z. Nothing else is matched,
-so names that differ by a hyphen, a tab, a no-break space or as `É` does from `é` are different.
+A case is refused if two bonuses have the same name, or if two ids among its people, companies and
+vendors are the same. Bonuses may share a test. "The same" means equal once spaces (U+0020) are
+dropped and A to Z are read as a to z. Nothing else is matched, so names that differ by a hyphen, a
+tab, a no-break space or as `É` does from `é` are different. Other ids, and every mention of an id,
+are compared exactly.
 
 The resident crew test doesn't see pay that isn't local, since the commission judges only what's
 spent in its region. So paying non-resident crew elsewhere can win the bonus.
@@ -140,8 +142,8 @@ As a check on the rules themselves, src/harms.stet proves that:
 - If every line is disallowed, by its id or its payee, the award is nothing.
 
 The proofs begin at a `Case` and end at a `Settlement`, and take Stet's own library on trust. They
-can't tell whether the case is true. A person who is listed under two ids gets two caps, and a bonus
-that's listed under two different names is paid twice. For a shared company, or a vendor with no known owner, the
+can't tell whether the case is true. A person who is listed under two different ids, such as `ada` and
+`ada-b`, gets two caps, and a bonus that's listed under two different names is paid twice. For a shared company, or a vendor with no known owner, the
 ledger's `pay_for` is believed.
 
 ## What's only tested

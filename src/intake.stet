@@ -68,19 +68,25 @@ type Directory { people: Index, vendors: Index, payees: Index, costs: Index, day
 // People, companies and vendors share one set of ids, in that order, so that a payee is never
 // ambiguous.
 fn Directory.new(case: Case) -> Directory {
-  claim succeeds == validity.lists_each_record_once(case)
+  claim succeeds
+    == (validity.lists_each_record_once(case) and validity.spells_each_payee_one_way(case))
   claim if succeeds { result.lists(case) }
 
   people = case.people.map(person => Text(person.id))
   companies = case.companies.map(company => Text(company.id))
   vendors = case.vendors.map(vendor => Text(vendor))
-  Directory {
+  payees = people + companies + vendors
+  directory = Directory {
     people: Index("person", people),
     vendors: Index("vendor", vendors),
-    payees: Index("payee", people + companies + vendors),
+    payees: Index("payee", payees),
     costs: Index("cost", case.ledger.map(line => Text(line.id))),
     days: Index("shooting day", case.shooting_days.map(day => "{day.date}")),
   }
+
+  // Otherwise one person, typed two ways, would get two caps.
+  check_names_differ("payee", payees)
+  directory
 }
 
 // For each payee, the people who are paid through it. A vendor has none.

@@ -62,6 +62,15 @@ test "spaces and the capitals A to Z don't make a name different, and all else d
   check_bonuses(with_bonuses(["az", "a-z", "a\tz", "a\u{a0}z", "é", "É", "@", "`", "[", "\{"]))
 }
 
+test "ids that aren't payees' may differ only in their capitals or spaces" {
+  var case = with_findings([:disallow_cost("l 1"), :not_resident("bo")])
+  case.ledger[1].id = "l 1"
+  case.findings[1].id = "f 1"
+  case.advances[1].id = "a 1"
+  expect books(case).costs.map(cost => cost.audited.disallowed(Set())) == [0, 130, 0, 0, 0, 0]
+  expect total_advanced(case) == 250
+}
+
 test "totals that don't fit are refused" {
   most = Money.units(Int.max_value())
   expect books(with_lines([

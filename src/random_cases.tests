@@ -42,11 +42,12 @@ fn random_terms(edit rng: Rng) -> Terms {
   }
 }
 
-// A case with its people, payees and days, and nothing in its ledger. Some of its ids differ only
-// in their capitals or spaces.
+// A case with its people, payees and days, and nothing in its ledger. Some of its ids only just
+// count as different.
 fn random_production(edit rng: Rng) -> Case {
-  names: List<Id> =
-    some_of(edit rng, ["ann", "Ann", "ann ", "bo", "cy"], pick(edit rng, [0, 1, 2, 2, 3, 3, 4, 5]))
+  names: List<Id> = some_of(edit rng, ["ann", "ann\t", "änn", "Änn", "Bo B"], pick(edit rng, [
+    0, 1, 2, 2, 3, 3, 4, 5,
+  ]))
   Case {
     production: "Random",
     award: random_terms(edit rng),

@@ -1,7 +1,7 @@
 // Spoils random cases, and compares what `settle` refuses with a slow list of all that's wrong.
 import random { Rng }
 import ./award { Bonus, Terms }
-import ./case { Advance, Case, Effect, Finding, Id, LedgerLine, Ownership, Part }
+import ./case { Advance, Case, Company, Effect, Finding, Id, LedgerLine, Ownership, Part, Person }
 import ./money { Money }
 import ./problem { Problem }
 import ./random_cases { parts, payees, pick, random_case }
@@ -96,7 +96,7 @@ fn ownership_problems(case: Case, name: Str, owned: Ownership) -> List<Problem> 
 fn problems(case: Case) -> List<Problem> {
   repeats("person", people(case))
     + repeats("vendor", case.vendors)
-    + repeats("payee", payees(case))
+    + repeated_names("payee", payees(case).map(id => Text(id)))
     + repeats("cost", costs(case))
     + repeats("shooting day", days(case))
     + repeats("finding", case.findings.map(finding => finding.id))
@@ -166,7 +166,7 @@ fn repeat_one<T: Copy>(edit rng: Rng, edit items: List<T>) {
 fn spoil(edit rng: Rng, edit case: Case) {
   id = any_id(edit rng, case)
   line = rng.below(case.ledger.size)
-  match rng.below(23) {
+  match rng.below(28) {
     0 => repeat_one(edit rng, edit case.people)
     1 => repeat_one(edit rng, edit case.companies)
     2 => repeat_one(edit rng, edit case.shooting_days)
@@ -188,6 +188,13 @@ fn spoil(edit rng: Rng, edit case: Case) {
       again = Bonus { ..bonus, name: retyped(edit rng, bonus.name), rate: 0 }
       case.award = Terms { ..case.award, bonuses: case.award.bonuses + [again] }
     }
+    18 => case.people.push(Person { id: retyped(edit rng, id), role: :cast, resident: true })
+    19 => case.companies.push(Company {
+      id: retyped(edit rng, id),
+      people: [any_id(edit rng, case)],
+    })
+    20 => case.vendors.push(retyped(edit rng, id))
+    21 => case.ledger[line].payee = retyped(edit rng, case.ledger[line].payee)
     else => {
       effect = any_effect(edit rng, case)
       at = rng.below(case.findings.size + 1)
@@ -245,7 +252,7 @@ test "the spoiled cases reach every kind of refusal, and some are still settled"
   expected = listed.flat_map(kind => ["duplicate {kind}", "unknown {kind}"])
     + ["duplicate finding", "duplicate advance", "ledger too large", "advances too large"]
     + ["pay not attributed", "pay for outsider", "part outside cost", "part not placed"]
-    + ["duplicate bonus", "respelled bonus"]
+    + ["duplicate bonus", "respelled bonus", "respelled payee"]
     + ["pay for non-owner", "two owners", "settled"]
   expect expected.filter(outcome => not reached.has(outcome)) == []
 }
