@@ -146,6 +146,28 @@ test "a payee can't be listed twice, however it's typed" with scenarios {
   })
 }
 
+test "an owned_by on a company or a person is refused for what that payee is" with scenarios {
+  with_tool(() => {
+    expect refusal(`"vendor": "star-trailers"`, `"vendor": "ada-inc"`)
+      == "incentive: 'F4' names the vendor 'ada-inc', but 'ada-inc' is a company, "
+        + "and owned_by is only for vendors\n"
+    expect refusal(`"vendor": "star-trailers"`, `"vendor": "ben"`)
+      == "incentive: 'F4' names the vendor 'ben', but 'ben' is a person, "
+        + "and owned_by is only for vendors\n"
+    expect refusal(`"vendor": "star-trailers"`, `"vendor": "nobody"`)
+      == "incentive: 'F4' names the vendor 'nobody', which isn't listed\n"
+  })
+}
+
+test "a company or a vendor in a person's place is refused for what it is" with scenarios {
+  with_tool(() => {
+    expect refusal(`"not_resident": "cleo"`, `"not_resident": "ada-inc"`)
+      == "incentive: 'F3' names the person 'ada-inc', but 'ada-inc' is a company\n"
+    expect refusal(`"pay_for": "ada"`, `"pay_for": "stages"`)
+      == "incentive: 'L3' names the person 'stages', but 'stages' is a vendor\n"
+  })
+}
+
 test "a missing file and a wrong command line exit with 2" with scenarios {
   with_tool(() => {
     expect run_command("x")
