@@ -4,6 +4,8 @@ pub type Problem =
   | duplicate(kind: Text, id: Text)
   | respelled(kind: Text, first: Text, second: Text)
   | unknown(kind: Text, id: Text, named_by: Text)
+  | not_a_person(id: Text, listed_as: Text, named_by: Text)
+  | not_a_vendor(id: Text, listed_as: Text, named_by: Text)
   | pay_not_attributed(cost: Text)
   | pay_for_outsider(cost: Text, person: Text)
   | part_outside_cost(finding: Text, cost: Text)
@@ -16,6 +18,10 @@ pub fn Problem.message(self) -> Text {
     :duplicate(kind, id) => "the {kind} '{id}' is listed twice"
     :respelled(kind, first, second) => "the {kind} '{first}' is listed again as '{second}'"
     :unknown(kind, id, named_by) => "'{named_by}' names the {kind} '{id}', which isn't listed"
+    :not_a_person(id, listed_as, named_by) =>
+      "'{named_by}' names the person '{id}', but '{id}' is a {listed_as}"
+    :not_a_vendor(id, listed_as, named_by) =>
+      "'{named_by}' names the vendor '{id}', but '{id}' is a {listed_as}, " + "and owned_by is only for vendors"
     :pay_not_attributed(cost) =>
       "the cost '{cost}' was paid to a company of several people, so it needs pay_for"
     :pay_for_outsider(cost, person) =>

@@ -47,12 +47,27 @@ fn costs(case: Case) -> List<Id> { case.ledger.map(line => line.id) }
 
 fn days(case: Case) -> List<Id> { case.shooting_days.map(day => Id("{day.date}")) }
 
+fn companies(case: Case) -> List<Id> { case.companies.map(company => company.id) }
+
+// An id is called unlisted only if no payee has it. Otherwise the refusal says what it is.
+fn person_problems(case: Case, id: Id, named_by: Str) -> List<Problem> {
+  if companies(case).has(id) { return [:not_a_person(id, "company", named_by)] }
+  if case.vendors.has(id) { return [:not_a_person(id, "vendor", named_by)] }
+  missing("person", id, payees(case), named_by)
+}
+
+fn vendor_problems(case: Case, id: Id, named_by: Str) -> List<Problem> {
+  if companies(case).has(id) { return [:not_a_vendor(id, "company", named_by)] }
+  if people(case).has(id) { return [:not_a_vendor(id, "person", named_by)] }
+  missing("vendor", id, payees(case), named_by)
+}
+
 fn line_problems(case: Case, line: LedgerLine) -> List<Problem> {
   var found = missing("payee", line.payee, payees(case), line.id)
   behind = people(case).filter(id => id == line.payee)
     + case.companies.filter(company => company.id == line.payee).flat_map(company => company.people)
   if line.pay_for is some(id) {
-    found += missing("person", id, people(case), line.id)
+    found += person_problems(case, id, line.id)
     is_found_to_be_anothers = case.findings.any(finding => {
       finding.effect is :owned_by(owned) and owned.vendor == line.payee and owned.person != id
     })
@@ -82,8 +97,7 @@ fn part_problems(case: Case, name: Str, part: Part) -> List<Problem> {
 }
 
 fn ownership_problems(case: Case, name: Str, owned: Ownership) -> List<Problem> {
-  var found = missing("vendor", owned.vendor, case.vendors, name)
-    + missing("person", owned.person, people(case), name)
+  var found = vendor_problems(case, owned.vendor, name) + person_problems(case, owned.person, name)
   for finding in case.findings {
     if finding.effect is :owned_by(other) and other.vendor == owned.vendor and other != owned {
       found.push(:two_owners(owned.vendor))
@@ -105,7 +119,7 @@ fn problems(case: Case) -> List<Problem> {
     + excess("ledger", case.ledger.map(line => line.amount))
     + excess("advances", case.advances.map(advance => advance.amount))
     + case.companies.flat_map(company => {
-      company.people.flat_map(id => missing("person", id, people(case), company.id))
+      company.people.flat_map(id => person_problems(case, id, company.id))
     })
     + case.ledger.flat_map(line => line_problems(case, line))
     + case.findings.flat_map(finding => match finding.effect {
@@ -113,7 +127,7 @@ fn problems(case: Case) -> List<Problem> {
       :disallow_part(part) => part_problems(case, finding.id, part)
       :disallow_payee(id) => missing("payee", id, payees(case), finding.id)
       :owned_by(owned) => ownership_problems(case, finding.id, owned)
-      :not_resident(id) => missing("person", id, people(case), finding.id)
+      :not_resident(id) => person_problems(case, id, finding.id)
       :not_rural(date) => missing("shooting day", "{date}", days(case), finding.id)
     })
 }
@@ -238,6 +252,8 @@ test "the spoiled cases reach every kind of refusal, and some are still settled"
       some(:duplicate(kind, _)) => "duplicate {kind}"
       some(:respelled(kind, _, _)) => "respelled {kind}"
       some(:unknown(kind, _, _)) => "unknown {kind}"
+      some(:not_a_person(_, listed_as, _)) => "{listed_as} as person"
+      some(:not_a_vendor(_, listed_as, _)) => "{listed_as} as vendor"
       some(:pay_not_attributed(_)) => "pay not attributed"
       some(:pay_for_outsider(cost, _)) if is_paid_to_vendor(case, cost) => "pay for non-owner"
       some(:pay_for_outsider(_, _)) => "pay for outsider"
@@ -253,6 +269,7 @@ test "the spoiled cases reach every kind of refusal, and some are still settled"
     + ["duplicate finding", "duplicate advance", "ledger too large", "advances too large"]
     + ["pay not attributed", "pay for outsider", "part outside cost", "part not placed"]
     + ["duplicate bonus", "respelled bonus", "respelled payee"]
+    + ["company as person", "vendor as person", "company as vendor", "person as vendor"]
     + ["pay for non-owner", "two owners", "settled"]
   expect expected.filter(outcome => not reached.has(outcome)) == []
 }
