@@ -38,6 +38,9 @@ The owner has answered these in TICKET.md, and the program doesn't follow the an
 - A disputed finding counts in the final award. Disputes of equal worth stay in the auditor's order.
 - Disallowing a person as a payee doesn't disallow their company.
 - A case is refused if an id or a date is listed twice, or is named but not listed.
+- A payee that's named in the wrong place refuses the case, and the refusal says what kind of payee
+  it is: a company or a vendor where a person belongs, or a person or a company as `owned_by`'s
+  vendor.
 - A case is also refused if a part goes past the end of its cost, if findings give a vendor two
   owners, or if `pay_for` names someone who isn't the person paid or one of the company's people.
 - If several findings name parts of one cost, each has to say where its part starts, since their

@@ -89,15 +89,36 @@ fn Directory.new(case: Case) -> Directory {
   directory
 }
 
+fn Directory.payee_kind(self, id: Str) -> Str? {
+  if @people.positions.has(id) { return "person" }
+  if @vendors.positions.has(id) { return "vendor" }
+  if @payees.positions.has(id) { "company" } else { none }
+}
+
+fn Directory.find_person(self, id: Str, named_by: Str) -> Int {
+  if @people.positions.get(id) is some(person) { return person }
+  kind = @payee_kind(id) else fail Problem.unknown("person", id, named_by)
+  fail Problem.not_a_person(id, kind, named_by)
+}
+
+// Returns the vendor's position among the payees.
+fn Directory.find_vendor(self, id: Str, named_by: Str) -> Int {
+  if @vendors.positions.has(id) { return @payees.find(id, named_by) }
+  kind = @payee_kind(id) else fail Problem.unknown("vendor", id, named_by)
+  fail Problem.not_a_vendor(id, kind, named_by)
+}
+
 // For each payee, the people who are paid through it. A vendor has none.
-fn people_behind_payees(case: Case, people: Index) -> List<Set<Int>> {
+fn people_behind_payees(case: Case, directory: Directory) -> List<Set<Int>> {
   proved require validity.lists_each_record_once(case)
-  proved require people.lists(case.people.map(person => Text(person.id)))
+  proved require directory.people.lists(case.people.map(person => Text(person.id)))
   claim succeeds == validity.has_valid_companies(case)
   claim if succeeds { are_behind_payees(case, result) }
 
   List.filled_by(case.people.size, person => Set.of([person]))
-    + case.companies.map(company => Set.of(company.people.map(id => people.find(id, company.id))))
+    + case.companies.map(
+      company => Set.of(company.people.map(id => directory.find_person(id, company.id)))
+    )
     + List.filled(case.vendors.size, Set<Int>())
 }
 
@@ -106,11 +127,11 @@ fn declared_earner(
   line: LedgerLine,
   behind_payee: Set<Int>,
   owner: Earner,
-  people: Index,
+  directory: Directory,
 ) -> Earner {
   claim succeeds
     == if line.pay_for is some(id) {
-      people.positions.get(id) is some(person)
+      directory.people.positions.get(id) is some(person)
         and (behind_payee.is_empty() or behind_payee.has(person))
         and (if owner is :found(found, _) { found == person })
     } else {
@@ -118,7 +139,7 @@ fn declared_earner(
     }
 
   if line.pay_for is some(id) {
-    person = people.find(id, line.id)
+    person = directory.find_person(id, line.id)
 
     // Otherwise one person's pay could be passed off as another's, and escape its cap.
     is_listed_as_anothers = not behind_payee.is_empty() and not behind_payee.has(person)
@@ -244,13 +265,12 @@ fn Filed.add(edit self, case: Case, directory: Directory, at: Int) {
     }
     :disallow_payee(id) => @payees[directory.payees.find(id, name)].disallowed_by.push(finding)
     :owned_by(Ownership { vendor, person }) => {
-      _ = directory.vendors.find(vendor, name)
-      edit payee = @payees[directory.payees.find(vendor, name)]
-      if not payee.add_owner(finding, directory.people.find(person, name)) {
+      edit payee = @payees[directory.find_vendor(vendor, name)]
+      if not payee.add_owner(finding, directory.find_person(person, name)) {
         fail Problem.two_owners(vendor)
       }
     }
-    :not_resident(id) => @people[directory.people.find(id, name)].push(finding)
+    :not_resident(id) => @people[directory.find_person(id, name)].push(finding)
     :not_rural(date) => @days[directory.days.find("{date}", name)].push(finding)
   }
 }
@@ -317,7 +337,7 @@ fn line_cost(
   PayeeFindings { disallowed_by, owner } = filed.payees[payee]
   spans = filed.costs[at] + disallowed_by.map(finding => whole_cost(finding, line))
   proof behind_payee_decides_validity(case, line, behind_payees[payee])
-  declared = declared_earner(line, behind_payees[payee], owner, directory.people)
+  declared = declared_earner(line, behind_payees[payee], owner, directory)
   Cost {
     audited: Audited(line.amount, spans),
     is_local: line.local,
@@ -335,7 +355,7 @@ pub fn books(case: Case) -> Books {
   _ = checked_total("ledger", case.ledger.map(line => line.amount))
 
   directory = Directory(case)
-  behind_payees = people_behind_payees(case, directory.people)
+  behind_payees = people_behind_payees(case, directory)
   filed = file_findings(case, directory)
 
   var costs = List<Cost>()

@@ -28,7 +28,7 @@ test "a misspelled id is refused" {
   expect books(Case {
     ..sample(),
     companies: [Company { id: "x", people: ["hotel"] }],
-  }) fails :unknown("person", "hotel", "x")
+  }) fails :not_a_person("hotel", "vendor", "x")
 }
 
 test "nothing can be listed twice" {
@@ -141,7 +141,8 @@ test "a finding needs an id of its own, and has to be about something in the cas
     "di",
     "F1",
   )
-  expect disallowed([owned_by("ann-ltd", "bo")]) fails :unknown("vendor", "ann-ltd", "F1")
+  expect disallowed([owned_by("di", "bo")]) fails :unknown("vendor", "di", "F1")
+  expect disallowed([owned_by("ann-ltd", "bo")]) fails :not_a_vendor("ann-ltd", "company", "F1")
   expect disallowed([:not_rural(may(6))]) fails :unknown("shooting day", "2026-05-06", "F1")
 
   case = with_findings([:not_resident("bo")])

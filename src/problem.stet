@@ -21,7 +21,8 @@ pub fn Problem.message(self) -> Text {
     :not_a_person(id, listed_as, named_by) =>
       "'{named_by}' names the person '{id}', but '{id}' is a {listed_as}"
     :not_a_vendor(id, listed_as, named_by) =>
-      "'{named_by}' names the vendor '{id}', but '{id}' is a {listed_as}, " + "and owned_by is only for vendors"
+      "'{named_by}' names the vendor '{id}', but '{id}' is a {listed_as}, "
+        + "and owned_by is only for vendors"
     :pay_not_attributed(cost) =>
       "the cost '{cost}' was paid to a company of several people, so it needs pay_for"
     :pay_for_outsider(cost, person) =>
