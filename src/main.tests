@@ -3,6 +3,7 @@ import tasks
 import server/scenarios { CommandResult, run_command }
 import ./award { Bonus }
 import ./case { Person }
+import ./money { SignedMoney }
 import ./random_cases { random_case }
 import ./settlement { Settlement }
 
@@ -45,8 +46,7 @@ test "the example is settled" with scenarios {
     expect settled.figures.qualified_spend == 1_424_500.50
     expect settled.final_award == 320_512.61 and settled.repayment == 39_487.39
     expect settled.award_if_all_reversed == 430_237.63
-    expect settled.disputes.map(dispute => (dispute.finding, dispute.worth))
-      == [("F3", 71_225.02), ("F1", 18_000), ("F4", 13_500), ("F5", 0)]
+    expect worths(settled) == [("F3", 71_225.02), ("F1", 18_000), ("F4", 13_500), ("F5", 0)]
   })
 }
 
@@ -165,6 +165,68 @@ test "a company or a vendor in a person's place is refused for what it is" with 
       == "incentive: 'F3' names the person 'ada-inc', but 'ada-inc' is a company\n"
     expect refusal(`"pay_for": "ada"`, `"pay_for": "stages"`)
       == "incentive: 'L3' names the person 'stages', but 'stages' is a vendor\n"
+  })
+}
+
+// Adds a disputed finding after all the others.
+fn with_pay_of(input: Str, id: Str, cost: Str, person: Str) -> Text {
+  effect = `{"pay_of": {"cost": "` + cost + `", "person": "` + person + `"}}`
+  input.replace(
+    "\n  ]\n}",
+    `, {"id": "` + id + `", "disputed": true, "effect": ` + effect + "}\n  ]\n}",
+  )
+}
+
+// Ada's fee goes to a company that she shares with Ben, under his name.
+fn with_fee_under_bens_name() -> Text {
+  example_text()
+    .replace(`"companies": [`, `"companies": [{"id": "duo", "people": ["ada", "ben"]}, `)
+    .replace(`"payee": "ada-inc"`, `"payee": "duo", "pay_for": "ben"`)
+}
+
+fn worths(settled: Settlement) -> List<(Text, SignedMoney)> {
+  settled.disputes.map(dispute => (dispute.finding, dispute.worth))
+}
+
+test "the auditor can put pay that's under a partner's name back under its cap" with scenarios {
+  with_tool(() => {
+    expect settlement_of(with_fee_under_bens_name()).final_award == 419_237.63
+
+    settled = settlement_of(with_pay_of(with_fee_under_bens_name(), "F7", "L2", "ada"))
+    expect settled.final_award == 320_512.61 and settled.award_if_all_reversed == 441_237.63
+    expect worths(settled)
+      == [("F7", 98_725.02), ("F3", 71_225.02), ("F1", 18_000), ("F4", 13_500), ("F5", 0)]
+  })
+}
+
+test "the auditor can say whose pay a line is twice, but can't give it to two people"
+    with scenarios {
+  with_tool(() => {
+    once = with_pay_of(with_fee_under_bens_name(), "F7", "L2", "ada")
+    twice = settlement_of(with_pay_of(once, "F8", "L2", "ada"))
+    expect twice.final_award == 320_512.61
+    expect worths(twice).last_items(2) == [("F7", 0), ("F8", 0)]
+    expect refusal_of(with_pay_of(once, "F8", "L2", "dev"))
+      == "incentive: the findings make the cost 'L2' the pay of two different people\n"
+  })
+}
+
+test "pay that the auditor gives to someone else leaves its payee's" with scenarios {
+  with_tool(() => {
+    settled = settlement_of(with_pay_of(example_text(), "F7", "L6", "ada"))
+    expect settled.capped_people.map(person => (person.id, person.pay)) == [("ada", 530_000)]
+    expect settled.figures.resident_pay == 110_000 and settled.figures.crew_pay == 200_000
+    expect settled.bonuses[0].survives and settled.final_award == 353_237.63
+    expect worths(settled).last_items(1) == [("F7", -32_725.02)]
+  })
+}
+
+test "a finding on a line beats one on its vendor" with scenarios {
+  with_tool(() => {
+    settled = settlement_of(with_pay_of(example_text(), "F7", "L9", "ben"))
+    expect settled.figures.resident_pay == 170_000 and settled.figures.crew_pay == 400_000
+    expect settled.final_award == 334_012.61
+    expect worths(settled).has(("F4", 0)) and worths(settled).has(("F7", -13_500))
   })
 }
 
