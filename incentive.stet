@@ -33,6 +33,7 @@ pub type Finding = cases.Finding
 pub type Effect = cases.Effect
 pub type Part = cases.Part
 pub type Ownership = cases.Ownership
+pub type Attribution = cases.Attribution
 
 // What a case comes to.
 pub type Settlement = settlement.Settlement

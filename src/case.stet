@@ -47,6 +47,7 @@ pub type Effect =
   | disallow_part(Part)  // Some of one ledger line.
   | disallow_payee(Id)   // Every ledger line that has this payee.
   | owned_by(Ownership)  // A vendor is really a person's company, so it comes under their cap.
+  | pay_of(Attribution)  // A ledger line is this person's pay, whatever else says whose it is.
   | not_resident(Id)
   | not_rural(time.Date)
 
@@ -55,3 +56,5 @@ pub type Effect =
 pub data Part { cost: Id, amount: Money, from: Money? = none }
 
 pub data Ownership { vendor: Id, person: Id }
+
+pub data Attribution { cost: Id, person: Id }

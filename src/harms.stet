@@ -46,21 +46,64 @@ spec fn goes_only_to(case: Case, line: LedgerLine, star: Text) -> Bool {
     }
 }
 
-// No label or finding gets a payment out of the cap of someone whom it was paid to, or paid for.
+spec fn is_found_to_be_theirs(case: Case, line: LedgerLine, star: Text) -> Bool {
+  any finding in case.findings {
+    finding.effect is :pay_of(said) and said.cost == line.id and said.person == star
+  }
+}
+
+spec fn is_found_to_be_anothers(case: Case, line: LedgerLine, star: Text) -> Bool {
+  any finding in case.findings {
+    finding.effect is :pay_of(said) and said.cost == line.id and said.person != star
+  }
+}
+
+// If the auditor says whose pay a line is, nothing else in the case can make it anyone else's.
+pub proof fn the_auditor_has_the_last_word(case: Case, line: LedgerLine, star: Text, person: Text) {
+  require validity.is_valid(case), is_found_to_be_theirs(case, line, star)
+  claim rules.is_pay_of(case, case.findings, line, person) == (person == star)
+}
+
+// Saying whose pay a line is neither removes nor restores a cent, and moves no other line.
+pub proof fn attribution_changes_nothing_else(
+  case: Case,
+  findings: [Finding],
+  added: Finding,
+  line: LedgerLine,
+  person: Text,
+) {
+  require added.effect is :pay_of(_)
+
+  spec more = findings + [added]
+  claim rules.allowed_cents(more, line) == rules.allowed_cents(findings, line)
+  claim if added.effect is :pay_of(said) and said.cost != line.id {
+    rules.is_pay_of(case, more, line, person) == rules.is_pay_of(case, findings, line, person)
+  }
+}
+
+// Only a finding that it's someone else's pay gets a payment out of the cap of someone whom it was
+// paid to, or paid for.
 pub proof fn no_payment_escapes_its_cap(case: Case, at: Int, star: Person) {
   require validity.is_valid(case), 0 <= at < case.ledger.size, validity.is_person(case, star.id)
 
   spec line = case.ledger[at]
   claim if goes_only_to(case, line, star.id) or line.pay_for == star.id {
     rules.is_pay_of(case, case.findings, line, star.id)
+      or is_found_to_be_anothers(case, line, star.id)
   }
 }
 
-// However a star's pay is split among them and their own companies, listed or found, and whatever
-// the lines' `pay_for` says, it never adds more than one cap.
+// However a star's pay is split among them, their own companies, listed or found, and other lines
+// that the auditor finds to be theirs, and whatever `pay_for` says, it never adds more than one
+// cap.
 pub proof fn splitting_pay_gains_nothing(case: Case, at: Int) {
   require validity.is_valid(case), 0 <= at < case.people.size
-  require every line in case.ledger { goes_only_to(case, line, case.people[at].id) }
+  require every line in case.ledger {
+    id = case.people[at].id
+    is_found_to_be_theirs(case, line, id)
+      or goes_only_to(case, line, id) and not is_found_to_be_anothers(case, line, id)
+  }
+
   claim rules.figures(case, case.findings).qualified_spend <= case.award.pay_cap.units
 
   spec star = case.people[at]

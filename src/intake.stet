@@ -270,6 +270,7 @@ fn Filed.add(edit self, case: Case, directory: Directory, at: Int) {
         fail Problem.two_owners(vendor)
       }
     }
+    :pay_of(_) => {}
     :not_resident(id) => @people[directory.find_person(id, name)].push(finding)
     :not_rural(date) => @days[directory.days.find("{date}", name)].push(finding)
   }

@@ -13,11 +13,15 @@ fn names_cent(effect: Effect, line: LedgerLine, cent: Int) -> Bool {
     :disallow_payee(id) => id == line.payee
     :disallow_part(part) =>
       part.cost == line.id and 0 <= cent - (part.from else Money(0)).units < part.amount.units
-    :owned_by(_) | :not_resident(_) | :not_rural(_) => false
+    :owned_by(_) | :pay_of(_) | :not_resident(_) | :not_rural(_) => false
   }
 }
 
 fn whose_pay(case: Case, line: LedgerLine) -> Text? {
+  for finding in case.findings {
+    if finding.effect is :pay_of(said) and said.cost == line.id { return said.person }
+  }
+
   if line.pay_for is some(id) { return id }
   if case.people.any(person => person.id == line.payee) { return line.payee }
   for company in case.companies {
@@ -183,6 +187,14 @@ test "repeating every finding and reordering the records doesn't change the awar
   expect settle(reordered).final_award == settle(case).final_award
 }
 
+// Whether a `pay_of` takes one of the chosen lines from someone else.
+fn overrules(case: Case, is_chosen: fn(LedgerLine) -> Bool) -> Bool {
+  unsaid = without(case, finding => finding.effect is :pay_of(_))
+  case.ledger.any(line => {
+    is_chosen(line) and whose_pay(unsaid, line) is some(id) and whose_pay(case, line) != id
+  })
+}
+
 test "the random cases reach every kind of outcome" {
   cases = List.filled_by(300, seed => random_case(u64(seed)))
   expect cases.any(case => case.people.is_empty())
@@ -191,6 +203,11 @@ test "the random cases reach every kind of outcome" {
     case => Set.of(case.findings.filter_map(finding => {
       if finding.effect is :owned_by(owned) { Text(owned.person) } else { none }
     })).size > 1
+  )
+
+  expect cases.any(case => overrules(case, line => line.pay_for is not none))
+  expect cases.any(
+    case => overrules(case, line => line.pay_for is none and case.vendors.has(line.payee))
   )
 
   outcomes = cases.map(case => settle(case))

@@ -11,6 +11,7 @@ pub type Problem =
   | part_outside_cost(finding: Text, cost: Text)
   | part_not_placed(finding: Text, cost: Text)
   | two_owners(vendor: Text)
+  | two_earners(cost: Text)
   | total_too_large(of: Text)
 
 pub fn Problem.message(self) -> Text {
@@ -32,6 +33,7 @@ pub fn Problem.message(self) -> Text {
     :part_not_placed(finding, cost) =>
       "several findings disallow parts of the cost '{cost}', so '{finding}' needs a from"
     :two_owners(vendor) => "the findings give the vendor '{vendor}' two different owners"
+    :two_earners(cost) => "the findings make the cost '{cost}' the pay of two different people"
     :total_too_large(of) => "the total of the {of} is too large to work with"
   }
 }

@@ -2,7 +2,7 @@
 // people are paid in several ways, and figures land on their thresholds.
 import random { Rng }
 import ./award { Bonus, Figures, Terms }
-import ./case { Advance, Case, Company, Effect, Finding, Id, LedgerLine }
+import ./case { Advance, Attribution, Case, Company, Effect, Finding, Id, LedgerLine }
 import ./case { Ownership, Part, Person, ShootingDay }
 import ./money { Money, Percent }
 import ./samples { may }
@@ -104,14 +104,23 @@ fn random_ownership(edit rng: Rng, case: Case) -> Ownership {
   Ownership { vendor, person: pick(edit rng, case.people).id }
 }
 
+fn random_attribution(edit rng: Rng, case: Case, cost: Id) -> Attribution {
+  for finding in case.findings {
+    if finding.effect is :pay_of(said) and said.cost == cost { return said }
+  }
+
+  Attribution { cost, person: pick(edit rng, case.people).id }
+}
+
 fn random_effect(edit rng: Rng, case: Case) -> Effect {
   line = pick(edit rng, case.ledger.first_items(4))  // With so few, findings often overlap.
-  match rng.below(10) {
+  match rng.below(12) {
     0 => :disallow_cost(line.id)
     1 => :disallow_payee(if rng.below(3) > 0 { line.payee } else { pick(edit rng, payees(case)) })
     2 | 3 if not case.people.is_empty() => :owned_by(random_ownership(edit rng, case))
     4 if not case.people.is_empty() => :not_resident(pick(edit rng, case.people).id)
     5 if not case.shooting_days.is_empty() => :not_rural(pick(edit rng, case.shooting_days).date)
+    6 | 7 if not case.people.is_empty() => :pay_of(random_attribution(edit rng, case, line.id))
     else => {
       from = cents_below(edit rng, line.amount.units + 1)
       amount = cents_below(edit rng, (line.amount - from).units + 1)
@@ -148,7 +157,7 @@ pub fn random_case(seed: u64) -> Case {
   var rng = random.new(seed)
   var case = random_production(edit rng)
   for at in 0..1 + rng.below(12) { case.ledger.push(random_line(edit rng, case, "{at}")) }
-  for at in 0..rng.below(9) {
+  for at in 0..rng.below(11) {
     effect = random_effect(edit rng, case)
     case.findings.push(Finding { id: "{at}", effect, disputed: rng.below(3) > 0, reason: "r{at}" })
   }

@@ -1,7 +1,8 @@
 // Spoils random cases, and compares what `settle` refuses with a slow list of all that's wrong.
 import random { Rng }
 import ./award { Bonus, Terms }
-import ./case { Advance, Case, Company, Effect, Finding, Id, LedgerLine, Ownership, Part, Person }
+import ./case { Advance, Attribution, Case, Company, Effect, Finding, Id, LedgerLine }
+import ./case { Ownership, Part, Person }
 import ./money { Money }
 import ./problem { Problem }
 import ./random_cases { parts, payees, pick, random_case }
@@ -107,6 +108,18 @@ fn ownership_problems(case: Case, name: Str, owned: Ownership) -> List<Problem> 
   found
 }
 
+fn attribution_problems(case: Case, name: Str, said: Attribution) -> List<Problem> {
+  var found =
+    missing("cost", said.cost, costs(case), name) + person_problems(case, said.person, name)
+  for finding in case.findings {
+    if finding.effect is :pay_of(other) and other.cost == said.cost and other != said {
+      found.push(:two_earners(said.cost))
+    }
+  }
+
+  found
+}
+
 fn problems(case: Case) -> List<Problem> {
   repeats("person", people(case))
     + repeats("vendor", case.vendors)
@@ -127,6 +140,7 @@ fn problems(case: Case) -> List<Problem> {
       :disallow_part(part) => part_problems(case, finding.id, part)
       :disallow_payee(id) => missing("payee", id, payees(case), finding.id)
       :owned_by(owned) => ownership_problems(case, finding.id, owned)
+      :pay_of(said) => attribution_problems(case, finding.id, said)
       :not_resident(id) => person_problems(case, id, finding.id)
       :not_rural(date) => missing("shooting day", "{date}", days(case), finding.id)
     })
@@ -144,13 +158,14 @@ fn any_amount(edit rng: Rng) -> Money {
 }
 
 fn any_effect(edit rng: Rng, case: Case) -> Effect {
-  match rng.below(8) {
+  match rng.below(10) {
     0 => :disallow_cost(any_id(edit rng, case))
     1 => :disallow_payee(any_id(edit rng, case))
     2 => :not_resident(any_id(edit rng, case))
     3 => :not_rural(may(1 + rng.below(4)))
     4 => :owned_by(Ownership { vendor: any_id(edit rng, case), person: any_id(edit rng, case) })
     5 => :owned_by(Ownership { vendor: case.vendors[0], person: any_id(edit rng, case) })
+    6 | 7 => :pay_of(Attribution { cost: "{rng.below(4)}", person: any_id(edit rng, case) })
     else => :disallow_part(Part {
       cost: "{rng.below(3)}",
       amount: any_amount(edit rng),
@@ -180,7 +195,7 @@ fn repeat_one<T: Copy>(edit rng: Rng, edit items: List<T>) {
 fn spoil(edit rng: Rng, edit case: Case) {
   id = any_id(edit rng, case)
   line = rng.below(case.ledger.size)
-  match rng.below(28) {
+  match rng.below(30) {
     0 => repeat_one(edit rng, edit case.people)
     1 => repeat_one(edit rng, edit case.companies)
     2 => repeat_one(edit rng, edit case.shooting_days)
@@ -209,6 +224,9 @@ fn spoil(edit rng: Rng, edit case: Case) {
     })
     20 => case.vendors.push(retyped(edit rng, id))
     21 => case.ledger[line].payee = retyped(edit rng, case.ledger[line].payee)
+    22 if not case.people.is_empty() => for edit finding in case.findings {
+      if edit finding.effect is :pay_of(said) { said.person = pick(edit rng, case.people).id }
+    }
     else => {
       effect = any_effect(edit rng, case)
       at = rng.below(case.findings.size + 1)
@@ -260,6 +278,7 @@ test "the spoiled cases reach every kind of refusal, and some are still settled"
       some(:part_outside_cost(_, _)) => "part outside cost"
       some(:part_not_placed(_, _)) => "part not placed"
       some(:two_owners(_)) => "two owners"
+      some(:two_earners(_)) => "two earners"
       some(:total_too_large(of)) => "{of} too large"
     })
   }
@@ -270,6 +289,6 @@ test "the spoiled cases reach every kind of refusal, and some are still settled"
     + ["pay not attributed", "pay for outsider", "part outside cost", "part not placed"]
     + ["duplicate bonus", "respelled bonus", "respelled payee"]
     + ["company as person", "vendor as person", "company as vendor", "person as vendor"]
-    + ["pay for non-owner", "two owners", "settled"]
+    + ["pay for non-owner", "two owners", "two earners", "settled"]
   expect expected.filter(outcome => not reached.has(outcome)) == []
 }

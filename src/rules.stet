@@ -12,7 +12,7 @@ pub spec fn names_cent(effect: Effect, line: LedgerLine, cent: Int) -> Bool {
     :disallow_payee(id) => id == line.payee
     :disallow_part(part) =>
       part.cost == line.id and 0 <= cent - (part.from else Money(0)).units < part.amount.units
-    :owned_by(_) | :not_resident(_) | :not_rural(_) => false
+    :owned_by(_) | :pay_of(_) | :not_resident(_) | :not_rural(_) => false
   }
 }
 
@@ -26,8 +26,14 @@ pub spec fn owns(findings: [Finding], person: Text, vendor: Text) -> Bool {
   }
 }
 
-// Every way in which a line can be a person's pay.
+// Every way in which a line can be a person's pay. A finding on the line itself beats the rest.
 pub spec fn is_pay_of(case: Case, findings: [Finding], line: LedgerLine, person: Text) -> Bool {
+  if any finding in findings { finding.effect is :pay_of(said) and said.cost == line.id } {
+    return any finding in findings {
+      finding.effect is :pay_of(said) and said.cost == line.id and said.person == person
+    }
+  }
+
   if line.pay_for is some(id) { return id == person }
   validity.is_paid_through(case, line.payee, person) or owns(findings, person, line.payee)
 }

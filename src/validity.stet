@@ -109,6 +109,7 @@ pub spec fn has_valid_findings(case: Case) -> Bool {
   case.findings.all_distinct(finding => finding.id)
     and (every finding in case.findings { is_valid_effect(case, finding.effect) })
     and owners_agree(case.findings)
+    and attributions_agree(case.findings)
     and parts_are_placed(case.findings)
 }
 
@@ -122,6 +123,8 @@ pub spec fn is_valid_effect(case: Case, effect: Effect) -> Bool {
     }
     :disallow_payee(id) => is_payee(case, id)
     :owned_by(owned) => is_vendor(case, owned.vendor) and is_person(case, owned.person)
+    :pay_of(said) => is_person(case, said.person)
+      and any line in case.ledger { line.id == said.cost }
     :not_resident(id) => is_person(case, id)
     :not_rural(date) => any day in case.shooting_days { day.date == date }
   }
@@ -131,6 +134,16 @@ pub spec fn owners_agree(findings: [Finding]) -> Bool {
   every one in findings {
     every other in findings {
       if one.effect is :owned_by(a) and other.effect is :owned_by(b) and a.vendor == b.vendor {
+        a.person == b.person
+      }
+    }
+  }
+}
+
+pub spec fn attributions_agree(findings: [Finding]) -> Bool {
+  every one in findings {
+    every other in findings {
+      if one.effect is :pay_of(a) and other.effect is :pay_of(b) and a.cost == b.cost {
         a.person == b.person
       }
     }
