@@ -1,11 +1,7 @@
 # Notes
 
 ## Open questions
-The owner has answered these in TICKET.md, and the program doesn't follow the answers yet.
-
-10. **Can the auditor overrule the production on whose pay a line is?** Only by `owned_by`, on a
-    vendor. No finding can change a `pay_for` or a listed company's people. So a star's pay escapes
-    their cap if it goes to a shared company under a partner's name, until the case is corrected.
+There are none.
 
 ## Rules that must always hold
 1. The final award never exceeds the amount reserved.
@@ -20,6 +16,8 @@ The owner has answered these in TICKET.md, and the program doesn't follow the an
 7. A case is refused only for a reason given here or in README.md. Every other case is settled.
 8. No award comes from a case that lists a bonus or a payee twice, under names or ids that README.md
    calls the same.
+9. Each ledger line is at most one person's pay. If the auditor says whose, it's theirs, and their
+   cap applies once. Only that finding takes a payment out of the cap that it's otherwise under.
 
 ## Other rules
 - The resident crew bonus is tested by pay, not by head count: residents' share of the crew's local

@@ -78,8 +78,16 @@ spent in its region. So paying non-resident crew elsewhere can win the bonus.
 | `{"disallow_part": {"cost": "L7", "from": 80, "amount": 70}}` | So is the part of this one from 80 to 150. `from` is needed only if the line has several such findings. |
 | `{"disallow_payee": "hotel"}` | So is every line with this payee. |
 | `{"owned_by": {"vendor": "hotel", "person": "ada"}}` | This vendor is this person's company, so its lines are their pay. |
+| `{"pay_of": {"cost": "L2", "person": "ada"}}` | All of this ledger line is this person's pay, and nobody else's. |
 | `{"not_resident": "cleo"}` | This person isn't a resident. |
 | `{"not_rural": "2026-05-06"}` | This shooting day wasn't rural. |
+
+`pay_of` can give any line to any listed person, for the cap and the resident crew test. It beats
+the line's payee, its `pay_for` and an `owned_by` on its vendor, and if it's reversed, they decide
+again. It changes nothing else: `disallow_payee` still goes by the payee, a line that isn't local
+still counts for nothing, and a missing or wrong `pay_for` is still refused. It may be repeated, but
+a case is refused if two of these findings give one line to different people, even if one is
+disputed.
 
 ## The library
 Build a `Case` (src/case.stet), or read one from JSON, and pass it to `settle`. That returns a
@@ -112,17 +120,19 @@ lines, payees and findings, by src/validity.stet, src/rules.stet and the spec fu
 src/award.stet and src/disputes.stet. The program runs none of those.
 
 - A case is settled exactly when it's valid, and otherwise refused. Valid means that it breaks none
-  of the rules here and in NOTES.md on ids, names, dates, `pay_for`, parts and owners, and that neither its
-  ledger nor its advances total more than about 92 quadrillion.
+  of the rules here and in NOTES.md on ids, names, dates, `pay_for`, `pay_of`, parts and owners, and
+  that neither its ledger nor its advances total more than about 92 quadrillion.
 - Settling always ends, and never overflows or panics, unless memory runs out.
 - The final award never exceeds the amount reserved, or the local spend that the audit allowed.
 - A person's allowed local pay is added up, whether it went to them, their company, a vendor that
-  they're found to own or a vendor on their behalf. The cap applies once, to the total. Just those
-  who are over it are listed, with the right amounts.
+  they're found to own or a vendor on their behalf. A line that a `pay_of` names is the pay of that
+  finding's person instead. The cap applies once, to the total. Just those who are over it are
+  listed, with the right amounts.
 - A local cent is removed once if any finding names it, however many do, and otherwise isn't. Every
   local cent is disallowed, over a cap or qualified, and only one of those.
 - A bonus survives exactly when the audited figures meet its test. A person counts as a resident,
   and a day as rural, only if the case says so and no finding says otherwise.
+- No settlement has two bonuses with the same name.
 - The rate is the base rate plus the surviving bonuses. What's earned is the qualified spend at that
   rate, rounded down, or nothing below the minimum spend. The award is that or the reservation,
   whichever is less.
@@ -136,15 +146,20 @@ As a check on the rules themselves, src/harms.stet proves that:
 
 - Repeating a finding doesn't change the award. (A repeated part with no `from` is refused.)
 - No ledger line is two people's pay.
-- A payment to a person, to a company that's theirs alone or on their behalf always comes under
-  their cap. That includes a vendor that they're found to own.
-- A ledger that's all paid to one person and such companies qualifies for one cap at most.
+- If a `pay_of` says whose pay a line is, it's theirs and nobody else's. That finding changes no
+  line's allowed amount, and no other line's person.
+- No settled case has two people, companies or vendors whose ids are the same.
+- A payment to a person, to a company that's theirs alone or on their behalf comes under their cap,
+  unless a `pay_of` gives it to someone else. That includes a vendor that they're found to own.
+- A ledger qualifies for one cap at most if each line is given to one person by a `pay_of`, or else
+  has no `pay_of` and is paid to that person or such a company.
 - If every line is disallowed, by its id or its payee, the award is nothing.
 
 The proofs begin at a `Case` and end at a `Settlement`, and take Stet's own library on trust. They
-can't tell whether the case is true. A person who is listed under two different ids, such as `ada` and
-`ada-b`, gets two caps, and a bonus that's listed under two different names is paid twice. For a shared company, or a vendor with no known owner, the
-ledger's `pay_for` is believed.
+can't tell whether the case is true. A person who is listed under two different ids, such as `ada`
+and `ada-b`, gets two caps, and a bonus that's listed under two different names is paid twice. For a
+shared company, or a vendor with no known owner, the ledger's `pay_for` is believed unless a
+`pay_of` says otherwise.
 
 ## What's only tested
 - That the reason given for a refusal is true of the case is tested on randomly spoiled cases. Its

@@ -1,6 +1,6 @@
 // Checks a case, and turns it into books. Whatever would make the award a guess is refused.
 import ./audit { Assertion, Books }
-import ./case { Case, Finding, LedgerLine, Ownership, Part }
+import ./case { Attribution, Case, Finding, LedgerLine, Ownership, Part }
 import ./disallowance { Audited, Span }
 import ./findings { FindingId, Reversed }
 import ./matching
@@ -185,6 +185,7 @@ data PayeeFindings { disallowed_by: List<FindingId> = [], owner: Earner = :nobod
 // The findings, sorted by what they're about. Each list is in the order of the case's own.
 data Filed {
   costs: List<List<Span>>,
+  attributed: List<Earner>,  // For each cost.
   payees: List<PayeeFindings>,
   people: List<List<FindingId>>,
   days: List<List<FindingId>>,
@@ -221,13 +222,13 @@ fn check_parts_are_placed(findings: [Finding]) {
   }
 }
 
-// Returns false if another finding gave the vendor a different owner.
-fn PayeeFindings.add_owner(edit self, finding: FindingId, person: Int) -> Bool {
-  if edit @owner is :found(owner, owner_findings) {
-    if owner != person { return false }
-    owner_findings.push(finding)
+// Returns false if another finding named a different person.
+fn add_finding(edit earner: Earner, finding: FindingId, person: Int) -> Bool {
+  if edit earner is :found(found, by_findings) {
+    if found != person { return false }
+    by_findings.push(finding)
   } else {
-    @owner = :found(person, [finding])
+    earner = :found(person, [finding])
   }
 
   true
@@ -241,12 +242,14 @@ fn Filed.add(edit self, case: Case, directory: Directory, at: Int) {
   claim if fails {
     not validity.is_valid_effect(case, case.findings[at].effect)
       or not validity.owners_agree(case.findings)
+      or not validity.attributions_agree(case.findings)
   }
 
   claim if succeeds { @fits(case, case.findings[..at + 1]) }
   claim if succeeds { @has_costs(case, at + 1) }
   claim if succeeds { @has_payees(case, at + 1) }
   claim if succeeds { @has_owners(case, at + 1) }
+  claim if succeeds { @has_attributions(case, at + 1) }
   claim if succeeds { @has_people(case, at + 1) }
   claim if succeeds { @has_days(case, at + 1) }
 
@@ -266,11 +269,16 @@ fn Filed.add(edit self, case: Case, directory: Directory, at: Int) {
     :disallow_payee(id) => @payees[directory.payees.find(id, name)].disallowed_by.push(finding)
     :owned_by(Ownership { vendor, person }) => {
       edit payee = @payees[directory.find_vendor(vendor, name)]
-      if not payee.add_owner(finding, directory.find_person(person, name)) {
+      if not add_finding(edit payee.owner, finding, directory.find_person(person, name)) {
         fail Problem.two_owners(vendor)
       }
     }
-    :pay_of(_) => {}
+    :pay_of(Attribution { cost, person }) => {
+      edit attributed = @attributed[directory.costs.find(cost, name)]
+      if not add_finding(edit attributed, finding, directory.find_person(person, name)) {
+        fail Problem.two_earners(cost)
+      }
+    }
     :not_resident(id) => @people[directory.find_person(id, name)].push(finding)
     :not_rural(date) => @days[directory.days.find("{date}", name)].push(finding)
   }
@@ -287,6 +295,7 @@ fn file_findings(case: Case, directory: Directory) -> Filed {
 
   var filed = Filed {
     costs: List.filled(case.ledger.size, List<Span>()),
+    attributed: List.filled(case.ledger.size, Earner.nobody),
     payees: List.filled(directory.payees.positions.size, PayeeFindings {}),
     people: List.filled(case.people.size, List<FindingId>()),
     days: List.filled(case.shooting_days.size, List<FindingId>()),
@@ -318,7 +327,7 @@ fn line_cost(
   claim never panics
   claim succeeds == validity.is_valid_line(case, case.ledger[at])
   claim if succeeds {
-    result.audited.amount == case.ledger[at].amount and result.earner.is_among(case.people.size)
+    result.audited.amount == case.ledger[at].amount and result.has_earners_among(case.people.size)
   }
 
   claim if succeeds {
@@ -343,6 +352,7 @@ fn line_cost(
     audited: Audited(line.amount, spans),
     is_local: line.local,
     earner: if declared is :nobody { owner } else { declared },
+    attributed: if filed.attributed[at] is :nobody { none } else { Box.of(filed.attributed[at]) },
   }
 }
 
@@ -364,7 +374,7 @@ pub fn books(case: Case) -> Books {
     invariant costs.size == at
     invariant costs.sum(cost => cost.audited.amount.units)
       == case.ledger[..at].sum(line => line.amount.units)
-    invariant every cost in costs { cost.earner.is_among(case.people.size) }
+    invariant every cost in costs { cost.has_earners_among(case.people.size) }
     invariant every done in 0..at {
       every reversed: Reversed {
         matching.has_same_cents(costs[done], case.ledger[done], case, reversed)

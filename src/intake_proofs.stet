@@ -45,15 +45,33 @@ spec fn is_owner_in(findings: [Finding], case: Case, payee: Text, owner: Earner)
   }
 }
 
-// Whether this has a place for each of the case's records, and the owners that `done` gives.
+// Whether `attributed` is the person whose pay these findings say the cost is, if they name one.
+spec fn is_attributed_in(findings: [Finding], case: Case, cost: Text, attributed: Earner) -> Bool {
+  if attributed is :found(person, _) {
+    0 <= person < case.people.size
+      and (any finding in findings { finding.effect is :pay_of(said) and said.cost == cost })
+      and every finding in findings {
+        if finding.effect is :pay_of(said) and said.cost == cost {
+          said.person == case.people[person].id
+        }
+      }
+  } else {
+    attributed is :nobody
+      and every finding in findings { not (finding.effect is :pay_of(said) and said.cost == cost) }
+  }
+}
+
+// Whether this has a place for each of the case's records, and the earners that `done` gives.
 spec fn Filed.fits(self, case: Case, done: [Finding]) -> Bool {
   @costs.size == case.ledger.size
+    and @attributed.size == case.ledger.size
     and @payees.size == payee_ids(case).size
     and @people.size == case.people.size
     and @days.size == case.shooting_days.size
     and (every at, line in case.ledger {
       every span in @costs[at] { span.end <= line.amount }
     })
+    and (every at, line in case.ledger { is_attributed_in(done, case, line.id, @attributed[at]) })
     and every at, payee in @payees { is_owner_in(done, case, payee_ids(case)[at], payee.owner) }
 }
 
@@ -104,6 +122,17 @@ spec fn Filed.has_owners(self, case: Case, count: Int) -> Bool {
   }
 }
 
+spec fn Filed.has_attributions(self, case: Case, count: Int) -> Bool {
+  @attributed.size == case.ledger.size and every at, line in case.ledger {
+    every reversed: Reversed {
+      (@attributed[at] is :found(_, ids) and stands(ids, reversed))
+        == any finding in matching.standing(case, count, reversed) {
+          finding.effect is :pay_of(said) and said.cost == line.id
+        }
+    }
+  }
+}
+
 spec fn Filed.has_people(self, case: Case, count: Int) -> Bool {
   @people.size == case.people.size and every at, person in case.people {
     every reversed: Reversed {
@@ -129,6 +158,7 @@ spec fn Filed.has_findings(self, case: Case, count: Int) -> Bool {
   @has_costs(case, count)
     and @has_payees(case, count)
     and @has_owners(case, count)
+    and @has_attributions(case, count)
     and @has_people(case, count)
     and @has_days(case, count)
 }

@@ -1,4 +1,4 @@
-import ./case { Ownership }
+import ./case { Attribution, Effect, Ownership }
 import ./samples { line, may, sample, with_findings, with_lines }
 
 test "a clean audit leaves the bonuses, and the rest of the award is due" {
@@ -36,6 +36,54 @@ test "a payment to a company that the auditor traces to a person can't be someon
 
   case.ledger[5].pay_for = "ann"
   expect settle(case).final_award == 240
+}
+
+fn pay_of(cost: Str, person: Str) -> Effect { :pay_of(Attribution { cost, person }) }
+
+test "a line that's nobody's pay can be found to be someone's, until that's reversed" {
+  settled = settle(with_findings([pay_of("L5", "cy")]))
+  expect settled.capped_people.last() == CappedPerson { id: "cy", pay: 490, over_cap: 290 }
+  expect settled.final_award == 170.4  // 24% of 710
+  expect settled.award_if_all_reversed == 300
+}
+
+test "disallowing a payee goes by who was paid, and not by whose pay it's found to be" {
+  expect settle(with_findings([pay_of("L4", "bo"), :disallow_payee("cy")])).disallowed == 90
+  expect settle(with_findings([pay_of("L4", "bo"), :disallow_payee("bo")])).disallowed == 110
+}
+
+test "a line that isn't local counts for nothing, whoever's pay it's found to be" {
+  var case = with_findings([pay_of("L6", "cy")])
+  case.ledger[5].local = false
+  expect settle(case).figures
+    == Figures { qualified_spend: 800, crew_pay: 200, resident_pay: 110, rural_days: 2 }
+}
+
+test "findings can't give a line to two people, even if one is disputed" {
+  var case = with_findings([pay_of("L5", "bo"), pay_of("L6", "cy"), pay_of("L5", "cy")])
+  case.findings[0].disputed = each(true, false)
+  case.findings[2].disputed = each(true, false)
+  expect settle(case) fails :two_earners("L5")
+}
+
+test "a finding on whose pay a line is needs a listed cost and person" {
+  expect settle(with_findings([pay_of("l1", "bo")])) fails :unknown("cost", "l1", "F1")
+  expect settle(with_findings([pay_of("L1", "Bo")])) fails :unknown("person", "Bo", "F1")
+  expect settle(with_findings([pay_of("L1", "ann-ltd")])) fails :not_a_person(
+    "ann-ltd",
+    "company",
+    "F1",
+  )
+}
+
+test "a finding on whose pay a line is excuses no fault in the line" {
+  var case =
+    with_findings([pay_of("L6", "bo"), :owned_by(Ownership { vendor: "trucks", person: "ann" })])
+  case.ledger[5] = line("L6", "duo-ltd", 200)
+  expect settle(case) fails :pay_not_attributed("L6")
+
+  case.ledger[5] = line("L6", each("trucks", "ann-ltd"), 200, "bo")
+  expect settle(case) fails :pay_for_outsider("L6", "bo")
 }
 
 test "an empty ledger earns nothing" { expect settle(with_lines([])).repayment == 250 }

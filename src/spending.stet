@@ -7,9 +7,17 @@ import ./money { Money }
 pub type Earner =
   | nobody
   | declared(person: Int)
-  | found(person: Int, owner_findings: List<FindingId>)  // The auditor says they own the vendor.
+  | found(person: Int, by_findings: List<FindingId>)  // It's theirs while any of these stands.
 
-pub data Cost { audited: Audited, is_local: Bool, earner: Earner }
+pub data Cost {
+  audited: Audited,
+  is_local: Bool,
+  earner: Earner,
+
+  // What findings on this very cost say, which beats `earner`. It's boxed to keep a Cost small,
+  // since few have one and the ledger is read again for each dispute.
+  attributed: Box<Earner>? = none,
+}
 
 // What's left of the local spend after disallowances is in `pay` or in `other_spend`.
 pub data Spending {
@@ -19,18 +27,20 @@ pub data Spending {
   other_spend: Money,
 }
 
-pub spec fn Cost.earned_by(self, reversed: Reversed) -> Int? {
-  match @earner {
+pub spec fn Earner.standing(self, reversed: Reversed) -> Int? {
+  match self {
     :nobody => none
     :declared(person) => person
-    :found(person, owner_findings) => if any finding in owner_findings {
-      not reversed.has(finding)
-    } {
+    :found(person, by_findings) => if any finding in by_findings { not reversed.has(finding) } {
       person
     } else {
       none
     }
   }
+}
+
+pub spec fn Cost.earned_by(self, reversed: Reversed) -> Int? {
+  @attributed?.standing(reversed) else @earner.standing(reversed)
 }
 
 pub spec fn Cost.allowed_cents(self, reversed: Reversed) -> Int {
@@ -68,17 +78,22 @@ pub spec fn Earner.is_among(self, people_count: Int) -> Bool {
   }
 }
 
+pub spec fn Cost.has_earners_among(self, people_count: Int) -> Bool {
+  @earner.is_among(people_count)
+    and if @attributed is some(attributed) { attributed.is_among(people_count) }
+}
+
 // Whether the total fits in an amount, and each earner is one of the people.
 pub spec fn can_be_added_up(costs: [Cost], people_count: Int) -> Bool {
   costs.sum(cost => cost.audited.amount.units) <= Int.max_value()
-    and every cost in costs { cost.earner.is_among(people_count) }
+    and every cost in costs { cost.has_earners_among(people_count) }
 }
 
 fn Earner.person(self, reversed: Reversed) -> Int? {
   match self {
     :nobody => none
     :declared(person) => person
-    :found(person, owner_findings) => if findings.any_stands(owner_findings, reversed) {
+    :found(person, by_findings) => if findings.any_stands(by_findings, reversed) {
       person
     } else {
       none
@@ -108,7 +123,7 @@ pub fn add_up(costs: [Cost], people_count: Size, reversed: Reversed) -> Spending
     disallowed += removed
 
     allowed = cost.audited.amount - removed
-    if cost.earner.person(reversed) is some(person) {
+    if (cost.attributed?.person(reversed) else cost.earner.person(reversed)) is some(person) {
       pay[person] += allowed
     } else {
       other_spend += allowed

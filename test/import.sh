@@ -9,7 +9,7 @@ stet add "$library" film/incentive
 cp "$library/examples/salt-road.json" src/
 cat > src/main.stet <<'END'
 import json
-import film/incentive { Case, Effect, Finding, Problem }
+import film/incentive { Attribution, Case, Effect, Finding, Problem }
 
 const example: [u8] = embed "salt-road.json"
 
@@ -23,6 +23,8 @@ fn main() {
   Console.print(outcome(case))
   case.findings.push(Finding { id: "F7", effect: Effect.disallow_cost("L99") })
   Console.print(outcome(case))
+  case.findings[6].effect = Effect.pay_of(Attribution { cost: "L9", person: "ben" })
+  Console.print(outcome(case))
 }
 END
 
@@ -31,4 +33,5 @@ tmp/main > printed
 diff - printed <<'END'
 320512.61, or 391737.63
 'F7' names the cost 'L99', which isn't listed
+334012.61, or 408237.63
 END

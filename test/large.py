@@ -22,6 +22,12 @@ pay = [
 # Finding n disallows n + 1 of its own vendor line if it's disputed, and all of it otherwise.
 removed = [n + 1 if n < DISPUTED else 1000 for n in range(FINDINGS)]
 
+# One more vendor line is found to be each person's pay, so it goes over their cap.
+attributions = [
+    {"id": f"P{n}", "effect": {"pay_of": {"cost": f"cost-{FINDINGS + n}", "person": f"person-{n}"}}}
+    for n in range(PEOPLE)
+]
+
 case = {
     "production": "Large",
     "award": {
@@ -43,7 +49,8 @@ case = {
             "effect": {"disallow_part": {"cost": f"cost-{n}", "amount": amount}},
         }
         for n, amount in enumerate(removed)
-    ],
+    ]
+    + attributions,
 }
 
 with open("large.json", "w") as file:
@@ -52,7 +59,7 @@ with open("large.json", "w") as file:
 output = subprocess.check_output([os.environ["PROGRAM"], "--json", "large.json"], timeout=60)
 settled = json.loads(output, parse_float=Decimal)
 
-qualified = PEOPLE * 40_000 + VENDOR_LINES * 1000 - sum(removed)
+qualified = PEOPLE * 40_000 + (VENDOR_LINES - PEOPLE) * 1000 - sum(removed)
 assert settled["final_award"] == Decimal(qualified) / 4, settled["final_award"]
 assert [(dispute["finding"], dispute["worth"]) for dispute in settled["disputes"]] == [
     (f"F{n}", Decimal(n + 1) / 4) for n in reversed(range(DISPUTED))
