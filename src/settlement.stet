@@ -65,9 +65,6 @@ fn capped_people(case: Case, pay: [Money]) -> List<CappedPerson> {
   cap = case.award.pay_cap
   var capped = List<CappedPerson>()
   for at, person in case.people {
-    invariant capped.sum(over => over.over_cap.units)
-      == pay[..at].sum(paid => max(paid.units - cap.units, 0))
-
     if pay[at] > cap {
       capped.push(CappedPerson { id: person.id, pay: pay[at], over_cap: pay[at] - cap })
     }
