@@ -18,6 +18,10 @@ There are none.
    calls the same.
 9. Each ledger line is at most one person's pay. If the auditor says whose, it's theirs, and their
    cap applies once. Only that finding takes a payment out of the cap that it's otherwise under.
+10. No set of grounds within the budget has a greater net gain than the plan, and the plan's fees
+    are within the budget.
+11. Every award in a plan is just what settling the case without those findings gives.
+12. A valid `appeal` never changes the settlement. Its fees are never production spend.
 
 ## Other rules
 - The resident crew bonus is tested by pay, not by head count: residents' share of the crew's local
@@ -51,3 +55,19 @@ There are none.
 - The ledger can't hold a refund. A negative amount is refused, so a refund has to be netted against
   the cost that it refunds.
 - A company may name the same person twice, and they count as one.
+- Winning a ground reverses all of its findings. Grounds may share a finding, and it's reversed if
+  any of them is won. A finding named twice in a ground counts once.
+- Each disputed finding that no ground names is a ground by itself, with the finding's id and no
+  fee. These come after the listed grounds, in the auditor's order.
+- Whether or not a plan is asked for, a case is refused if a ground has no findings, names one
+  that's unlisted or undisputed, or has a blank id or another ground's id. That includes the grounds
+  that are findings by themselves. The refusal names the ground, by its position if its id is blank.
+- A set of grounds' net gain is the final award without its findings, less today's award, less its
+  fees. Among sets of equal net gain, the plan has the lowest fees, then the fewest grounds, then
+  the earliest ground on which they differ.
+- Fees have no limit on their total. A set whose fees are too large to add up costs more than any
+  award, so it's never the plan.
+- With more than 16 grounds in all, the plan is refused, even if the budget rules some of them out.
+  The case still settles.
+- The report warns only if the plan's worst award is less than today's. It calls a bonus won back or
+  lost by the bonus's test alone, even if the reservation or the minimum spend hides the difference.
