@@ -34,6 +34,8 @@ pub type Effect = cases.Effect
 pub type Part = cases.Part
 pub type Ownership = cases.Ownership
 pub type Attribution = cases.Attribution
+pub type Appeal = cases.Appeal
+pub type Ground = cases.Ground
 
 // What a case comes to.
 pub type Settlement = settlement.Settlement

@@ -16,6 +16,7 @@ pub data Case {
   shooting_days: List<ShootingDay> = [],
   ledger: List<LedgerLine>,
   findings: List<Finding>,
+  appeal: Appeal? = none,
 }
 
 pub Case is Json
@@ -58,3 +59,10 @@ pub data Part { cost: Id, amount: Money, from: Money? = none }
 pub data Ownership { vendor: Id, person: Id }
 
 pub data Attribution { cost: Id, person: Id }
+
+// What the production could argue, and what it can spend on that. No budget means no limit.
+pub data Appeal { budget: Money? = none, grounds: List<Ground> = [] }
+
+// One argument. Winning it reverses all of its findings. This type lets those be missing or blank,
+// so that grounds.stet can name the ground when it refuses them.
+pub data Ground { id: Id, findings: List<Text> = [], fee: Money = 0 }

@@ -230,6 +230,63 @@ test "a finding on a line beats one on its vendor" with scenarios {
   })
 }
 
+fn with_appeal(input: Str, appeal: Str) -> Text {
+  input.replace(`"advances":`, `"appeal": ` + appeal + `, "advances":`)
+}
+
+fn with_grounds(grounds: Str) -> Text {
+  with_appeal(example_text(), `{"grounds": [` + grounds + "]}")
+}
+
+test "a faulty ground refuses the case, and is named" with scenarios {
+  (grounds, message) = each(
+    (
+      `{"id": "g", "findings": ["F2"]}`,
+      "the ground 'g' names the finding 'F2', which isn't disputed",
+    ),
+    (`{"id": "g", "findings": ["F99"]}`, "'g' names the finding 'F99', which isn't listed"),
+    (`{"id": "g", "findings": ["f1"]}`, "'g' names the finding 'f1', which isn't listed"),
+    (`{"id": "g", "findings": [""]}`, "'g' names the finding '', which isn't listed"),
+    (`{"id": "g", "findings": []}`, "the ground 'g' has no findings"),
+    (`{"id": "g"}`, "the ground 'g' has no findings"),
+    (`{"id": " ", "findings": ["F1"]}`, `"appeal.grounds[0].id": can't be blank`),
+    (
+      `{"id": "g", "findings": ["F1"]}, {"id": "g", "findings": ["F3"]}`,
+      "the ground 'g' is listed twice",
+    ),
+    (
+      `{"id": "F1", "findings": ["F3"]}`,
+      "the ground 'F1' has the id of a disputed finding that's a ground by itself, since no ground names it",
+    ),
+  )
+
+  with_tool(() => {
+    expect refusal_of(with_grounds(grounds)) == "incentive: {message}\n"
+  })
+}
+
+test "a ground may have any id that no other ground has" with scenarios {
+  grounds = each(
+    `{"id": "F1", "findings": ["F1"]}`,
+    `{"id": "F1", "findings": ["F3"]}, {"id": "g", "findings": ["F1"]}`,
+    `{"id": "F2", "findings": ["F3"]}, {"id": "f1", "findings": ["F3"]}`,
+  )
+
+  with_tool(() => {
+    expect settlement_of(with_grounds(grounds)) == settlement_of(example_text())
+  })
+}
+
+test "a fee and a budget follow the rules for amounts" with scenarios {
+  amount = each("-1", "1.005", "1e30")
+  with_tool(() => {
+    expect refusal_of(with_grounds(`{"id": "g", "findings": ["F1"], "fee": ` + amount + "}"))
+      .contains("appeal.grounds[0].fee")
+    expect refusal_of(with_appeal(example_text(), `{"budget": ` + amount + "}"))
+      .contains("appeal.budget")
+  })
+}
+
 test "a missing file and a wrong command line exit with 2" with scenarios {
   with_tool(() => {
     expect run_command("x")

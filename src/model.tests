@@ -127,7 +127,7 @@ fn model_undisputed(case: Case) -> Settlement {
 }
 
 fn without(case: Case, is_reversed: fn(Finding) -> Bool) -> Case {
-  Case { ..case, findings: case.findings.filter(finding => not is_reversed(finding)) }
+  Case { ..case, findings: case.findings.filter(finding => not is_reversed(finding)), appeal: none }
 }
 
 fn model(case: Case) -> Settlement {
@@ -162,6 +162,11 @@ test "winning a dispute gives the award that was promised for it" (seed: u64) {
     expect settle(without(case, finding => finding.id == dispute.finding)).final_award
       == settled.final_award + dispute.worth
   }
+}
+
+test "a valid appeal never changes the settlement" (seed: u64) {
+  case = random_case(seed)
+  expect settle(case) == settle(Case { ..case, appeal: none })
 }
 
 test "repeating every finding and reordering the records doesn't change the award" (seed: u64) {

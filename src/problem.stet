@@ -13,6 +13,9 @@ pub type Problem =
   | two_owners(vendor: Text)
   | two_earners(cost: Text)
   | total_too_large(of: Text)
+  | empty_ground(ground: Text)
+  | not_disputed(finding: Text, ground: Text)
+  | ground_id_taken(ground: Text)
 
 pub fn Problem.message(self) -> Text {
   match self {
@@ -35,5 +38,11 @@ pub fn Problem.message(self) -> Text {
     :two_owners(vendor) => "the findings give the vendor '{vendor}' two different owners"
     :two_earners(cost) => "the findings make the cost '{cost}' the pay of two different people"
     :total_too_large(of) => "the total of the {of} is too large to work with"
+    :empty_ground(ground) => "the ground '{ground}' has no findings"
+    :not_disputed(finding, ground) =>
+      "the ground '{ground}' names the finding '{finding}', which isn't disputed"
+    :ground_id_taken(ground) =>
+      "the ground '{ground}' has the id of a disputed finding that's a ground by itself, "
+        + "since no ground names it"
   }
 }

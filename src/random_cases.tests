@@ -2,8 +2,8 @@
 // people are paid in several ways, and figures land on their thresholds.
 import random { Rng }
 import ./award { Bonus, Figures, Terms }
-import ./case { Advance, Attribution, Case, Company, Effect, Finding, Id, LedgerLine }
-import ./case { Ownership, Part, Person, ShootingDay }
+import ./case { Advance, Appeal, Attribution, Case, Company, Effect, Finding, Ground, Id }
+import ./case { LedgerLine, Ownership, Part, Person, ShootingDay }
 import ./money { Money, Percent }
 import ./samples { may }
 import ./settlement
@@ -152,6 +152,24 @@ fn move_to_the_edge(edit rng: Rng, edit terms: Terms, figures: Figures) {
   })
 }
 
+// The fees are so small that sets of grounds often tie, or just fit the budget. A ground may take
+// the id of a finding that it names.
+fn random_appeal(edit rng: Rng, findings: [Finding]) -> Appeal {
+  disputed = findings.filter(finding => finding.disputed).map(finding => Text(finding.id))
+  var grounds = List<Ground>()
+  for at in 0..rng.below(min(disputed.size, 5) + 1) {
+    named = List.filled_by(1 + rng.below(3), _ => pick(edit rng, disputed))
+    borrows_id = rng.below(4) == 0 and not grounds.any(ground => ground.id == named[0])
+    grounds.push(Ground {
+      id: if borrows_id { named[0] } else { "ground {at}" },
+      findings: named,
+      fee: cents_below(edit rng, pick(edit rng, [1, 3, 12])),
+    })
+  }
+
+  Appeal { budget: if rng.below(2) == 0 { cents_below(edit rng, 8) } else { none }, grounds }
+}
+
 // Advances, costs and findings are all numbered from "0", since each kind has its own ids.
 pub fn random_case(seed: u64) -> Case {
   var rng = random.new(seed)
@@ -183,5 +201,6 @@ pub fn random_case(seed: u64) -> Case {
   rng.shuffle(edit case.findings)
   figures = settlement.settle(case).figures
   move_to_the_edge(edit rng, edit case.award, figures)
+  if rng.below(4) > 0 { case.appeal = random_appeal(edit rng, case.findings) }
   case
 }

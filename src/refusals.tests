@@ -1,8 +1,8 @@
 // Spoils random cases, and compares what `settle` refuses with a slow list of all that's wrong.
 import random { Rng }
 import ./award { Bonus, Terms }
-import ./case { Advance, Attribution, Case, Company, Effect, Finding, Id, LedgerLine }
-import ./case { Ownership, Part, Person }
+import ./case { Advance, Appeal, Attribution, Case, Company, Effect, Finding, Ground, Id }
+import ./case { LedgerLine, Ownership, Part, Person }
 import ./money { Money }
 import ./problem { Problem }
 import ./random_cases { parts, payees, pick, random_case }
@@ -120,6 +120,30 @@ fn attribution_problems(case: Case, name: Str, said: Attribution) -> List<Proble
   found
 }
 
+fn ground_problems(case: Case, listed: [Ground], ground: Ground) -> List<Problem> {
+  var found = List<Problem>()
+  if ground.findings.is_empty() { found.push(:empty_ground(ground.id)) }
+  for id in ground.findings {
+    found += missing("finding", id, case.findings.map(finding => finding.id), ground.id)
+    if case.findings.any(finding => finding.id == id and not finding.disputed) {
+      found.push(:not_disputed(id, ground.id))
+    }
+  }
+
+  if case.findings.any(finding => finding.id == ground.id and finding.disputed)
+      and not listed.any(other => other.findings.has(ground.id)) {
+    found.push(:ground_id_taken(ground.id))
+  }
+
+  found
+}
+
+fn appeal_problems(case: Case) -> List<Problem> {
+  listed = (case.appeal else return []).grounds
+  repeats("ground", listed.map(ground => ground.id))
+    + listed.flat_map(ground => ground_problems(case, listed, ground))
+}
+
 fn problems(case: Case) -> List<Problem> {
   repeats("person", people(case))
     + repeats("vendor", case.vendors)
@@ -131,6 +155,7 @@ fn problems(case: Case) -> List<Problem> {
     + repeated_names("bonus", case.award.bonuses.map(bonus => bonus.name))
     + excess("ledger", case.ledger.map(line => line.amount))
     + excess("advances", case.advances.map(advance => advance.amount))
+    + appeal_problems(case)
     + case.companies.flat_map(company => {
       company.people.flat_map(id => person_problems(case, id, company.id))
     })
@@ -191,11 +216,26 @@ fn repeat_one<T: Copy>(edit rng: Rng, edit items: List<T>) {
   if not items.is_empty() { items.push(pick(edit rng, items)) }
 }
 
+// Findings are numbered from "0", so these ids are often theirs.
+fn spoil_appeal(edit rng: Rng, edit case: Case) {
+  var appeal = copy case.appeal else Appeal {}
+  if rng.below(5) == 0 {
+    repeat_one(edit rng, edit appeal.grounds)
+  } else {
+    appeal.grounds.push(Ground {
+      id: pick(edit rng, [Id("0"), Id("1"), Id("2"), Id("Ground 0")]),
+      findings: List.filled_by(rng.below(3), _ => "{rng.below(5)}"),
+    })
+  }
+
+  case.appeal = appeal
+}
+
 // Makes one careless change, which may or may not leave the case fit to settle.
 fn spoil(edit rng: Rng, edit case: Case) {
   id = any_id(edit rng, case)
   line = rng.below(case.ledger.size)
-  match rng.below(30) {
+  match rng.below(35) {
     0 => repeat_one(edit rng, edit case.people)
     1 => repeat_one(edit rng, edit case.companies)
     2 => repeat_one(edit rng, edit case.shooting_days)
@@ -227,6 +267,7 @@ fn spoil(edit rng: Rng, edit case: Case) {
     22 if not case.people.is_empty() => for edit finding in case.findings {
       if edit finding.effect is :pay_of(said) { said.person = pick(edit rng, case.people).id }
     }
+    23..=27 => spoil_appeal(edit rng, edit case)
     else => {
       effect = any_effect(edit rng, case)
       at = rng.below(case.findings.size + 1)
@@ -280,6 +321,9 @@ test "the spoiled cases reach every kind of refusal, and some are still settled"
       some(:two_owners(_)) => "two owners"
       some(:two_earners(_)) => "two earners"
       some(:total_too_large(of)) => "{of} too large"
+      some(:empty_ground(_)) => "empty ground"
+      some(:not_disputed(_, _)) => "not disputed"
+      some(:ground_id_taken(_)) => "ground id taken"
     })
   }
 
@@ -290,5 +334,6 @@ test "the spoiled cases reach every kind of refusal, and some are still settled"
     + ["duplicate bonus", "respelled bonus", "respelled payee"]
     + ["company as person", "vendor as person", "company as vendor", "person as vendor"]
     + ["pay for non-owner", "two owners", "two earners", "settled"]
+    + ["duplicate ground", "unknown finding", "empty ground", "not disputed", "ground id taken"]
   expect expected.filter(outcome => not reached.has(outcome)) == []
 }

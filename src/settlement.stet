@@ -6,6 +6,7 @@ import ./award { BonusResult, Figures }
 import ./case { Case, Person }
 import ./disputes { Dispute }
 import ./findings { Reversed }
+import ./grounds
 import ./intake
 import ./matching
 import ./money { Money, Percent }
@@ -154,6 +155,7 @@ pub fn settle(case: Case) -> Settlement {
   books = intake.books(case)
   advanced = intake.total_advanced(case)
   intake.check_bonuses(case)
+  grounds.check(case)
   none_reversed = Reversed()
   audited = audit.audit(books, terms.pay_cap, none_reversed)
   proof matching.nothing_reversed(case, case.findings.size, none_reversed)

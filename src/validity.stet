@@ -1,10 +1,13 @@
 // Which cases must be settled. All others are refused. Only claims use this, so it reads the case
 // by its ids in the plainest way, and shares no code with intake.stet.
-import ./case { Case, Effect, Finding, LedgerLine }
+import ./case { Case, Effect, Finding, Ground, LedgerLine }
 import ./money { Money }
 
 pub spec fn is_valid(case: Case) -> Bool {
-  lists_each_bonus_once(case) and has_valid_advances(case) and has_valid_books(case)
+  lists_each_bonus_once(case)
+    and has_valid_advances(case)
+    and has_valid_books(case)
+    and has_valid_appeal(case)
 }
 
 // Two names are the same if they're equal once spaces are dropped and A to Z are read as a to z.
@@ -161,4 +164,27 @@ pub spec fn parts_are_placed(findings: [Finding]) -> Bool {
       count_parts(findings, part.cost) <= 1
     }
   }
+}
+
+pub spec fn listed_grounds(case: Case) -> [Ground] {
+  if case.appeal is some(appeal) { appeal.grounds } else { [] }
+}
+
+pub spec fn is_ground_by_itself(case: Case, finding: Finding) -> Bool {
+  finding.disputed and not any ground in listed_grounds(case) { ground.findings.has(finding.id) }
+}
+
+pub spec fn is_valid_ground(case: Case, ground: Ground) -> Bool {
+  ground.findings.size > 0
+    and (every id in ground.findings {
+      any finding in case.findings { finding.id == id and finding.disputed }
+    })
+    and every finding in case.findings {
+      if is_ground_by_itself(case, finding) { finding.id != ground.id }
+    }
+}
+
+pub spec fn has_valid_appeal(case: Case) -> Bool {
+  listed_grounds(case).all_distinct(ground => ground.id)
+    and every ground in listed_grounds(case) { is_valid_ground(case, ground) }
 }

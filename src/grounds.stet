@@ -1,0 +1,36 @@
+// Checks the grounds on which a case could be appealed.
+import ./case { Case, Finding, Ground }
+import ./problem { Problem }
+import ./validity
+
+// The disputed findings that none of the listed grounds names. Each is a ground by itself.
+fn unnamed_disputes(findings: [Finding], listed: [Ground]) -> List<Finding> {
+  named = Set.of(listed.flat_map(ground => ground.findings))
+  findings.filter(finding => finding.disputed and not named.has(finding.id))
+}
+
+fn finding_ids(findings: [Finding]) -> Set<Text> {
+  Set.of(findings.map(finding => Text(finding.id)))
+}
+
+pub fn check(case: Case) {
+  claim never panics
+  claim succeeds == validity.has_valid_appeal(case)
+
+  appeal = case.appeal else return
+  listed = finding_ids(case.findings)
+  disputed = finding_ids(case.findings.filter(finding => finding.disputed))
+  by_themselves = finding_ids(unnamed_disputes(case.findings, appeal.grounds))
+
+  var seen = Set<Text>()
+  for ground in appeal.grounds {
+    if not seen.add(ground.id) { fail Problem.duplicate("ground", ground.id) }
+    if ground.findings.is_empty() { fail Problem.empty_ground(ground.id) }
+    for id in ground.findings {
+      if not listed.has(id) { fail Problem.unknown("finding", id, ground.id) }
+      if not disputed.has(id) { fail Problem.not_disputed(id, ground.id) }
+    }
+
+    if by_themselves.has(ground.id) { fail Problem.ground_id_taken(ground.id) }
+  }
+}
