@@ -1,8 +1,9 @@
 // Turns a film's provisional regional incentive into its final award, after the audit. This is all
-// that other projects see: `settle`, and the types that it takes and returns.
+// that other projects see: `settle`, `plan_appeal`, and the types that they take and return.
 
 pub module
 
+import ./src/appeal
 import ./src/award
 import ./src/case as cases
 import ./src/disputes
@@ -45,6 +46,10 @@ pub type Figures = award.Figures
 pub type BonusResult = award.BonusResult
 pub type Problem = problem.Problem
 
+// What to appeal.
+pub type Plan = appeal.Plan
+pub type ChosenGround = appeal.ChosenGround
+
 // Only claims use this, but a method of `Figures` returns it.
 pub type ExactFigures = award.ExactFigures
 
@@ -58,3 +63,7 @@ pub fn settle(case: Case) -> Settlement fails Problem {
 
   settlement.settle(case)
 }
+
+// Chooses the grounds that gain the most after their fees. Fails if `settle` would, or if there are
+// more than 16 grounds. What's proved of the answer is in src/appeal.stet.
+pub fn plan_appeal(case: Case) -> Plan fails Problem { appeal.plan(case) }

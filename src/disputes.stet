@@ -15,7 +15,7 @@ pub data Dispute {
   worth: SignedMoney,  // This is negative if the reversal would lose a bonus.
 }
 
-fn award_without(case: Case, books: Books, reversed: Reversed) -> Money {
+pub fn award_without(case: Case, books: Books, reversed: Reversed) -> Money {
   proved require matching.always_match(books, case), books.can_be_added_up()
   claim result.units == rules.final_award(case, matching.in_force(case, reversed))
   claim result <= case.award.reserved

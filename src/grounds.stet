@@ -1,5 +1,5 @@
-// Checks the grounds on which a case could be appealed.
-import ./case { Case, Finding, Ground }
+// Checks and lists the grounds on which a case could be appealed.
+import ./case { Appeal, Case, Finding, Ground }
 import ./problem { Problem }
 import ./validity
 
@@ -33,4 +33,11 @@ pub fn check(case: Case) {
 
     if by_themselves.has(ground.id) { fail Problem.ground_id_taken(ground.id) }
   }
+}
+
+// The listed grounds, and then the findings that are grounds by themselves.
+pub fn all(case: Case) -> List<Ground> {
+  listed = (case.appeal else Appeal {}).grounds
+  listed + unnamed_disputes(case.findings, listed)
+    .map(finding => Ground { id: finding.id, findings: [finding.id] })
 }

@@ -1,9 +1,10 @@
-// Compares `settle` with a slow model that judges the ledger a cent at a time. The model reads the
-// case by its ids, and calls none of the library.
+// Compares `settle` and `plan` with a slow model that judges the ledger a cent at a time. The model
+// reads the case by its ids, and calls none of the library.
+import ./appeal { ChosenGround, Plan, plan }
 import ./award { BonusResult, Figures }
-import ./case { Case, Effect, Finding, LedgerLine }
+import ./case { Case, Effect, Finding, Ground, LedgerLine }
 import ./disputes { Dispute }
-import ./money { Money, Percent }
+import ./money { Money, Percent, SignedMoney }
 import ./random_cases { random_case }
 import ./settlement { CappedPerson, Settlement, settle }
 
@@ -225,4 +226,88 @@ test "the random cases reach every kind of outcome" {
   // Two bonuses are kept or lost in all four ways.
   pairs = outcomes.filter(settled => settled.bonuses.size == 2)
   expect Set.of(pairs.map(settled => settled.bonuses.map(tested => tested.survives))).size == 4
+}
+
+fn model_grounds(case: Case) -> List<Ground> {
+  var all = List<Ground>()
+  if case.appeal is some(given) { all.extend(given.grounds) }
+  for finding in case.findings {
+    if finding.disputed and not all.any(ground => ground.findings.has(finding.id)) {
+      all.push(Ground { id: finding.id, findings: [finding.id], fee: 0 })
+    }
+  }
+
+  all
+}
+
+fn subsets(all: [Ground]) -> List<List<Ground>> {
+  last = all.last() else return [[]]
+  subsets(all[..all.size - 1]).flat_map(set => [set, set + [last]])
+}
+
+fn after_winning(case: Case, won: [Ground]) -> Case {
+  without(case, finding => won.any(ground => ground.findings.has(finding.id)))
+}
+
+fn award_after(case: Case, won: [Ground]) -> Money {
+  model_undisputed(after_winning(case, won)).final_award
+}
+
+fn fees_of(set: [Ground]) -> Money { set.sum(ground => ground.fee) }
+
+data Weighed { set: List<Ground>, net_gain: SignedMoney }
+
+fn beats(one: Weighed, other: Weighed, all: [Ground]) -> Bool {
+  if one.net_gain != other.net_gain { return one.net_gain > other.net_gain }
+  if fees_of(one.set) != fees_of(other.set) { return fees_of(one.set) < fees_of(other.set) }
+  if one.set.size != other.set.size { return one.set.size < other.set.size }
+  all.first_where(ground => one.set.has(ground) != other.set.has(ground)) is some(earliest)
+    and one.set.has(earliest)
+}
+
+fn model_plan(case: Case) -> Plan {
+  all = model_grounds(case)
+  today = award_after(case, [])
+  var best = Weighed { set: [], net_gain: 0 }
+  for set in subsets(all) {
+    if case.appeal?.budget is some(budget) and fees_of(set) > budget { continue }
+    weighed = Weighed { set, net_gain: award_after(case, set) - today - fees_of(set) }
+    if beats(weighed, best, all) { best = weighed }
+  }
+
+  if_won = model(after_winning(case, best.set))
+  Plan {
+    grounds: best.set.map(ground => ChosenGround {
+      id: ground.id,
+      fee: ground.fee,
+      at_stake: if_won.final_award - award_after(case, best.set.filter(other => other != ground)),
+    }),
+    fees: fees_of(best.set),
+    net_gain: best.net_gain,
+    worst_award: subsets(best.set).map(won => award_after(case, won)).min()
+      else panic("there's one"),
+    if_won,
+  }
+}
+
+test "every field of the plan matches the model" (seed: u64) {
+  case = random_case(seed)
+  expect plan(case) == model_plan(case)
+}
+
+test "the random cases reach every kind of plan" {
+  cases = List.filled_by(1000, seed => random_case(u64(seed)))
+  plans = cases.map(case => plan(case))
+  expect plans.any(planned => planned.grounds.is_empty())
+  expect plans.any(planned => planned.grounds.size > 2 and planned.fees > 0)
+  expect plans.any(planned => planned.grounds.any(ground => ground.at_stake > planned.net_gain))
+  expect cases.any(case => plan(case).worst_award < settle(case).final_award)
+  expect cases.any(case => plan(case).if_won.final_award > settle(case).award_if_all_reversed)
+
+  // The budget sometimes rules out a better plan, and is sometimes spent to the cent.
+  expect cases.any(case => {
+    var unlimited = copy case
+    if edit unlimited.appeal is some(given) { given.budget = none }
+    plan(unlimited).net_gain > plan(case).net_gain and case.appeal?.budget == plan(case).fees
+  })
 }

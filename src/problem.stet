@@ -16,6 +16,7 @@ pub type Problem =
   | empty_ground(ground: Text)
   | not_disputed(finding: Text, ground: Text)
   | ground_id_taken(ground: Text)
+  | too_many_grounds(count: Int, limit: Int)  // This refuses only a plan.
 
 pub fn Problem.message(self) -> Text {
   match self {
@@ -44,5 +45,8 @@ pub fn Problem.message(self) -> Text {
     :ground_id_taken(ground) =>
       "the ground '{ground}' has the id of a disputed finding that's a ground by itself, "
         + "since no ground names it"
+    :too_many_grounds(count, limit) =>
+      "there are {count} grounds, and a plan can weigh at most {limit}, "
+        + "but findings can be grouped into one ground under appeal.grounds"
   }
 }

@@ -1,5 +1,6 @@
 // Spoils random cases, and compares what `settle` refuses with a slow list of all that's wrong.
 import random { Rng }
+import ./appeal { plan }
 import ./award { Bonus, Terms }
 import ./case { Advance, Appeal, Attribution, Case, Company, Effect, Finding, Ground, Id }
 import ./case { LedgerLine, Ownership, Part, Person }
@@ -297,6 +298,16 @@ test "a case is refused only for something that's wrong with it, and otherwise s
   expect is_judged_rightly(spoiled_case(seed))
 }
 
+test "a plan is refused for just the reason that its case is" (seed: u64) {
+  case = spoiled_case(seed)
+  _ = plan(case) catch reason {
+    expect refusal(case) == reason
+    return
+  }
+
+  expect refusal(case) is none
+}
+
 fn is_paid_to_vendor(case: Case, cost: Str) -> Bool {
   case.ledger.any(line => line.id == cost and case.vendors.has(line.payee))
 }
@@ -324,6 +335,7 @@ test "the spoiled cases reach every kind of refusal, and some are still settled"
       some(:empty_ground(_)) => "empty ground"
       some(:not_disputed(_, _)) => "not disputed"
       some(:ground_id_taken(_)) => "ground id taken"
+      some(:too_many_grounds(_, _)) => panic("only a plan is refused for that")
     })
   }
 

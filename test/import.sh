@@ -1,5 +1,5 @@
 #!/bin/sh
-# Adds the library to another project, and settles the example there. It runs in an empty folder.
+# Adds the library to another project, and tries the example there. It runs in an empty folder.
 set -eu
 
 library="$(cd "$(dirname "$0")/.." && pwd)"
@@ -9,7 +9,7 @@ stet add "$library" film/incentive
 cp "$library/examples/salt-road.json" src/
 cat > src/main.stet <<'END'
 import json
-import film/incentive { Attribution, Case, Effect, Finding, Problem }
+import film/incentive { Appeal, Attribution, Case, Effect, Finding, Ground, Problem }
 
 const example: [u8] = embed "salt-road.json"
 
@@ -25,6 +25,11 @@ fn main() {
   Console.print(outcome(case))
   case.findings[6].effect = Effect.pay_of(Attribution { cost: "L9", person: "ben" })
   Console.print(outcome(case))
+
+  case.findings.truncate(6)
+  case.appeal = Appeal { grounds: [Ground { id: "stage", findings: ["F1"], fee: 25_000 }] }
+  plan = incentive.plan_appeal(case)
+  Console.print("{plan.grounds.map(ground => ground.id).join(" and ")} gain {plan.net_gain}")
 }
 END
 
@@ -34,4 +39,5 @@ diff - printed <<'END'
 320512.61, or 391737.63
 'F7' names the cost 'L99', which isn't listed
 334012.61, or 408237.63
+F3 and F4 gain 87725.02
 END
