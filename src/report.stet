@@ -1,7 +1,10 @@
-// Writes a settlement for people to read.
+// Writes a settlement, and the plan for its appeal, for people to read.
 import printf
 import unicode
-import ./award { BonusResult, Figures }
+import ./appeal { Plan }
+import ./award { Bonus, BonusResult, Figures }
+import ./case { Case }
+import ./grounds
 import ./money { Percent, SignedMoney }
 import ./settlement { Settlement }
 
@@ -9,20 +12,21 @@ fn amount(value: SignedMoney) -> Text { value.text().with_commas() }
 
 fn percent(value: Percent) -> Text { value.text().without_trailing_zeros() + "%" }
 
+fn balance_row(settled: Settlement) -> List<Text> {
+  if settled.repayment > 0 {
+    ["To repay", amount(settled.repayment)]
+  } else {
+    ["Still due", amount(settled.still_due)]
+  }
+}
+
 fn outcome(settled: Settlement) -> Text {
-  var rows: List<List<Text>> = [
+  rows: List<List<Text>> = [
     ["Reserved", amount(settled.reserved)],
     ["Final award", amount(settled.final_award)],
     ["Advanced", amount(settled.advanced)],
+    balance_row(settled),
   ]
-
-  rows.push(
-    if settled.repayment > 0 {
-      ["To repay", amount(settled.repayment)]
-    } else {
-      ["Still due", amount(settled.still_due)]
-    }
-  )
 
   unicode.format_table(rows, [:left, :right])
 }
@@ -42,6 +46,8 @@ fn spend(settled: Settlement) -> Text {
   unicode.format_table(rows, [:left, :right])
 }
 
+fn bonus_label(bonus: Bonus) -> Text { "{bonus.name} +{percent(bonus.rate)}" }
+
 fn bonus_row(tested: BonusResult, figures: Figures) -> List<Text> {
   evidence = match tested.bonus.test {
     :resident_pay_share(share) => "needs {percent(share)} of crew pay to residents, "
@@ -50,11 +56,7 @@ fn bonus_row(tested: BonusResult, figures: Figures) -> List<Text> {
       "needs {days.with_noun("rural day", "rural days")}, has {figures.rural_days}"
   }
 
-  [
-    "{tested.bonus.name} +{percent(tested.bonus.rate)}",
-    if tested.survives { "kept" } else { "lost" },
-    evidence,
-  ]
+  [bonus_label(tested.bonus), if tested.survives { "kept" } else { "lost" }, evidence]
 }
 
 fn conditions(settled: Settlement) -> Text {
@@ -87,4 +89,66 @@ pub fn text(settled: Settlement) -> Text {
   [title, outcome(settled), spend(settled), conditions(settled), disputed_findings(settled)].join(
     "\n"
   )
+}
+
+fn chosen_grounds(case: Case, plan: Plan) -> Text {
+  offered = grounds.all(case)
+  var rows: List<List<Text>> = [["Ground to appeal", "Fee", "At stake", "Findings"]]
+  for chosen in plan.grounds {
+    ground =
+      offered.first_where(listed => listed.id == chosen.id) else panic("it's this case's plan")
+    findings = Set.of(ground.findings).keys().join(", ")
+    rows.push([chosen.id, amount(chosen.fee), amount(chosen.at_stake), findings])
+  }
+
+  unicode.format_table(rows, [:left, :right, :right])
+}
+
+fn outcome_if_won(plan: Plan) -> Text {
+  rows: List<List<Text>> = [
+    ["Award if won", amount(plan.if_won.final_award)],
+    ["Fees", amount(plan.fees)],
+    ["Net gain", amount(plan.net_gain)],
+    balance_row(plan.if_won),
+  ]
+
+  unicode.format_table(rows, [:left, :right])
+}
+
+fn changed_conditions(today: Settlement, if_won: Settlement) -> Text {
+  var rows = List<List<Text>>()
+  if if_won.meets_minimum_spend and not today.meets_minimum_spend {
+    rows.push(["Minimum spend", "would be met again"])
+  }
+
+  for at, tested in if_won.bonuses {
+    if tested.survives == today.bonuses[at].survives { continue }
+    change = if tested.survives { "would be won back" } else { "would be lost" }
+    rows.push([bonus_label(tested.bonus), change])
+  }
+
+  unicode.format_table(rows, [])
+}
+
+fn warning(today: Settlement, plan: Plan) -> Text {
+  if plan.worst_award >= today.final_award { return "" }
+  "Warning: a partial win could cut the award to {amount(plan.worst_award)}, "
+    + "which is {amount(today.final_award - plan.worst_award)} less than today's.\n"
+}
+
+// `today` and `plan` are those of this case.
+pub fn plan_text(case: Case, today: Settlement, plan: Plan) -> Text {
+  if plan.grounds.is_empty() {
+    limit = if case.appeal?.budget is none { "" } else { " within the budget" }
+    return "No appeal gains more than it costs{limit}.\n"
+  }
+
+  sections = [
+    chosen_grounds(case, plan),
+    outcome_if_won(plan),
+    changed_conditions(today, plan.if_won),
+    warning(today, plan),
+  ]
+
+  sections.filter(section => not section.is_empty()).join("\n")
 }

@@ -1,4 +1,4 @@
-import ./case { Person }
+import ./case { Appeal, Ground, Person }
 import ./samples { line, sample, with_findings }
 
 fn has_row(report: Str, row: Str) -> Bool {
@@ -56,4 +56,25 @@ test "everyone over the cap has a row" {
   expect has_row(report, "Over the pay cap: ann -150.00")
   expect has_row(report, "Over the pay cap: bo -10.00")
   expect report.count("Over the pay cap") == 2
+}
+
+fn plan_report(case: Case) -> Text { plan_text(case, settlement.settle(case), appeal.plan(case)) }
+
+test "a plan names a bonus that it would lose, and none that it leaves alone" {
+  var case = with_findings([:disallow_payee("cy"), :disallow_cost("L5")])
+  case.ledger[3].amount = 111
+  case.appeal = Appeal { grounds: [Ground { id: "both", findings: ["F1", "F2"] }] }
+  report = plan_report(case)
+  expect has_row(report, "both 0.00 92.04 F1, F2")  // 24% of 1,021, in place of 30% of 510
+  expect has_row(report, "resident crew +6% would be lost") and report.count("would be") == 1
+}
+
+test "text in a case can't forge a line of the plan either" {
+  forged = "x\nNet gain 9\n\u{1b}[2J"
+  var case = with_findings([:not_resident("bo")])
+  case.award.bonuses[0].name = forged
+  case.findings[0].id = forged
+  report = plan_report(case)
+  expect report.count("Net gain 9") == 3
+  expect not has_row(report, "Net gain 9") and not report.contains("\u{1b}")
 }
