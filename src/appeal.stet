@@ -1,7 +1,11 @@
 // Plans the best appeal. Caps, thresholds and shared findings make a ground's worth depend on which
 // others are won, so every set of grounds is tried.
 import json { Json }
+import parallel
+import ./audit { Books }
+import ./award
 import ./case { Case, Finding, Ground }
+import ./condensed
 import ./disputes
 import ./findings { FindingId, Reversed }
 import ./grounds
@@ -69,18 +73,24 @@ fn reversed_by(named: [Reversed], won: [Bool]) -> Reversed {
   reversed
 }
 
+fn award_without(case: Case, books: Books, ledger: condensed.Ledger, reversed: Reversed) -> Money {
+  award.decide(case.award, ledger.figures(books, case.award.pay_cap, reversed)).amount
+}
+
 // What winning one set of grounds comes to.
 data Outcome { won: List<Bool>, fees: Money, award: Money }
 
 // The outcome of each set that's affordable, in the order of `every_set`.
-fn outcomes(offered: [Ground], budget: Money?, award_if: fn([Bool]) -> Money) -> List<Outcome> {
-  var found = List<Outcome>()
-  for won in every_set(offered.size) {
-    fees = affordable_fees(offered, won, budget) else continue
-    found.push(Outcome { won, fees, award: award_if(won) })
-  }
-
-  found
+fn outcomes(
+  offered: [Ground],
+  budget: Money?,
+  award_if: pure fn([Bool]) -> Money,
+) -> List<Outcome> {
+  parallel
+    .map(every_set(offered.size), won => {
+      affordable_fees(offered, won, budget).map(fees => Outcome { won, fees, award: award_if(won) })
+    })
+    .filter_map(outcome => outcome)
 }
 
 // Of outcomes that tie on all three counts, this is the first.
@@ -119,9 +129,10 @@ pub fn plan(case: Case) -> Plan {
   offered = grounds.all(case)
   if offered.size > max_grounds { fail Problem.too_many_grounds(offered.size, max_grounds) }
 
+  ledger = condensed.Ledger(books.costs, Set.of(disputes.disputed(case.findings)))
   named = offered.map(ground => named_by(ground, case.findings))
   weighed = outcomes(offered, case.appeal?.budget, won => {
-    disputes.award_without(case, books, reversed_by(named, won))
+    award_without(case, books, ledger, reversed_by(named, won))
   })
 
   best = best_of(weighed)
@@ -130,14 +141,14 @@ pub fn plan(case: Case) -> Plan {
     if not best.won[at] { continue }
     var others = copy best.won
     others[at] = false
-    if_lost = disputes.award_without(case, books, reversed_by(named, others))
+    if_lost = award_without(case, books, ledger, reversed_by(named, others))
     chosen.push(ChosenGround { id: ground.id, fee: ground.fee, at_stake: best.award - if_lost })
   }
 
   Plan {
     grounds: chosen,
     fees: best.fees,
-    net_gain: best.award - best.fees - disputes.award_without(case, books, Reversed()),
+    net_gain: best.award - best.fees - award_without(case, books, ledger, Reversed()),
     worst_award: worst_award(weighed, best),
     if_won: settlement.settle(without(case, reversed_by(named, best.won))),
   }

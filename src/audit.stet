@@ -58,6 +58,52 @@ fn Assertion.holds(self, reversed: Reversed) -> Bool {
   @is_claimed and not findings.any_stands(@findings, reversed)
 }
 
+pub data Capped { over_cap: Money, figures: Figures }
+
+// `pay` and `other_spend` are what's left of the books' local spend after disallowances.
+pub fn apply_cap(
+  books: Books,
+  cap: Money,
+  reversed: Reversed,
+  pay: [Money],
+  other_spend: Money,
+) -> Capped {
+  var qualified_spend = other_spend
+  var over_cap: Money = 0, crew_pay: Money = 0, resident_pay: Money = 0
+  for at, person in books.people {
+    invariant qualified_spend + over_cap == other_spend + pay[..at].sum()
+    invariant qualified_spend <= other_spend + cap * at
+    invariant crew_pay.units == range_list(0, at)
+      .sum(done => if books.people[done].is_crew { min(pay[done], cap).units } else { 0 })
+    invariant resident_pay.units
+      == range_list(0, at)
+        .sum(
+          done => if books.people[done].is_crew
+              and books.people[done].residency.is_upheld(reversed) {
+            min(pay[done], cap).units
+          } else {
+            0
+          }
+        )
+
+    capped = min(pay[at], cap)
+    qualified_spend += capped
+    over_cap += pay[at] - capped
+    if person.is_crew {
+      crew_pay += capped
+      if person.residency.holds(reversed) { resident_pay += capped }
+    }
+  }
+
+  // These steps keep the proof of the figures quick.
+  prove qualified_spend.units == figures(books, cap, reversed).qualified_spend
+  prove crew_pay.units == figures(books, cap, reversed).crew_pay
+  prove resident_pay.units == figures(books, cap, reversed).resident_pay
+
+  rural_days = books.rural_days.count(day => day.holds(reversed))
+  Capped { over_cap, figures: Figures { qualified_spend, crew_pay, resident_pay, rural_days } }
+}
+
 pub fn audit(books: Books, cap: Money, reversed: Reversed) -> Audit {
   proved require books.can_be_added_up()
   claim never panics
@@ -73,42 +119,6 @@ pub fn audit(books: Books, cap: Money, reversed: Reversed) -> Audit {
   claim result.figures.qualified_spend <= result.spending.other_spend + cap * books.people.size
 
   spent = spending.add_up(books.costs, books.people.size, reversed)
-  var qualified_spend = spent.other_spend
-  var over_cap: Money = 0, crew_pay: Money = 0, resident_pay: Money = 0
-  for at, person in books.people {
-    invariant qualified_spend + over_cap == spent.other_spend + spent.pay[..at].sum()
-    invariant qualified_spend <= spent.other_spend + cap * at
-    invariant crew_pay.units == range_list(0, at)
-      .sum(done => if books.people[done].is_crew { min(spent.pay[done], cap).units } else { 0 })
-    invariant resident_pay.units
-      == range_list(0, at)
-        .sum(
-          done => if books.people[done].is_crew
-              and books.people[done].residency.is_upheld(reversed) {
-            min(spent.pay[done], cap).units
-          } else {
-            0
-          }
-        )
-
-    capped = min(spent.pay[at], cap)
-    qualified_spend += capped
-    over_cap += spent.pay[at] - capped
-    if person.is_crew {
-      crew_pay += capped
-      if person.residency.holds(reversed) { resident_pay += capped }
-    }
-  }
-
-  // These steps keep the proof of the figures quick.
-  prove qualified_spend.units == figures(books, cap, reversed).qualified_spend
-  prove crew_pay.units == figures(books, cap, reversed).crew_pay
-  prove resident_pay.units == figures(books, cap, reversed).resident_pay
-
-  rural_days = books.rural_days.count(day => day.holds(reversed))
-  Audit {
-    spending: spent,
-    over_cap,
-    figures: Figures { qualified_spend, crew_pay, resident_pay, rural_days },
-  }
+  capped = apply_cap(books, cap, reversed, spent.pay, spent.other_spend)
+  Audit { spending: spent, over_cap: capped.over_cap, figures: capped.figures }
 }

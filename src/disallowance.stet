@@ -81,6 +81,13 @@ pub fn Audited.disallowed(self, reversed: Reversed) -> Money {
   removed
 }
 
+// The disputed findings on this amount, or none if any of them disallows only a part of it.
+pub fn Audited.disputed_as_a_whole(self, disputed: Reversed) -> List<FindingId>? {
+  spans = @spans.filter(span => disputed.has(span.finding))
+  if spans.any(span => span.start > 0 or span.end < @amount) { return none }
+  spans.map(span => span.finding)
+}
+
 // Adding a run of new cents raises the count by the length of the run.
 proof fn count_with_run(
   size: Int,

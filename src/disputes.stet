@@ -15,7 +15,7 @@ pub data Dispute {
   worth: SignedMoney,  // This is negative if the reversal would lose a bonus.
 }
 
-pub fn award_without(case: Case, books: Books, reversed: Reversed) -> Money {
+fn award_without(case: Case, books: Books, reversed: Reversed) -> Money {
   proved require matching.always_match(books, case), books.can_be_added_up()
   claim result.units == rules.final_award(case, matching.in_force(case, reversed))
   claim result <= case.award.reserved
@@ -24,7 +24,7 @@ pub fn award_without(case: Case, books: Books, reversed: Reversed) -> Money {
   award.decide(case.award, audit.audit(books, case.award.pay_cap, reversed).figures).amount
 }
 
-fn disputed(findings: [Finding]) -> List<FindingId> {
+pub fn disputed(findings: [Finding]) -> List<FindingId> {
   claim every at, finding in findings { result.has(FindingId(at)) == finding.disputed }
 
   var ids = List<FindingId>()

@@ -89,7 +89,7 @@ pub spec fn can_be_added_up(costs: [Cost], people_count: Int) -> Bool {
     and every cost in costs { cost.has_earners_among(people_count) }
 }
 
-fn Earner.person(self, reversed: Reversed) -> Int? {
+pub fn Earner.person(self, reversed: Reversed) -> Int? {
   match self {
     :nobody => none
     :declared(person) => person
