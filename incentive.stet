@@ -4,6 +4,7 @@
 pub module
 
 import ./src/appeal
+import ./src/appeal_rules
 import ./src/award
 import ./src/case as cases
 import ./src/disputes
@@ -66,4 +67,11 @@ pub fn settle(case: Case) -> Settlement fails Problem {
 
 // Chooses the grounds that gain the most after their fees. Fails if `settle` would, or if there are
 // more than 16 grounds. What's proved of the answer is in src/appeal.stet.
-pub fn plan_appeal(case: Case) -> Plan fails Problem { appeal.plan(case) }
+pub fn plan_appeal(case: Case) -> Plan fails Problem {
+  claim never panics
+  claim terminates
+  claim succeeds == (validity.is_valid(case) and appeal_rules.offered(case).size <= 16)
+  claim if succeeds { result == appeal.plan(case) }
+
+  appeal.plan(case)
+}

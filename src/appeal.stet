@@ -2,6 +2,7 @@
 // others are won, so every set of grounds is tried.
 import json { Json }
 import parallel
+import ./appeal_rules
 import ./audit { Books }
 import ./award
 import ./case { Case, Finding, Ground }
@@ -10,11 +11,16 @@ import ./disputes
 import ./findings { FindingId, Reversed }
 import ./grounds
 import ./intake
+import ./matching
 import ./money { Money, SignedMoney }
 import ./problem { Problem }
+import ./rules
 import ./settlement { Settlement }
+import ./validity
 
-pub const max_grounds = 16
+part appeal_proofs
+
+const max_grounds = 16
 
 pub data Plan {
   grounds: List<ChosenGround>,
@@ -34,26 +40,40 @@ pub data ChosenGround {
 
 // Every set of this many grounds, as a flag for each ground. Of any two sets, the first has the
 // earliest ground on which they differ.
-fn every_set(count: Int) -> List<List<Bool>> {
+fn every_set(count: Size) -> List<List<Bool>> {
+  proved require count <= max_grounds
+  claim never panics
+  claim are_all_sets(result, count)
+
   var sets: List<List<Bool>> = [[]]
-  for _ in 0..count {
+  for size in 0..count {
+    invariant are_all_sets(sets, size)
+
+    proof one_more_ground(sets, size)
     sets = sets.map(rest => [true] + rest) + sets.map(rest => [false] + rest)
   }
 
   sets
 }
 
-// Returns none if the fees are over the budget, or are too large to add up and so exceed any award.
-fn affordable_fees(offered: [Ground], won: [Bool], budget: Money?) -> Money? {
+// Returns none if the fees are too large to add up, and so exceed any award.
+fn total_fees(offered: [Ground], set: [Bool]) -> Money? {
+  proved require set.size == offered.size
+  claim never panics
+  claim (result is none) == (appeal_rules.fees(offered, set) > Int.max_value())
+  claim if result is some(fees) { fees.units == appeal_rules.fees(offered, set) }
+
   var total: SignedMoney = 0
   for at, ground in offered {
-    if won[at] { total = try total.checked_add(ground.fee) }
+    if set[at] { total = try total.checked_add(ground.fee) }
   }
 
-  if budget is some(limit) and total > limit { none } else { total }
+  total
 }
 
 fn named_by(ground: Ground, findings: [Finding]) -> Reversed {
+  claim are_named_by(result, ground, findings)
+
   ids = Set.of(ground.findings)
   var named = Reversed()
   for at, finding in findings {
@@ -63,8 +83,37 @@ fn named_by(ground: Ground, findings: [Finding]) -> Reversed {
   named
 }
 
-// `named` has the findings of each ground.
+// All that it takes to work out the award for any set of a case's grounds.
+data Planner {
+  offered: List<Ground>,
+  named: List<Reversed>,  // The findings of each ground.
+  books: Books,
+  ledger: condensed.Ledger,
+}
+
+fn Planner.new(case: Case) -> Planner {
+  claim never panics
+  claim succeeds == (validity.is_valid(case) and appeal_rules.offered(case).size <= max_grounds)
+  claim if succeeds { result.is_for(case) }
+
+  books = intake.books(case)
+  _ = intake.total_advanced(case)
+  intake.check_bonuses(case)
+  grounds.check(case)
+  offered = grounds.all(case)
+  if offered.size > max_grounds { fail Problem.too_many_grounds(offered.size, max_grounds) }
+
+  named = offered.map(ground => named_by(ground, case.findings))
+  ledger = condensed.Ledger(books, Set.of(disputes.disputed(case.findings)))
+  Planner { offered, named, books, ledger }
+}
+
 fn reversed_by(named: [Reversed], won: [Bool]) -> Reversed {
+  proved require won.size == named.size
+  claim every finding: FindingId {
+    result.has(finding) == any at, findings in named { won[at] and findings.has(finding) }
+  }
+
   var reversed = Reversed()
   for at, findings in named {
     if won[at] { reversed.add_all(findings) }
@@ -73,37 +122,86 @@ fn reversed_by(named: [Reversed], won: [Bool]) -> Reversed {
   reversed
 }
 
-fn award_without(case: Case, books: Books, ledger: condensed.Ledger, reversed: Reversed) -> Money {
-  award.decide(case.award, ledger.figures(books, case.award.pay_cap, reversed)).amount
+fn Planner.award_if_won(self, case: Case, won: [Bool]) -> Money {
+  proved require @is_for(case), won.size == @offered.size
+  claim never panics
+  claim result.units == appeal_rules.award(case, won)
+
+  reversed = reversed_by(@named, won)
+  proof grounds_reversed(case, case.findings.size, reversed, won)
+  proof matching.figures_agree(@books, case, reversed)
+  award.decide(case.award, @ledger.figures(@books, case.award.pay_cap, reversed)).amount
 }
 
 // What winning one set of grounds comes to.
 data Outcome { won: List<Bool>, fees: Money, award: Money }
 
+// Returns none if the set isn't affordable.
+fn Planner.outcome(self, case: Case, won: [Bool]) -> Outcome? {
+  proved require @is_for(case), won.size == @offered.size
+  claim never panics
+  claim (result is not none) == is_affordable(case, won)
+  claim if result is some(outcome) { outcome.won == won and outcome.is_right(case) }
+
+  fees = try total_fees(@offered, won)
+  if case.appeal?.budget is some(budget) and fees > budget { return none }
+  Outcome { won, fees, award: @award_if_won(case, won) }
+}
+
 // The outcome of each set that's affordable, in the order of `every_set`.
-fn outcomes(
-  offered: [Ground],
-  budget: Money?,
-  award_if: pure fn([Bool]) -> Money,
-) -> List<Outcome> {
-  parallel
-    .map(every_set(offered.size), won => {
-      affordable_fees(offered, won, budget).map(fees => Outcome { won, fees, award: award_if(won) })
-    })
-    .filter_map(outcome => outcome)
+fn Planner.outcomes(self, case: Case) -> List<Outcome> {
+  proved require @is_for(case)
+  claim never panics
+  claim are_all_outcomes(result, case)
+
+  sets = every_set(@offered.size)
+  weighed = parallel.map(sets, won => @outcome(case, won))
+  var outcomes = List<Outcome>()
+  for at, found in weighed {
+    invariant every outcome in outcomes { outcome.is_right(case) }
+    invariant every outcome in outcomes {
+      any done in 0..at { sets[done] == outcome.won }
+    }
+
+    invariant every done in 0..at {
+      if is_affordable(case, sets[done]) {
+        any outcome in outcomes { outcome.won == sets[done] }
+      }
+    }
+
+    invariant are_in_order(outcomes)
+
+    if found is some(outcome) { outcomes.push(outcome) }
+  }
+
+  outcomes
 }
 
 // Of outcomes that tie on all three counts, this is the first.
-fn best_of(weighed: [Outcome]) -> Outcome {
-  weighed.min_by(outcome => {
+fn best_of(outcomes: [Outcome]) -> Outcome {
+  proved require outcomes.size > 0
+  claim never panics
+  claim any at, outcome in outcomes { identical(outcome, result) and is_first_best(outcomes, at) }
+
+  outcomes.min_by(outcome => {
     (outcome.fees - outcome.award, outcome.fees, outcome.won.count(is_won => is_won))
   }) else never
 }
 
-// Any part of an affordable set is affordable, so all of the plan's parts have been weighed.
-fn worst_award(weighed: [Outcome], best: Outcome) -> Money {
+// Any part of an affordable set is affordable, so each part of the best set has an outcome.
+fn worst_award(outcomes: [Outcome], best: Outcome) -> Money {
+  proved require every outcome in outcomes { outcome.won.size == best.won.size }
+  claim never panics
+  claim every outcome in outcomes {
+    if appeal_rules.is_part_of(outcome.won, best.won) { result <= outcome.award }
+  }
+
+  claim result == best.award or any outcome in outcomes {
+    appeal_rules.is_part_of(outcome.won, best.won) and result == outcome.award
+  }
+
   var worst = best.award
-  for outcome in weighed {
+  for outcome in outcomes {
     is_part = every at, is_won in outcome.won { not is_won or best.won[at] }
     if is_part { worst = min(worst, outcome.award) }
   }
@@ -111,7 +209,47 @@ fn worst_award(weighed: [Outcome], best: Outcome) -> Money {
   worst
 }
 
-fn without(case: Case, reversed: Reversed) -> Case {
+// Whether these are just the grounds of the set, in order, with their fees and stakes.
+pub spec fn are_chosen(chosen: [ChosenGround], case: Case, set: [Bool]) -> Bool {
+  offered = appeal_rules.offered(case)
+  positions = range_list(0, offered.size).filter(at => appeal_rules.has(set, at))
+  set.size == offered.size and chosen.size == positions.size and every nth, at in positions {
+    chosen[nth].id == offered[at].id
+      and chosen[nth].fee == offered[at].fee
+      and chosen[nth].at_stake.units
+        == appeal_rules.award(case, set) - appeal_rules.award(case, set.with_item_at(at, false))
+  }
+}
+
+fn Planner.chosen_grounds(self, case: Case, best: Outcome) -> List<ChosenGround> {
+  proved require @is_for(case), best.is_right(case)
+  claim never panics
+  claim are_chosen(result, case, best.won)
+
+  var chosen = List<ChosenGround>()
+  for at, ground in @offered {
+    if not best.won[at] { continue }
+    var others = copy best.won
+    others[at] = false
+    at_stake = best.award - @award_if_won(case, others)
+    chosen.push(ChosenGround { id: ground.id, fee: ground.fee, at_stake })
+  }
+
+  chosen
+}
+
+// Whether `after` is the case without the findings of the set, and without its appeal.
+pub spec fn is_after_winning(after: Case, case: Case, won: [Bool]) -> Bool {
+  after.findings == appeal_rules.findings_left(case, won)
+    and identical(after, Case { ..case, findings: after.findings, appeal: none })
+}
+
+fn Planner.after_winning(self, case: Case, won: [Bool]) -> Case {
+  proved require @is_for(case), won.size == @offered.size
+  claim never panics
+  claim is_after_winning(result, case, won)
+
+  reversed = reversed_by(@named, won)
   var left = List<Finding>()
   for at, finding in case.findings {
     if not reversed.has(FindingId(at)) { left.push(finding) }
@@ -120,36 +258,48 @@ fn without(case: Case, reversed: Reversed) -> Case {
   Case { ..case, findings: left, appeal: none }
 }
 
+// Whether each of the plan's figures is that of this set of grounds.
+pub spec fn Plan.describes(self, case: Case, set: [Bool]) -> Bool {
+  are_chosen(@grounds, case, set)
+    and @fees.units == appeal_rules.fees(appeal_rules.offered(case), set)
+    and @net_gain.units == appeal_rules.net_gain(case, set)
+    and appeal_rules.is_worst_award(case, set, @worst_award.units)
+    and @if_won.final_award.units == appeal_rules.award(case, set)
+}
+
 // Fails with a `Problem` if `settle` would, or if there are too many grounds.
 pub fn plan(case: Case) -> Plan {
-  books = intake.books(case)
-  _ = intake.total_advanced(case)
-  intake.check_bonuses(case)
-  grounds.check(case)
-  offered = grounds.all(case)
-  if offered.size > max_grounds { fail Problem.too_many_grounds(offered.size, max_grounds) }
+  claim never panics
+  claim terminates
+  claim succeeds == (validity.is_valid(case) and appeal_rules.offered(case).size <= 16)
 
-  ledger = condensed.Ledger(books.costs, Set.of(disputes.disputed(case.findings)))
-  named = offered.map(ground => named_by(ground, case.findings))
-  weighed = outcomes(offered, case.appeal?.budget, won => {
-    award_without(case, books, ledger, reversed_by(named, won))
-  })
-
-  best = best_of(weighed)
-  var chosen = List<ChosenGround>()
-  for at, ground in offered {
-    if not best.won[at] { continue }
-    var others = copy best.won
-    others[at] = false
-    if_lost = award_without(case, books, ledger, reversed_by(named, others))
-    chosen.push(ChosenGround { id: ground.id, fee: ground.fee, at_stake: best.award - if_lost })
+  // The plan is that of the best set, and `if_won` is what `settle` gives once that's won.
+  claim if succeeds {
+    any set: List<Bool> {
+      appeal_rules.is_best(case, set) and result.describes(case, set) and any after: Case {
+        is_after_winning(after, case, set)
+          and settlement.settle(after) returns settled
+          and settled == result.if_won
+      }
+    }
   }
 
+  planner = Planner(case)
+  outcomes = planner.outcomes(case)
+  none_won = List.filled(planner.offered.size, false)
+  proof appealing_nothing(case, none_won)
+  best = best_of(outcomes)
+  today = planner.award_if_won(case, none_won)
+  proof first_best_is_best(case, outcomes, best)
+  worst = worst_award(outcomes, best)
+  proof parts_are_weighed(case, outcomes, best, worst)
+  after = planner.after_winning(case, best.won)
+  proof winning_leaves_a_valid_case(after, case, best.won)
   Plan {
-    grounds: chosen,
+    grounds: planner.chosen_grounds(case, best),
     fees: best.fees,
-    net_gain: best.award - best.fees - award_without(case, books, ledger, Reversed()),
-    worst_award: worst_award(weighed, best),
-    if_won: settlement.settle(without(case, reversed_by(named, best.won))),
+    net_gain: best.award - best.fees - today,
+    worst_award: worst,
+    if_won: settlement.settle(after),
   }
 }

@@ -68,6 +68,19 @@ pub fn apply_cap(
   pay: [Money],
   other_spend: Money,
 ) -> Capped {
+  proved require pay.size == books.people.size
+  proved require every at, paid in pay {
+    paid.units == spending.cents_earned(books.costs, reversed, at)
+  }
+
+  proved require other_spend.units == spending.cents_earned(books.costs, reversed, none)
+  proved require (other_spend + pay.sum()).units <= Int.max_value()
+  claim never panics
+  claim result.figures.exact() == figures(books, cap, reversed)
+  claim result.over_cap.units == pay.sum(paid => max(paid.units - cap.units, 0))
+  claim result.over_cap + result.figures.qualified_spend == other_spend + pay.sum()
+  claim result.figures.qualified_spend <= other_spend + cap * books.people.size
+
   var qualified_spend = other_spend
   var over_cap: Money = 0, crew_pay: Money = 0, resident_pay: Money = 0
   for at, person in books.people {

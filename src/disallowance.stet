@@ -83,6 +83,19 @@ pub fn Audited.disallowed(self, reversed: Reversed) -> Money {
 
 // The disputed findings on this amount, or none if any of them disallows only a part of it.
 pub fn Audited.disputed_as_a_whole(self, disputed: Reversed) -> List<FindingId>? {
+  claim if result is some(whole) {
+    every reversed: Reversed {
+      if findings.is_within(reversed, disputed) {
+        @disallowed_cents(reversed)
+          == if findings.all_reversed(whole, reversed) {
+            @disallowed_cents(disputed)
+          } else {
+            @amount.units
+          }
+      }
+    }
+  }
+
   spans = @spans.filter(span => disputed.has(span.finding))
   if spans.any(span => span.start > 0 or span.end < @amount) { return none }
   spans.map(span => span.finding)

@@ -6,6 +6,14 @@ pub type FindingId = distinct Int
 // The findings to leave out of a calculation. The audit itself leaves out none.
 pub type Reversed = Set<FindingId>
 
+pub spec fn is_within(reversed: Reversed, disputed: Reversed) -> Bool {
+  every finding in reversed { disputed.has(finding) }
+}
+
+pub spec fn all_reversed(findings: [FindingId], reversed: Reversed) -> Bool {
+  every finding in findings { reversed.has(finding) }
+}
+
 // Whether any of these findings is still in force.
 pub fn any_stands(findings: [FindingId], reversed: Reversed) -> Bool {
   claim result == any finding in findings { not reversed.has(finding) }

@@ -1,4 +1,5 @@
 // Checks and lists the grounds on which a case could be appealed.
+import ./appeal_rules
 import ./case { Appeal, Case, Finding, Ground }
 import ./problem { Problem }
 import ./validity
@@ -10,6 +11,10 @@ fn unnamed_disputes(findings: [Finding], listed: [Ground]) -> List<Finding> {
 }
 
 fn finding_ids(findings: [Finding]) -> Set<Text> {
+  claim every id: Text {
+    result.has(id) == any finding in findings { finding.id == id }
+  }
+
   Set.of(findings.map(finding => Text(finding.id)))
 }
 
@@ -23,7 +28,9 @@ pub fn check(case: Case) {
   by_themselves = finding_ids(unnamed_disputes(case.findings, appeal.grounds))
 
   var seen = Set<Text>()
-  for ground in appeal.grounds {
+  for at, ground in appeal.grounds {
+    invariant every done in 0..at { validity.is_valid_ground(case, appeal.grounds[done]) }
+
     if not seen.add(ground.id) { fail Problem.duplicate("ground", ground.id) }
     if ground.findings.is_empty() { fail Problem.empty_ground(ground.id) }
     for id in ground.findings {
@@ -37,6 +44,9 @@ pub fn check(case: Case) {
 
 // The listed grounds, and then the findings that are grounds by themselves.
 pub fn all(case: Case) -> List<Ground> {
+  claim never panics
+  claim result == appeal_rules.offered(case)
+
   listed = (case.appeal else Appeal {}).grounds
   listed + unnamed_disputes(case.findings, listed)
     .map(finding => Ground { id: finding.id, findings: [finding.id] })
