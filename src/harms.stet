@@ -1,7 +1,11 @@
 // What must never happen, worded from the side of whoever it would hurt. `settle` is proved to
-// follow rules.stet, and these catch a mistake in the rules themselves.
+// follow rules.stet, and `plan` appeal_rules.stet, and these catch a mistake in the rules
+// themselves.
+import ./appeal { Plan }
+import ./appeal_rules
 import ./case { Case, Finding, LedgerLine, Person }
 import ./rules
+import ./settlement
 import ./validity
 
 // A production isn't charged twice because the auditor said something twice.
@@ -126,4 +130,76 @@ pub proof fn disallowed_costs_earn_nothing(case: Case) {
 
   prove every line in case.ledger { rules.allowed_cents(case.findings, line) == 0 }
   prove every person in case.people { rules.pay(case, case.findings, person) == 0 }
+}
+
+// No choice of grounds removes a finding that isn't disputed, and every disputed one can be
+// appealed.
+pub proof fn just_the_disputes_can_be_appealed(case: Case, won: [Bool], finding: Finding) {
+  require validity.is_valid(case), case.findings.has(finding)
+
+  spec grounds = appeal_rules.offered(case)
+  claim finding.disputed or appeal_rules.findings_left(case, won).has(finding)
+  claim if finding.disputed {
+    any ground in grounds { ground.findings.has(finding.id) }
+  }
+}
+
+// A production that wins its plan is never worse off after its fees, and the worst award allows for
+// losing every ground, or winning them all.
+pub proof fn a_plan_beats_not_appealing(case: Case, set: List<Bool>, plan: Plan) {
+  require appeal_rules.is_best(case, set), plan.describes(case, set)
+
+  spec today = rules.final_award(case, case.findings)
+  claim plan.if_won.final_award.units - plan.fees.units >= today
+  claim plan.worst_award.units <= today and plan.worst_award <= plan.if_won.final_award
+
+  spec nothing = set.map(_ => false)
+  prove appeal_rules.findings_left(case, nothing) == case.findings
+  prove appeal_rules.fees(appeal_rules.offered(case), nothing) == 0
+  prove appeal_rules.is_within_budget(case, nothing) and appeal_rules.is_part_of(nothing, set)
+  prove appeal_rules.net_gain(case, nothing) == 0
+  prove appeal_rules.is_part_of(set, set)
+}
+
+proof fn dropping_a_ground_loses_money(case: Case, set: List<Bool>, at: Int) {
+  require appeal_rules.is_best(case, set), appeal_rules.has(set, at)
+
+  spec grounds = appeal_rules.offered(case)
+  spec others = set.with_item_at(at, false)
+  claim appeal_rules.award(case, set) - appeal_rules.award(case, others) > grounds[at].fee.units
+
+  prove appeal_rules.fees(grounds, others)
+    == appeal_rules.fees(grounds, set) - grounds[at].fee.units
+  prove others.count_of(true) < set.count_of(true)
+  prove appeal_rules.is_within_budget(case, others) and others != set
+  prove appeal_rules.beats(case, set, others)
+}
+
+// It never pays for a ground, or even argues a free one, that doesn't bring in more than its fee.
+pub proof fn every_ground_earns_its_fee(case: Case, set: List<Bool>, plan: Plan) {
+  require appeal_rules.is_best(case, set), plan.describes(case, set)
+  claim every ground in plan.grounds { ground.at_stake > ground.fee }
+
+  spec positions = range_list(0, set.size).filter(at => appeal_rules.has(set, at))
+  prove every nth, ground in plan.grounds { ground.at_stake > ground.fee } by {
+    dropping_a_ground_loses_money(case, set, positions[nth])
+  }
+}
+
+// The fees that the plan lists are all that it costs, and fit in the budget.
+pub proof fn a_plan_keeps_to_its_budget(case: Case, set: List<Bool>, plan: Plan) {
+  require appeal_rules.is_best(case, set), plan.describes(case, set)
+  claim plan.grounds.sum(ground => ground.fee.units) == plan.fees.units
+  claim if case.appeal?.budget is some(budget) { plan.fees <= budget }
+
+  spec grounds = appeal_rules.offered(case)
+  spec positions = range_list(0, grounds.size).filter(at => appeal_rules.has(set, at))
+  prove plan.grounds.map(ground => ground.fee.units) == positions.map(at => grounds[at].fee.units)
+  prove plan.grounds.sum(ground => ground.fee.units) == positions.sum(at => grounds[at].fee.units)
+}
+
+// Thinking about an appeal costs a production nothing, and its fees earn no incentive.
+pub proof fn an_appeal_changes_no_settlement(case: Case, bare: Case) {
+  require validity.is_valid(case), identical(bare, Case { ..case, appeal: none })
+  claim settlement.settle(case) == settlement.settle(bare)
 }
