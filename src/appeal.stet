@@ -47,8 +47,6 @@ fn every_set(count: Size) -> List<List<Bool>> {
 
   var sets: List<List<Bool>> = [[]]
   for size in 0..count {
-    invariant are_all_sets(sets, size)
-
     proof one_more_ground(sets, size)
     sets = sets.map(rest => [true] + rest) + sets.map(rest => [false] + rest)
   }
@@ -209,25 +207,33 @@ fn worst_award(outcomes: [Outcome], best: Outcome) -> Money {
   worst
 }
 
-// Whether these are just the grounds of the set, in order, with their fees and stakes.
-pub spec fn are_chosen(chosen: [ChosenGround], case: Case, set: [Bool]) -> Bool {
+// Whether this is the right entry for the set's ground at this position.
+spec fn ChosenGround.values(self, case: Case, set: [Bool], at: Int) -> Bool {
   offered = appeal_rules.offered(case)
-  positions = range_list(0, offered.size).filter(at => appeal_rules.has(set, at))
-  set.size == offered.size and chosen.size == positions.size and every nth, at in positions {
-    chosen[nth].id == offered[at].id
-      and chosen[nth].fee == offered[at].fee
-      and chosen[nth].at_stake.units
-        == appeal_rules.award(case, set) - appeal_rules.award(case, set.with_item_at(at, false))
-  }
+  set.size == offered.size
+    and 0 <= at < set.size
+    and @id == offered[at].id
+    and @fee == offered[at].fee
+    and @at_stake.units
+      == appeal_rules.award(case, set) - appeal_rules.award(case, set.with_item_at(at, false))
+}
+
+// Whether there's a right entry for each of the set's grounds before `end`, in order, and no other.
+spec fn are_chosen(chosen: [ChosenGround], case: Case, set: [Bool], end: Int) -> Bool {
+  positions = range_list(0, end).filter(at => appeal_rules.has(set, at))
+  chosen.size == positions.size and every nth, at in positions { chosen[nth].values(case, set, at) }
 }
 
 fn Planner.chosen_grounds(self, case: Case, best: Outcome) -> List<ChosenGround> {
   proved require @is_for(case), best.is_right(case)
   claim never panics
-  claim are_chosen(result, case, best.won)
+  claim are_chosen(result, case, best.won, best.won.size)
 
   var chosen = List<ChosenGround>()
   for at, ground in @offered {
+    // This keeps the proof quick.
+    invariant are_chosen(chosen, case, best.won, at)
+
     if not best.won[at] { continue }
     var others = copy best.won
     others[at] = false
@@ -260,7 +266,7 @@ fn Planner.after_winning(self, case: Case, won: [Bool]) -> Case {
 
 // Whether each of the plan's figures is that of this set of grounds.
 pub spec fn Plan.describes(self, case: Case, set: [Bool]) -> Bool {
-  are_chosen(@grounds, case, set)
+  are_chosen(@grounds, case, set, set.size)
     and @fees.units == appeal_rules.fees(appeal_rules.offered(case), set)
     and @net_gain.units == appeal_rules.net_gain(case, set)
     and appeal_rules.is_worst_award(case, set, @worst_award.units)

@@ -156,9 +156,6 @@ pub proof fn a_plan_beats_not_appealing(case: Case, set: List<Bool>, plan: Plan)
   spec nothing = set.map(_ => false)
   prove appeal_rules.findings_left(case, nothing) == case.findings
   prove appeal_rules.fees(appeal_rules.offered(case), nothing) == 0
-  prove appeal_rules.is_within_budget(case, nothing) and appeal_rules.is_part_of(nothing, set)
-  prove appeal_rules.net_gain(case, nothing) == 0
-  prove appeal_rules.is_part_of(set, set)
 }
 
 proof fn dropping_a_ground_loses_money(case: Case, set: List<Bool>, at: Int) {
