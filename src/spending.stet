@@ -89,7 +89,7 @@ pub spec fn can_be_added_up(costs: [Cost], people_count: Int) -> Bool {
     and every cost in costs { cost.has_earners_among(people_count) }
 }
 
-pub fn Earner.person(self, reversed: Reversed) -> Int? {
+pub inline fn Earner.person(self, reversed: Reversed) -> Int? {
   match self {
     :nobody => none
     :declared(person) => person
@@ -101,7 +101,8 @@ pub fn Earner.person(self, reversed: Reversed) -> Int? {
   }
 }
 
-pub fn add_up(costs: [Cost], people_count: Size, reversed: Reversed) -> Spending {
+// Ranking the disputes takes a fifth longer unless this and `Earner.person` are inline.
+pub inline fn add_up(costs: [Cost], people_count: Size, reversed: Reversed) -> Spending {
   proved require can_be_added_up(costs, people_count)
   claim never panics
   claim result.is_total_of(costs, people_count, reversed)
