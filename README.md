@@ -3,7 +3,8 @@
 A Stet library, with a small command, that turns a film's provisional regional incentive into its
 final award. It removes the costs that the auditor disallowed, caps each person's pay across them
 and their companies, and retests each bonus and the minimum spend. It returns the final award, any
-repayment, and the disputed findings ranked by what reversing each would be worth.
+repayment, and the disputed findings ranked by what reversing each would be worth. It can also plan
+the best appeal.
 
 NOTES.md has the rules that apply where the spec is silent. Read them before you rely on an award.
 
@@ -39,8 +40,42 @@ prints
     All together             109,725.02
 
 Add `--json` for [JSON](examples/salt-road.settled.json), and give `-` to read standard input. It
-exits with 1 if the case is refused, 2 for a wrong command line or a file that can't be read, and 3
-if the output can't be written.
+exits with 1 if the case or its plan is refused, 2 for a wrong command line or a file that can't be
+read, and 3 if the output can't be written.
+
+## Planning an appeal
+The ranking can mislead, since some findings only matter together, some are better left standing,
+and appeals cost money. `--appeal` tries every set of grounds within the budget, and follows the
+report with the one that gains the most after its fees:
+
+    Ground to appeal   Fee   At stake  Findings
+    F1                0.00  22,000.00  F1
+    F3                0.00  78,225.02  F3
+    F4                0.00  16,500.00  F4
+
+    Award if won  430,237.63
+    Fees                0.00
+    Net gain      109,725.02
+    Still due      70,237.63
+
+    Resident crew +5%  would be won back
+
+It also says if a bonus would be lost or the minimum spend met again, and warns if a partial win
+could leave less than today's award. A case may list its grounds, and each disputed finding that
+none of them names is a free ground by itself:
+
+    "appeal": {"budget": 10000, "grounds": [{"id": "leases", "findings": ["F3", "F7"], "fee": 6000}]}
+
+With more than 16 grounds in all, the plan is refused, so group their findings. With `--json`, it
+prints `{"settlement": …, "plan": …}`.
+
+| A plan's field | What it holds |
+|-|-|
+| `grounds` | Those chosen, in their order, each with its `id`, `fee` and `at_stake`: how far the award falls if it's lost and the others are won |
+| `fees` | What they cost in all |
+| `net_gain` | The award if they're won, less today's award and the fees |
+| `worst_award` | The lowest award if any number of them are won, from none to all. Fees aren't taken off |
+| `if_won` | The settlement of the case without their findings, and without its `appeal` |
 
 ## A case
 [examples/salt-road.json](examples/salt-road.json) is a whole one. Amounts and percentages have at
@@ -58,6 +93,8 @@ most two decimal places. A field marked ? may be left out, and an unknown field 
 | `shooting_days`? | `date` and `rural` |
 | `ledger` | `id`, `payee`, `amount`, `local` and `pay_for`? |
 | `findings` | `id`, `effect`, `disputed`? and `reason`? |
+| `appeal`? | `budget`? (no limit if it's left out) and `grounds`? |
+| `appeal.grounds` | `id`, the ids of its `findings`, and `fee`? (0 if it's left out) |
 
 `pay_for` says whose pay a line is. It's needed if the payee is a company of several people. Use it
 too when a vendor, such as a payroll service or a hotel, is paid on someone's behalf. If the auditor
@@ -91,9 +128,10 @@ disputed.
 
 ## The library
 Build a `Case` (src/case.stet), or read one from JSON, and pass it to `settle`. That returns a
-`Settlement` (src/settlement.stet), or fails with a `Problem` (src/problem.stet). It does no input or
-output. Add it to your project with `stet add FOLDER film/incentive`, and import those names from
-incentive.stet:
+`Settlement` (src/settlement.stet), or fails with a `Problem` (src/problem.stet). `plan_appeal` takes
+the same `Case`, and returns a `Plan` (src/appeal.stet) or fails likewise. Neither does any input or
+output. Add the library to your project with `stet add FOLDER film/incentive`, and import those
+names from incentive.stet:
 
 ```stet
 import json
@@ -114,14 +152,18 @@ about a second, and 10,000 about ten. A finding on a payee or its owner is also 
 that payee's lines, so don't repeat it for every line: 5,000 repeats on 5,000 lines need 600 MB,
 and 2,000 disputed repeats on 2,000 lines take about ten seconds.
 
+A plan uses all of the machine's cores. On four, 16 grounds over 500 disputes and 20,000 lines take
+under half a second with 2,000 people, and under two seconds with 20,000. If hundreds of those
+disputes repeat one finding on a payee, it's about seven.
+
 ## What's proved
 These are claims on `settle`, for every `Case`. They're stated in terms of the case's own ledger
 lines, payees and findings, by src/validity.stet, src/rules.stet and the spec functions in
 src/award.stet and src/disputes.stet. The program runs none of those.
 
 - A case is settled exactly when it's valid, and otherwise refused. Valid means that it breaks none
-  of the rules here and in NOTES.md on ids, names, dates, `pay_for`, `pay_of`, parts and owners, and
-  that neither its ledger nor its advances total more than about 92 quadrillion.
+  of the rules here and in NOTES.md on ids, names, dates, `pay_for`, `pay_of`, parts, owners and
+  grounds, and that neither its ledger nor its advances total more than about 92 quadrillion.
 - Settling always ends, and never overflows or panics, unless memory runs out.
 - The final award never exceeds the amount reserved, or the local spend that the audit allowed.
 - A person's allowed local pay is added up, whether it went to them, their company, a vendor that
@@ -142,6 +184,17 @@ src/award.stet and src/disputes.stet. The program runs none of those.
   most valuable is first, and equals stay in the auditor's order. The award with all reversed is the
   award without any disputed finding.
 
+These are claims on `plan_appeal`, stated by src/appeal_rules.stet and the spec functions in
+src/appeal.stet.
+
+- A plan is made exactly when the case is valid and has at most 16 grounds in all. Planning always
+  ends, and never overflows or panics, unless memory runs out.
+- The plan's fees are within the budget, and no set of grounds within the budget has a greater net
+  gain. Ties go to the lowest fees, then the fewest grounds, then the earliest ground that differs.
+- It lists just that set's grounds, in order. Its stakes, net gain and worst award are worked out
+  from the awards that the rules above give without those findings.
+- `if_won` is what `settle` returns for the case without the plan's findings and its `appeal`.
+
 As a check on the rules themselves, src/harms.stet proves that:
 
 - Repeating a finding doesn't change the award. (A repeated part with no `from` is refused.)
@@ -154,22 +207,28 @@ As a check on the rules themselves, src/harms.stet proves that:
 - A ledger qualifies for one cap at most if each line is given to one person by a `pay_of`, or else
   has no `pay_of` and is paid to that person or such a company.
 - If every line is disallowed, by its id or its payee, the award is nothing.
+- A valid `appeal` changes nothing in the settlement.
+- Every disputed finding is in some ground, and no set of grounds reverses an undisputed one.
+- Winning a plan leaves at least today's award after its fees, and each of its grounds has more at
+  stake than its fee. Those fees add up to the plan's.
+- The worst award is never more than today's, or than the award if won.
 
-The proofs begin at a `Case` and end at a `Settlement`, and take Stet's own library on trust. They
-can't tell whether the case is true. A person who is listed under two different ids, such as `ada`
-and `ada-b`, gets two caps, and a bonus that's listed under two different names is paid twice. For a
-shared company, or a vendor with no known owner, the ledger's `pay_for` is believed unless a
-`pay_of` says otherwise.
+The proofs begin at a `Case` and end at a `Settlement` or a `Plan`, and take Stet's own library on
+trust, including its threads. They can't tell whether the case is true. A person who is listed under
+two different ids, such as `ada` and `ada-b`, gets two caps, and a bonus that's listed under two
+different names is paid twice. For a shared company, or a vendor with no known owner, the ledger's
+`pay_for` is believed unless a `pay_of` says otherwise.
 
 ## What's only tested
 - That the reason given for a refusal is true of the case is tested on randomly spoiled cases. Its
   wording has example tests.
 - Reading and writing JSON are tested on examples and random cases, and reading on damaged input too.
-- The report and the exit codes have example tests.
+- The report, with the plan's warning and changed bonuses, and the exit codes have example tests.
 - That the rules say what NOTES.md means is tested on cases worked by hand. Every field of a
-  settlement is also compared with a slow model, on random cases.
+  settlement and a plan is also compared with a slow model, on random cases.
 - A script calls the library from another project.
-- A script settles a ledger of 200,000 lines. No limit on time or memory is proved.
+- A script settles a ledger of 200,000 lines, and another plans 16 grounds over 500 disputes and
+  20,000 lines within ten seconds. No limit on time or memory is proved.
 
 ## What's checked at run time
 A `Case` can't hold a negative amount or number of days, a percentage outside 0 to 100, rates that
