@@ -64,7 +64,10 @@ It also says if a bonus would be lost or the minimum spend met again, and warns 
 could leave less than today's award. A case may list its grounds, and each disputed finding that
 none of them names is a free ground by itself:
 
-    "appeal": {"budget": 10000, "grounds": [{"id": "leases", "findings": ["F3", "F7"], "fee": 6000}]}
+    "appeal": {
+      "budget": 10000,
+      "grounds": [{"id": "leases", "findings": ["F3", "F7"], "fee": 6000}]
+    }
 
 With more than 16 grounds in all, the plan is refused, so group their findings. With `--json`, it
 prints `{"settlement": …, "plan": …}`.
@@ -153,7 +156,7 @@ that payee's lines, so don't repeat it for every line: 5,000 repeats on 5,000 li
 and 2,000 disputed repeats on 2,000 lines take about ten seconds.
 
 A plan uses all of the machine's cores. On four, 16 grounds over 500 disputes and 20,000 lines take
-under half a second with 2,000 people, and under two seconds with 20,000. If hundreds of those
+about half a second with 2,000 people, and under two seconds with 20,000. If hundreds of those
 disputes repeat one finding on a payee, it's about seven.
 
 ## What's proved

@@ -260,7 +260,8 @@ test "a faulty ground refuses the case, and is named" with scenarios {
     ),
     (
       `{"id": "F1", "findings": ["F3"]}`,
-      "the ground 'F1' has the id of a disputed finding that's a ground by itself, since no ground names it",
+      "the ground 'F1' has the id of a disputed finding that's a ground by itself, "
+        + "since no ground names it",
     ),
   )
 
@@ -421,7 +422,8 @@ test "the report warns if a partial win could lower the award" with scenarios {
     expect stakes(plan) == [("F1", 22_000), ("F3", 78_225.02), ("F4", 16_500), ("F7", 38_500)]
     expect plan.net_gain == 77_000 and plan.worst_award == 320_512.61
     expect plan_report(input).ends_with(
-      "\n\nWarning: a partial win could cut the award to 320,512.61, which is 32,725.02 less than today's.\n"
+      "\n\nWarning: a partial win could cut the award to 320,512.61, "
+        + "which is 32,725.02 less than today's.\n"
     )
 
     dear = with_appeal(input, `{"grounds": [{"id": "cleo", "findings": ["F3"], "fee": 40000}]}`)

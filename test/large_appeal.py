@@ -23,7 +23,8 @@ ledger = [
 
 # Each ground wins back one vendor's lines, and some parts of the last vendor's.
 effects = [{"disallow_payee": f"vendor-{n}"} for n in range(GROUNDS)] + [
-    {"disallow_part": {"cost": f"L{n * VENDORS - 1}", "amount": n}} for n in range(GROUNDS, DISPUTES)
+    {"disallow_part": {"cost": f"L{n * VENDORS - 1}", "amount": n}}
+    for n in range(GROUNDS, DISPUTES)
 ]
 removed = [1000 * LINES // VENDORS] * GROUNDS + list(range(GROUNDS, DISPUTES))
 gains = [Decimal(sum(removed[n::GROUNDS])) / 4 for n in range(GROUNDS)]
