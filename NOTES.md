@@ -1,14 +1,21 @@
 # Notes
 
 ## Open questions
-There are none.
+- **When a line is both refunded and disallowed, are those the same cents?** A case can't say, and
+  the ticket on refunds doesn't. For now they overlap only where they must. So a line of 100 with 30
+  disallowed and 20 refunded qualifies 50, the only figure that keeps rule 13 whichever cents came
+  back. If the 20 was really part of the 30, the production is 20 of qualified spend short.
+- **Which row shows the cents that must be both?** For now it's `Disallowed`, which a refund never
+  changes. So a line of 100 with 90 disallowed and 20 refunded adds just 10 to `refunded`, and a line
+  that's wholly disallowed adds nothing. The award is the same either way.
 
 ## Rules that must always hold
 1. The final award never exceeds the amount reserved.
 2. A person's pay cap applies once, across every way they were paid.
 3. A bonus survives only if the audited figures meet its test, and nothing is awarded below the
    minimum spend.
-4. Each disallowed cent is removed once, however many findings name it.
+4. Each disallowed cent is removed once, however many findings name it. A refund takes only what
+   the findings leave of its line, so no line counts for less than nothing.
 5. Once the repayment or the balance is paid, the production has had exactly its final award. It
    never repays more than it was advanced.
 6. A disputed finding is worth just what the final award would change by if it alone were reversed,
@@ -22,21 +29,25 @@ There are none.
     are within the budget.
 11. Every award in a plan is just what settling the case without those findings gives.
 12. A valid `appeal` never changes the settlement. Its fees are never production spend.
+13. Money that came back never counts as qualified spend.
+14. A case with no refunds has no `Refunded` row and a `refunded` of 0, and refunds play no other
+    part in its report or its JSON.
 
 ## Other rules
 - The resident crew bonus is tested by pay, not by head count: residents' share of the crew's local
-  pay, after disallowances and caps. Cast are capped, but are outside this test. So restoring a
-  non-resident's pay can lose the bonus, and a dispute can be worth less than nothing.
+  pay, after disallowances, refunds and caps. Cast are capped, but are outside this test. So
+  restoring a non-resident's pay can lose the bonus, and a dispute can be worth less than nothing.
+  Likewise a refund of a non-resident's pay can win the bonus, and raise the award.
 - The rural bonus is tested by a number of rural shooting days, not a share of them.
 - A bonus pays on all qualified spend, not just residents' pay or rural costs.
-- The minimum spend is tested after pay caps. A cent short means no award.
+- The minimum spend is tested after refunds and pay caps. A cent short means no award.
 - The rates are added up and applied once, and the award is rounded down to a cent.
 - A figure that equals its threshold meets it.
 - With no crew pay at all, the resident crew test isn't met.
 - The base rate and the bonuses together can't be over 100%.
 - A cost that isn't local never qualifies. It doesn't use up a pay cap or count in the crew's pay,
-  and a finding against it changes nothing.
-- Disallowances come before the cap, so disallowing pay that was over the cap costs nothing.
+  and a finding against it or a refund on it changes nothing.
+- Disallowances and refunds come before the cap, so losing pay that was over the cap costs nothing.
 - A disputed finding counts in the final award. Disputes of equal worth stay in the auditor's order.
 - Disallowing a person as a payee doesn't disallow their company.
 - A case is refused if an id or a date is listed twice, or is named but not listed.
@@ -52,8 +63,11 @@ There are none.
 - If the auditor finds that a person owns a vendor, a `pay_for` on its lines that names anyone else
   refuses the case. If the line really is the other's, such as their room at the owner's hotel, list
   it under a second vendor id.
-- The ledger can't hold a refund. A negative amount is refused, so a refund has to be netted against
-  the cost that it refunds.
+- A refund goes on the line that it refunds, and a negative amount is refused. So is a refund of
+  more than its line's amount, local or not, and the refusal names the line.
+- A `disallow_part` is measured against what was first paid, whatever was refunded.
+- Reversing a finding never restores refunded money. It can move cents from `disallowed` to
+  `refunded`, so a plan's `if_won` may have a greater `refunded` than today's settlement.
 - A company may name the same person twice, and they count as one.
 - Winning a ground reverses all of its findings. Grounds may share a finding, and it's reversed if
   any of them is won. A finding named twice in a ground counts once.
