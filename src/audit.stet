@@ -60,7 +60,8 @@ fn Assertion.holds(self, reversed: Reversed) -> Bool {
 
 pub data Capped { over_cap: Money, figures: Figures }
 
-// `pay` and `other_spend` are what's left of the books' local spend after disallowances.
+// `pay` and `other_spend` are what's left of the books' local spend after disallowances and
+// refunds.
 pub fn apply_cap(
   books: Books,
   cap: Money,
@@ -124,9 +125,12 @@ pub fn audit(books: Books, cap: Money, reversed: Reversed) -> Audit {
   claim result.figures.exact() == figures(books, cap, reversed)
   claim result.over_cap.units == result.spending.pay.sum(paid => max(paid.units - cap.units, 0))
 
-  // Every local cent is disallowed, over a cap or qualified, and only one of those.
+  // Every local cent is refunded, disallowed, over a cap or qualified, and only one of those.
   claim result.spending.local_spend
-    == result.spending.disallowed + result.over_cap + result.figures.qualified_spend
+    == result.spending.refunded
+      + result.spending.disallowed
+      + result.over_cap
+      + result.figures.qualified_spend
 
   // However the ledger is arranged, people add no more than one cap each.
   claim result.figures.qualified_spend <= result.spending.other_spend + cap * books.people.size

@@ -18,7 +18,7 @@ pub data Terms {
   bonuses: List<Bonus> = [],
 } where base_rate + bonuses.sum(bonus => bonus.rate) <= 100, "the rates add up to more than 100%"
 
-// What the terms are tested against. Each amount is after disallowances and pay caps.
+// What the terms are tested against. Each amount is after disallowances, refunds and pay caps.
 pub data Figures { qualified_spend: Money, crew_pay: Money, resident_pay: Money, rural_days: Int }
 
 pub data BonusResult { bonus: Bonus, survives: Bool }

@@ -106,8 +106,7 @@ fn Ledger.add(edit self, cost: Cost) {
   if not cost.is_local { return }
   if cost.audited.disputed_as_a_whole(@disputed) is some(disallowed_by)
       and sole_earner(cost, @disputed) is some(earner) {
-    allowed = cost.audited.amount - cost.audited.disallowed(@disputed)
-    add_to_batch(edit @batches, disallowed_by, earner, allowed)
+    add_to_batch(edit @batches, disallowed_by, earner, cost.split(@disputed).allowed)
   } else {
     @singles.push(cost)
   }

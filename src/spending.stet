@@ -1,4 +1,5 @@
-// Adds up the ledger after disallowances, and gathers each person's pay however it reached them.
+// Adds up the ledger after disallowances and refunds, and gathers each person's pay however it
+// reached them.
 import ./disallowance { Audited }
 import ./findings { FindingId, Reversed }
 import ./money { Money }
@@ -11,6 +12,7 @@ pub type Earner =
 
 pub data Cost {
   audited: Audited,
+  refunded: Money = 0,
   is_local: Bool,
   earner: Earner,
 
@@ -19,9 +21,10 @@ pub data Cost {
   attributed: Box<Earner>? = none,
 }
 
-// What's left of the local spend after disallowances is in `pay` or in `other_spend`.
+// What's left of the local spend after disallowances and refunds is in `pay` or in `other_spend`.
 pub data Spending {
   local_spend: Money,
+  refunded: Money,
   disallowed: Money,
   pay: List<Money>,  // For each person, before the cap.
   other_spend: Money,
@@ -43,8 +46,13 @@ pub spec fn Cost.earned_by(self, reversed: Reversed) -> Int? {
   @attributed?.standing(reversed) else @earner.standing(reversed)
 }
 
+pub spec fn Cost.refunded_cents(self, reversed: Reversed) -> Int {
+  min(@refunded.units, @audited.amount.units - @audited.disallowed_cents(reversed))
+}
+
 pub spec fn Cost.allowed_cents(self, reversed: Reversed) -> Int {
-  if @is_local { @audited.amount.units - @audited.disallowed_cents(reversed) } else { 0 }
+  if not @is_local { return 0 }
+  @audited.amount.units - @audited.disallowed_cents(reversed) - @refunded_cents(reversed)
 }
 
 // The allowed cents of all the costs that this person earned, or for none, that nobody did.
@@ -67,6 +75,8 @@ pub spec fn Spending.is_total_of(
     and @other_spend.units == cents_earned(costs, reversed, none)
     and @local_spend.units
       == costs.sum(cost => if cost.is_local { cost.audited.amount.units } else { 0 })
+    and @refunded.units
+      == costs.sum(cost => if cost.is_local { cost.refunded_cents(reversed) } else { 0 })
     and @disallowed.units
       == costs.sum(cost => if cost.is_local { cost.audited.disallowed_cents(reversed) } else { 0 })
 }
@@ -101,6 +111,18 @@ pub inline fn Earner.person(self, reversed: Reversed) -> Int? {
   }
 }
 
+// What a local cost loses, and what it keeps.
+pub data Split { disallowed: Money, refunded: Money, allowed: Money }
+
+// Nothing says which cents came back, so the refund comes out of those that would have been
+// allowed. Any more of it must be cents that are disallowed, and those are removed only once.
+pub inline fn Cost.split(self, reversed: Reversed) -> Split {
+  disallowed = @audited.disallowed(reversed)
+  left = @audited.amount - disallowed
+  refunded = min(@refunded, left)
+  Split { disallowed, refunded, allowed: left - refunded }
+}
+
 // Ranking the disputes takes a fifth longer unless this and `Earner.person` are inline.
 pub inline fn add_up(costs: [Cost], people_count: Size, reversed: Reversed) -> Spending {
   proved require can_be_added_up(costs, people_count)
@@ -108,28 +130,29 @@ pub inline fn add_up(costs: [Cost], people_count: Size, reversed: Reversed) -> S
   claim result.is_total_of(costs, people_count, reversed)
 
   // No cent is lost, or counted in two places.
-  claim result.local_spend == result.disallowed + result.pay.sum() + result.other_spend
+  claim result.local_spend
+    == result.refunded + result.disallowed + result.pay.sum() + result.other_spend
 
-  var local_spend: Money = 0, disallowed: Money = 0, other_spend: Money = 0
+  var local_spend: Money = 0, refunded: Money = 0, disallowed: Money = 0, other_spend: Money = 0
   var pay = List<Money>.filled(people_count, 0)
   for at, cost in costs {
     invariant local_spend.units <= costs[..at].sum(done => done.audited.amount.units)
-    invariant local_spend == disallowed + pay.sum() + other_spend
+    invariant local_spend == refunded + disallowed + pay.sum() + other_spend
     invariant pay.size == people_count
 
     // A cost that isn't local never qualified, so a finding has nothing to remove from it.
     if not cost.is_local { continue }
-    removed = cost.audited.disallowed(reversed)
+    split = cost.split(reversed)
     local_spend += cost.audited.amount
-    disallowed += removed
+    refunded += split.refunded
+    disallowed += split.disallowed
 
-    allowed = cost.audited.amount - removed
     if (cost.attributed?.person(reversed) else cost.earner.person(reversed)) is some(person) {
-      pay[person] += allowed
+      pay[person] += split.allowed
     } else {
-      other_spend += allowed
+      other_spend += split.allowed
     }
   }
 
-  Spending { local_spend, disallowed, pay, other_spend }
+  Spending { local_spend, refunded, disallowed, pay, other_spend }
 }
