@@ -33,6 +33,7 @@
   ],
   "award_if_all_reversed": 430237.63,
   "local_spend": 1726500.50,
+  "refunded": 0.00,
   "disallowed": 162000.00,
   "over_cap": 140000.00,
   "capped_people": [

@@ -34,10 +34,11 @@ pub data ShootingDay { date: time.Date, rural: Bool }
 
 pub data LedgerLine {
   id: Id,
-  payee: Id,  // A person, a company or a vendor.
-  amount: Money,
+  payee: Id,      // A person, a company or a vendor.
+  amount: Money,  // What was first paid.
   local: Bool,
   pay_for: Id? = none,  // Whose pay this is, if the payee doesn't tell us.
+  refunded: Money = 0,  // How much of the amount came back.
 }
 
 // A disputed finding counts like any other until it's reversed.

@@ -325,7 +325,9 @@ fn line_cost(
   proved require filed.fits(case, case.findings), 0 <= at < case.ledger.size
   proved require filed.has_findings(case, case.findings.size), validity.has_valid_findings(case)
   claim never panics
-  claim succeeds == validity.is_valid_line(case, case.ledger[at])
+  claim succeeds
+    == (validity.is_valid_line(case, case.ledger[at])
+      and case.ledger[at].refunded <= case.ledger[at].amount)
   claim if succeeds {
     result.audited.amount == case.ledger[at].amount and result.has_earners_among(case.people.size)
   }
@@ -343,6 +345,7 @@ fn line_cost(
   }
 
   line = case.ledger[at]
+  if line.refunded > line.amount { fail Problem.refund_too_large(line.id) }
   payee = directory.payees.find(line.payee, line.id)
   PayeeFindings { disallowed_by, owner } = filed.payees[payee]
   spans = filed.costs[at] + disallowed_by.map(finding => whole_cost(finding, line))
@@ -350,6 +353,7 @@ fn line_cost(
   declared = declared_earner(line, behind_payees[payee], owner, directory)
   Cost {
     audited: Audited(line.amount, spans),
+    refunded: line.refunded,
     is_local: line.local,
     earner: if declared is :nobody { owner } else { declared },
     attributed: if filed.attributed[at] is :nobody { none } else { Box.of(filed.attributed[at]) },

@@ -22,6 +22,7 @@ pub spec fn in_force(case: Case, reversed: Reversed) -> [Finding] {
 
 pub spec fn has_same_cents(cost: Cost, line: LedgerLine, case: Case, reversed: Reversed) -> Bool {
   cost.audited.amount == line.amount
+    and cost.refunded == line.refunded
     and cost.is_local == line.local
     and every cent in 0..line.amount.units {
       cost.audited.is_disallowed(reversed, cent)
@@ -120,6 +121,8 @@ pub proof fn spending_agrees(books: Books, case: Case, reversed: Reversed) {
   spec findings = in_force(case, reversed)
   claim books.costs.sum(cost => if cost.is_local { cost.audited.amount.units } else { 0 })
     == rules.local_spend(case)
+  claim books.costs.sum(cost => if cost.is_local { cost.refunded_cents(reversed) } else { 0 })
+    == rules.refunded(case, findings)
   claim books.costs.sum(cost => if cost.is_local {
     cost.audited.disallowed_cents(reversed)
   } else {

@@ -40,6 +40,7 @@ const one_cent: Money = 0.01
 
 data Tally {
   local: Money = 0,
+  refunded: Money = 0,
   disallowed: Money = 0,
   over_cap: Money = 0,
   pay: Map<Text, Money> = Map(),
@@ -50,10 +51,17 @@ fn tally_cents(case: Case) -> Tally {
   effects = case.findings.map(finding => finding.effect)
   var tally = Tally {}
   for line in case.ledger.filter(listed => listed.local) {
+    var came_back: SignedMoney = line.refunded
     for cent in 0..line.amount.units {
       tally.local += one_cent
       if effects.any(effect => names_cent(effect, line, cent)) {
         tally.disallowed += one_cent
+        continue
+      }
+
+      if came_back > 0 {
+        came_back -= one_cent
+        tally.refunded += one_cent
         continue
       }
 
@@ -85,7 +93,7 @@ fn tally_cents(case: Case) -> Tally {
 // The settlement, as if nothing were disputed.
 fn model_undisputed(case: Case) -> Settlement {
   terms = case.award
-  Tally { local, disallowed, over_cap, pay, figures } = tally_cents(case)
+  Tally { local, refunded, disallowed, over_cap, pay, figures } = tally_cents(case)
   bonuses = terms.bonuses.map(bonus => BonusResult {
     bonus,
     survives: match bonus.test {
@@ -111,6 +119,7 @@ fn model_undisputed(case: Case) -> Settlement {
     disputes: [],
     award_if_all_reversed: final_award,
     local_spend: local,
+    refunded,
     disallowed,
     over_cap,
     capped_people: case.people.filter_map(person => {
@@ -223,6 +232,13 @@ test "the random cases reach every kind of outcome" {
   expect outcomes.any(settled => settled.capped_people.size > 1)
   expect outcomes.any(settled => settled.disputes.any(dispute => dispute.worth < 0))
 
+  // Some cases have no refunds, and in others a refund and the findings overlap.
+  expect cases.any(case => case.ledger.size > 5 and case.ledger.all(line => line.refunded == 0))
+  expect cases.any(case => {
+    came_back = case.ledger.filter(line => line.local).sum(line => line.refunded)
+    0 < settle(case).refunded < came_back
+  })
+
   // Two bonuses are kept or lost in all four ways.
   pairs = outcomes.filter(settled => settled.bonuses.size == 2)
   expect Set.of(pairs.map(settled => settled.bonuses.map(tested => tested.survives))).size == 4
@@ -303,6 +319,8 @@ test "the random cases reach every kind of plan" {
   expect plans.any(planned => planned.grounds.any(ground => ground.at_stake > planned.net_gain))
   expect cases.any(case => plan(case).worst_award < settle(case).final_award)
   expect cases.any(case => plan(case).if_won.final_award > settle(case).award_if_all_reversed)
+
+  expect cases.any(case => plan(case).if_won.refunded > settle(case).refunded)
 
   // The budget sometimes rules out a better plan, and is sometimes spent to the cent.
   expect cases.any(case => {

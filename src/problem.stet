@@ -8,6 +8,7 @@ pub type Problem =
   | not_a_vendor(id: Text, listed_as: Text, named_by: Text)
   | pay_not_attributed(cost: Text)
   | pay_for_outsider(cost: Text, person: Text)
+  | refund_too_large(cost: Text)
   | part_outside_cost(finding: Text, cost: Text)
   | part_not_placed(finding: Text, cost: Text)
   | two_owners(vendor: Text)
@@ -32,6 +33,7 @@ pub fn Problem.message(self) -> Text {
       "the cost '{cost}' was paid to a company of several people, so it needs pay_for"
     :pay_for_outsider(cost, person) =>
       "the cost '{cost}' is pay for '{person}', but its payee is someone else or their company"
+    :refund_too_large(cost) => "the cost '{cost}' has a refund of more than its amount"
     :part_outside_cost(finding, cost) =>
       "the finding '{finding}' goes past the end of the cost '{cost}'"
     :part_not_placed(finding, cost) =>

@@ -95,6 +95,14 @@ fn random_line(edit rng: Rng, case: Case, id: Id) -> LedgerLine {
   }
 }
 
+fn random_refund(edit rng: Rng, line: LedgerLine) -> Money {
+  match rng.below(8) {
+    0 => line.amount
+    1..=3 => cents_below(edit rng, line.amount.units + 1)
+    else => 0
+  }
+}
+
 fn random_ownership(edit rng: Rng, case: Case) -> Ownership {
   vendor = pick(edit rng, case.vendors)
   for finding in case.findings {
@@ -196,6 +204,10 @@ pub fn random_case(seed: u64) -> Case {
         part.from = none
       }
     }
+  }
+
+  if rng.below(2) == 0 {
+    for edit line in case.ledger { line.refunded = random_refund(edit rng, line) }
   }
 
   rng.shuffle(edit case.findings)

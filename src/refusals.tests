@@ -66,6 +66,7 @@ fn vendor_problems(case: Case, id: Id, named_by: Str) -> List<Problem> {
 
 fn line_problems(case: Case, line: LedgerLine) -> List<Problem> {
   var found = missing("payee", line.payee, payees(case), line.id)
+  if line.refunded > line.amount { found.push(:refund_too_large(line.id)) }
   behind = people(case).filter(id => id == line.payee)
     + case.companies.filter(company => company.id == line.payee).flat_map(company => company.people)
   if line.pay_for is some(id) {
@@ -236,7 +237,7 @@ fn spoil_appeal(edit rng: Rng, edit case: Case) {
 fn spoil(edit rng: Rng, edit case: Case) {
   id = any_id(edit rng, case)
   line = rng.below(case.ledger.size)
-  match rng.below(35) {
+  match rng.below(36) {
     0 => repeat_one(edit rng, edit case.people)
     1 => repeat_one(edit rng, edit case.companies)
     2 => repeat_one(edit rng, edit case.shooting_days)
@@ -269,6 +270,7 @@ fn spoil(edit rng: Rng, edit case: Case) {
       if edit finding.effect is :pay_of(said) { said.person = pick(edit rng, case.people).id }
     }
     23..=27 => spoil_appeal(edit rng, edit case)
+    28 => case.ledger[line].refunded = any_amount(edit rng)
     else => {
       effect = any_effect(edit rng, case)
       at = rng.below(case.findings.size + 1)
@@ -327,6 +329,7 @@ test "the spoiled cases reach every kind of refusal, and some are still settled"
       some(:pay_not_attributed(_)) => "pay not attributed"
       some(:pay_for_outsider(cost, _)) if is_paid_to_vendor(case, cost) => "pay for non-owner"
       some(:pay_for_outsider(_, _)) => "pay for outsider"
+      some(:refund_too_large(_)) => "refund too large"
       some(:part_outside_cost(_, _)) => "part outside cost"
       some(:part_not_placed(_, _)) => "part not placed"
       some(:two_owners(_)) => "two owners"
@@ -345,7 +348,7 @@ test "the spoiled cases reach every kind of refusal, and some are still settled"
     + ["pay not attributed", "pay for outsider", "part outside cost", "part not placed"]
     + ["duplicate bonus", "respelled bonus", "respelled payee"]
     + ["company as person", "vendor as person", "company as vendor", "person as vendor"]
-    + ["pay for non-owner", "two owners", "two earners", "settled"]
+    + ["pay for non-owner", "two owners", "two earners", "refund too large", "settled"]
     + ["duplicate ground", "unknown finding", "empty ground", "not disputed", "ground id taken"]
   expect expected.filter(outcome => not reached.has(outcome)) == []
 }

@@ -51,12 +51,22 @@ pub spec fn disallowed_cents(findings: [Finding], line: LedgerLine) -> Int {
   range_list(0, line.amount.units).count(cent => is_disallowed(findings, line, cent))
 }
 
+// A refund comes off whatever the findings leave, so no cent is removed twice.
+pub spec fn refunded_cents(findings: [Finding], line: LedgerLine) -> Int {
+  min(line.refunded.units, line.amount.units - disallowed_cents(findings, line))
+}
+
 pub spec fn allowed_cents(findings: [Finding], line: LedgerLine) -> Int {
-  if line.local { line.amount.units - disallowed_cents(findings, line) } else { 0 }
+  if not line.local { return 0 }
+  line.amount.units - disallowed_cents(findings, line) - refunded_cents(findings, line)
 }
 
 pub spec fn local_spend(case: Case) -> Int {
   case.ledger.sum(line => if line.local { line.amount.units } else { 0 })
+}
+
+pub spec fn refunded(case: Case, findings: [Finding]) -> Int {
+  case.ledger.sum(line => if line.local { refunded_cents(findings, line) } else { 0 })
 }
 
 pub spec fn disallowed(case: Case, findings: [Finding]) -> Int {

@@ -24,7 +24,8 @@ pub data Settlement {
   award_if_all_reversed: Money,
 
   // How the final award was reached.
-  local_spend: Money,
+  local_spend: Money,   // What was first paid.
+  refunded: Money = 0,  // The default lets JSON from before there were refunds be read.
   disallowed: Money,
   over_cap: Money,
   capped_people: List<CappedPerson>,
@@ -87,6 +88,7 @@ pub fn settle(case: Case) -> Settlement {
   }
 
   claim if succeeds { result.local_spend.units == rules.local_spend(case) }
+  claim if succeeds { result.refunded.units == rules.refunded(case, case.findings) }
   claim if succeeds {
     result.disallowed.units == rules.disallowed(case, case.findings)
   }
@@ -127,12 +129,15 @@ pub fn settle(case: Case) -> Settlement {
   }
 
   claim if succeeds {
-    result.local_spend == result.disallowed + result.over_cap + result.figures.qualified_spend
+    result.local_spend
+      == result.refunded + result.disallowed + result.over_cap + result.figures.qualified_spend
   }
 
   // The commission never pays more than it set aside, or more than the audit allowed.
   claim if succeeds { result.final_award <= case.award.reserved }
-  claim if succeeds { result.final_award <= result.local_spend - result.disallowed }
+  claim if succeeds {
+    result.final_award <= result.local_spend - result.refunded - result.disallowed
+  }
 
   // It never pays one bonus twice, however its name is typed.
   claim if succeeds {
@@ -174,6 +179,7 @@ pub fn settle(case: Case) -> Settlement {
     disputes: disputes.rank(case, books),
     award_if_all_reversed: disputes.award_if_all_reversed(case, books),
     local_spend: audited.spending.local_spend,
+    refunded: audited.spending.refunded,
     disallowed: audited.spending.disallowed,
     over_cap: audited.over_cap,
     capped_people: capped_people(case, audited.spending.pay),

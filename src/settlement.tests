@@ -1,4 +1,4 @@
-import ./case { Attribution, Effect, Ownership }
+import ./case { Attribution, Effect, Ownership, Part }
 import ./samples { line, may, sample, with_findings, with_lines }
 
 test "a clean audit leaves the bonuses, and the rest of the award is due" {
@@ -92,4 +92,28 @@ test "the largest amounts don't overflow" {
   most = Money.units(Int.max_value())
   terms = award.Terms { ..sample().award, reserved: most, pay_cap: most, base_rate: 90 }
   expect settle(Case { ..with_lines([line("L1", "bo", most)]), award: terms }).final_award == most
+}
+
+test "the largest amount can be refunded, and disallowed too" {
+  most = Money.units(Int.max_value())
+  var case = with_lines([line("L1", "bo", most)])
+  case.ledger[0].refunded = most
+  expect settle(case).refunded == most and settle(case).figures.qualified_spend == 0
+
+  case.findings = with_findings([:disallow_cost("L1")]).findings
+  expect settle(case).disallowed == most and settle(case).refunded == 0
+}
+
+test "a part is measured against what was first paid" {
+  var case = with_findings([:disallow_part(Part { cost: "L5", from: 350, amount: 50 })])
+  case.ledger[4].refunded = 100
+  settled = settle(case)
+  expect settled.refunded == 100 and settled.disallowed == 50
+  expect settled.figures.qualified_spend == 850
+}
+
+test "a refund comes off the pay of whoever the auditor says" {
+  var case = with_findings([pay_of("L5", "cy")])
+  case.ledger[4].refunded = 250
+  expect settle(case).capped_people.last() == CappedPerson { id: "cy", pay: 240, over_cap: 40 }
 }

@@ -32,7 +32,7 @@ pub spec fn has_valid_books(case: Case) -> Bool {
     and spells_each_payee_one_way(case)
     and has_valid_companies(case)
     and has_valid_findings(case)
-    and every line in case.ledger { is_valid_line(case, line) }
+    and every line in case.ledger { is_valid_line(case, line) and line.refunded <= line.amount }
 }
 
 pub spec fn is_person(case: Case, id: Text) -> Bool {
