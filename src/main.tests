@@ -493,6 +493,117 @@ test "17 grounds refuse the plan until two are grouped, but the case still settl
   })
 }
 
+fn with_refund(cost: Str, amount: Str) -> Text {
+  start = `{"id": "` + cost + `", `
+  expect example_text().contains(start)
+  example_text().replace(start, start + `"refunded": ` + amount + ", ")
+}
+
+test "a refund of nothing, or on a line that isn't local, changes nothing" with scenarios {
+  with_tool(() => {
+    input = each(with_refund("L8", "0"), with_refund("L10", "95000"))
+    expect run_command("-", input: input) == CommandResult { stdout: example_report.utf8_lossy() }
+    expect run_command("- --json", input: input)
+      == CommandResult { stdout: example_json.utf8_lossy() }
+  })
+}
+
+test "a settlement that was written before there were refunds can still be read" {
+  written = example_json.utf8_lossy().replace(`"refunded": 0.00,`, "")
+  expect not written.contains("refunded")
+  expect json.decode_strict<Settlement>(written) == settlement.settle(example_case())
+}
+
+test "a refund comes off the spend, the disputes and the plan" with scenarios {
+  with_tool(() => {
+    input = with_refund("L8", "20000")
+    expect run_command("-", input: input).stdout.contains("""
+      Local spend            1,726,500.50
+      Refunded                 -20,000.00
+      Disallowed              -162,000.00
+      Over the pay cap: ada   -140,000.00
+      Qualified spend        1,404,500.50
+      """)
+
+    settled = settlement_of(input)
+    expect settled.local_spend == 1_726_500.50 and settled.refunded == 20_000
+    expect settled.final_award == 316_012.61 and settled.repayment == 43_987.39
+    expect worths(settled).has(("F3", 70_225.02))
+
+    plan = plan_of(input)
+    expect plan.grounds.map(ground => ground.id) == ["F1", "F3", "F4"]
+    expect plan.net_gain == 108_725.02
+    expect plan.if_won.final_award == 424_737.63 and plan.if_won.refunded == 20_000
+  })
+}
+
+test "a refund comes off a person's pay before the cap" with scenarios {
+  with_tool(() => {
+    partly = settlement_of(with_refund("L2", "100000"))
+    expect partly.capped_people.map(person => (person.id, person.pay, person.over_cap))
+      == [("ada", 290_000, 40_000)]
+    expect partly.final_award == 320_512.61 and worths(partly).has(("F4", 9_000))
+
+    wholly = settlement_of(with_refund("L2", "180000"))
+    expect wholly.capped_people.is_empty()
+    expect wholly.final_award == 311_512.61 and worths(wholly).has(("F4", 0))
+  })
+}
+
+test "the resident crew test sees pay after refunds" with scenarios {
+  with_tool(() => {
+    kept = settlement_of(with_refund("L6", "120000"))
+    expect kept.figures.resident_pay == 110_000 and kept.figures.crew_pay == 220_000
+    expect kept.bonuses[0].survives and kept.final_award == 358_737.63
+
+    lost = settlement_of(with_refund("L6", "119999.99"))
+    expect not lost.bonuses[0].survives and lost.final_award == 293_512.61
+  })
+}
+
+fn with_high_minimum(input: Str) -> Text {
+  input.replace(`"minimum_spend": 1000000`, `"minimum_spend": 1404500.50`)
+}
+
+test "refunded money doesn't help to meet the minimum spend" with scenarios {
+  with_tool(() => {
+    expect settlement_of(with_high_minimum(with_refund("L8", "20000"))).final_award == 316_012.61
+
+    short = settlement_of(with_high_minimum(with_refund("L8", "20000.01")))
+    expect short.final_award == 0 and short.repayment == 360_000
+  })
+}
+
+test "a refund can't be more than its line, and follows the rules for amounts" with scenarios {
+  with_tool(() => {
+    expect refusal_of(with_refund("L8", "164500.51"))
+      == "incentive: the cost 'L8' has a refund of more than its amount\n"
+    expect refusal_of(with_refund("L10", "95000.01"))
+      == "incentive: the cost 'L10' has a refund of more than its amount\n"
+
+    amount = each("-1", "0.001", "1e30")
+    expect refusal_of(with_refund("L8", amount))
+      == refusal("164500.50", amount).replace("ledger[7].amount", "ledger[7].refunded")
+  })
+}
+
+// L3 is wholly disallowed. So is 150,000 of L7's 820,000, or 70,000 without F1.
+test "a cent that's both refunded and disallowed is removed once, and never won back"
+    with scenarios {
+  with_tool(() => {
+    expect settlement_of(with_refund("L3", "12000")) == settlement_of(example_text())
+
+    input = with_refund("L7", "700000").replace(`"minimum_spend": 1000000`, `"minimum_spend": 0`)
+    settled = settlement_of(input)
+    expect settled.refunded == 670_000 and settled.disallowed == 162_000
+    expect settled.figures.qualified_spend == 754_500.50
+    expect worths(settled).has(("F1", 11_250))  // 22.5% of 50,000
+
+    if_won = plan_of(input).if_won
+    expect if_won.refunded == 700_000 and if_won.figures.qualified_spend == 864_500.50
+  })
+}
+
 test "a missing file and a wrong command line exit with 2" with scenarios {
   with_tool(() => {
     expect run_command("x")

@@ -32,11 +32,9 @@ fn outcome(settled: Settlement) -> Text {
 }
 
 fn spend(settled: Settlement) -> Text {
-  var rows: List<List<Text>> = [
-    ["Local spend", amount(settled.local_spend)],
-    ["Disallowed", amount(-settled.disallowed)],
-  ]
-
+  var rows: List<List<Text>> = [["Local spend", amount(settled.local_spend)]]
+  if settled.refunded > 0 { rows.push(["Refunded", amount(-settled.refunded)]) }
+  rows.push(["Disallowed", amount(-settled.disallowed)])
   for person in settled.capped_people {
     rows.push(["Over the pay cap: {person.id}", amount(-person.over_cap)])
   }

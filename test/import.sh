@@ -30,6 +30,11 @@ fn main() {
   case.appeal = Appeal { grounds: [Ground { id: "stage", findings: ["F1"], fee: 25_000 }] }
   plan = incentive.plan_appeal(case)
   Console.print("{plan.grounds.map(ground => ground.id).join(" and ")} gain {plan.net_gain}")
+
+  case.ledger[7].refunded = 20_000
+  Console.print("{incentive.settle(case).refunded} back: {outcome(case)}")
+  case.ledger[7].refunded = 164_500.51
+  Console.print(outcome(case))
 }
 END
 
@@ -40,4 +45,6 @@ diff - printed <<'END'
 'F7' names the cost 'L99', which isn't listed
 334012.61, or 408237.63
 F3 and F4 gain 87725.02
+20000.00 back: 316012.61, or 386237.63
+the cost 'L8' has a refund of more than its amount
 END
