@@ -226,9 +226,9 @@ fn check_parts_are_placed(findings: [Finding]) {
 fn add_finding(edit earner: Earner, finding: FindingId, person: Int) -> Bool {
   if edit earner is :found(found, by_findings) {
     if found != person { return false }
-    by_findings.push(finding)
+    by_findings.edit_value(list => list.push(finding))
   } else {
-    earner = :found(person, [finding])
+    earner = :found(person, Frozen.of([finding]))
   }
 
   true

@@ -118,7 +118,7 @@ test "a vendor's owner earns its costs, and none can be someone else's pay" {
   ledger = [line("L1", "hotel", 1), line("L2", "hotel", 1, "cy"), line("L3", "trucks", 1)]
   case = Case { ..with_findings([owned_by("hotel", "cy"), owned_by("hotel", "cy")]), ledger }
   expect books(case).costs.map(cost => cost.earner)
-    == [:found(2, [FindingId(0), FindingId(1)]), :declared(2), :nobody]
+    == [:found(2, Frozen.of([FindingId(0), FindingId(1)])), :declared(2), :nobody]
 
   relabeled = [line("L2", "hotel", 1, "bo")]
   expect books(Case { ..case, ledger: relabeled }) fails :pay_for_outsider("L2", "bo")

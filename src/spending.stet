@@ -4,11 +4,13 @@ import ./disallowance { Audited }
 import ./findings { FindingId, Reversed }
 import ./money { Money }
 
-// Whose pay a cost is. A person is a position in the list of people.
+// Whose pay a cost is. A person is a position in the list of people. The findings are frozen to
+// keep a Cost small, and so that a vendor's lines share them.
 pub type Earner =
   | nobody
   | declared(person: Int)
-  | found(person: Int, by_findings: List<FindingId>)  // It's theirs while any of these stands.
+  // It's theirs while any of these stands.
+  | found(person: Int, by_findings: Frozen<List<FindingId>>)
 
 pub data Cost {
   audited: Audited,
@@ -119,11 +121,14 @@ pub data Split { disallowed: Money, refunded: Money, allowed: Money }
 pub inline fn Cost.split(self, reversed: Reversed) -> Split {
   disallowed = @audited.disallowed(reversed)
   left = @audited.amount - disallowed
+  if @refunded == 0 { return Split { disallowed, refunded: 0, allowed: left } }
+
   refunded = min(@refunded, left)
   Split { disallowed, refunded, allowed: left - refunded }
 }
 
-// Ranking the disputes takes a fifth longer unless this and `Earner.person` are inline.
+// Ranking the disputes takes a fifth longer unless this and `Earner.person` are inline, and a tenth
+// longer unless this and `Cost.split` skip a refund of 0.
 pub inline fn add_up(costs: [Cost], people_count: Size, reversed: Reversed) -> Spending {
   proved require can_be_added_up(costs, people_count)
   claim never panics
@@ -144,7 +149,7 @@ pub inline fn add_up(costs: [Cost], people_count: Size, reversed: Reversed) -> S
     if not cost.is_local { continue }
     split = cost.split(reversed)
     local_spend += cost.audited.amount
-    refunded += split.refunded
+    if split.refunded > 0 { refunded += split.refunded }
     disallowed += split.disallowed
 
     if (cost.attributed?.person(reversed) else cost.earner.person(reversed)) is some(person) {
