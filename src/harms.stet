@@ -132,6 +132,35 @@ pub proof fn disallowed_costs_earn_nothing(case: Case) {
   prove every person in case.people { rules.pay(case, case.findings, person) == 0 }
 }
 
+// Whichever findings stand, a line counts for no more than was kept, and no less than nothing. If
+// it counts at all, its refund and its disallowed cents have both come off in full, and just once.
+pub proof fn a_line_counts_for_no_more_than_was_kept(findings: [Finding], line: LedgerLine) {
+  require line.refunded <= line.amount
+
+  spec allowed = rules.allowed_cents(findings, line)
+  claim 0 <= allowed <= (line.amount - line.refunded).units
+  claim allowed == 0
+    or allowed + line.refunded.units + rules.disallowed_cents(findings, line) == line.amount.units
+}
+
+// The commission never counts money that came back, or pays an award on it.
+pub proof fn money_that_came_back_never_qualifies(case: Case) {
+  require validity.is_valid(case)
+
+  spec kept =
+    case.ledger.sum(line => if line.local { (line.amount - line.refunded).units } else { 0 })
+  spec settled = settlement.settle(case)
+  claim settled.figures.qualified_spend.units <= kept and settled.final_award.units <= kept
+}
+
+// A production isn't charged for more than came back on its local lines. So with no refunds there,
+// it's charged nothing.
+pub proof fn no_more_is_taken_off_than_came_back(case: Case) {
+  require validity.is_valid(case)
+  claim settlement.settle(case).refunded.units
+    <= case.ledger.sum(line => if line.local { line.refunded.units } else { 0 })
+}
+
 // No choice of grounds removes a finding that isn't disputed, and every disputed one can be
 // appealed.
 pub proof fn just_the_disputes_can_be_appealed(case: Case, won: [Bool], finding: Finding) {
