@@ -30,8 +30,8 @@
 11. Every award in a plan is just what settling the case without those findings gives.
 12. A valid `appeal` never changes the settlement. Its fees are never production spend.
 13. Money that came back never counts as qualified spend.
-14. A case with no refunds has no `Refunded` row and a `refunded` of 0, and refunds play no other
-    part in its report or its JSON.
+14. A case with no refunds has the same report as before there were refunds, and the same JSON but
+    for a `refunded` of 0.
 
 ## Other rules
 - The resident crew bonus is tested by pay, not by head count: residents' share of the crew's local
@@ -63,8 +63,8 @@
 - If the auditor finds that a person owns a vendor, a `pay_for` on its lines that names anyone else
   refuses the case. If the line really is the other's, such as their room at the owner's hotel, list
   it under a second vendor id.
-- A refund goes on the line that it refunds, and a negative amount is refused. So is a refund of
-  more than its line's amount, local or not, and the refusal names the line.
+- A refund goes on the line that it refunds, since a negative amount is refused. The refusal of a
+  refund that's too large names the line by its id.
 - A `disallow_part` is measured against what was first paid, whatever was refunded.
 - Reversing a finding never restores refunded money. It can move cents from `disallowed` to
   `refunded`, so a plan's `if_won` may have a greater `refunded` than today's settlement.

@@ -1,10 +1,10 @@
 # Film Incentive After Audit
 
 A Stet library, with a small command, that turns a film's provisional regional incentive into its
-final award. It removes the costs that the auditor disallowed, caps each person's pay across them
-and their companies, and retests each bonus and the minimum spend. It returns the final award, any
-repayment, and the disputed findings ranked by what reversing each would be worth. It can also plan
-the best appeal.
+final award. It removes refunds and the costs that the auditor disallowed, caps each person's pay
+across them and their companies, and retests each bonus and the minimum spend. It returns the final
+award, any repayment, and the disputed findings ranked by what reversing each would be worth. It can
+also plan the best appeal.
 
 NOTES.md has the rules that apply where the spec is silent. Read them before you rely on an award.
 
@@ -94,7 +94,7 @@ most two decimal places. A field marked ? may be left out, and an unknown field 
 | `companies`? | `id`, and the `people` who are paid through it |
 | `vendors`? | The ids of all other payees |
 | `shooting_days`? | `date` and `rural` |
-| `ledger` | `id`, `payee`, `amount`, `local` and `pay_for`? |
+| `ledger` | `id`, `payee`, `amount`, `local`, `pay_for`? and `refunded`? (0 if it's left out) |
 | `findings` | `id`, `effect`, `disputed`? and `reason`? |
 | `appeal`? | `budget`? (no limit if it's left out) and `grounds`? |
 | `appeal.grounds` | `id`, the ids of its `findings`, and `fee`? (0 if it's left out) |
@@ -102,6 +102,19 @@ most two decimal places. A field marked ? may be left out, and an unknown field 
 `pay_for` says whose pay a line is. It's needed if the payee is a company of several people. Use it
 too when a vendor, such as a payroll service or a hotel, is paid on someone's behalf. If the auditor
 finds that a person owns the vendor, it can name only them.
+
+`amount` is what was first paid, and `refunded` is how much of that came back, up to all of it:
+
+    {"id": "L8", "payee": "hotel", "amount": 164500.50, "local": true, "refunded": 20000}
+
+Refunded money doesn't qualify. If the line is someone's pay, it comes off before their cap and the
+resident crew test. On a line that isn't local it changes nothing, but on any line, a refund of more
+than the amount refuses the case. The settlement's `local_spend` is what was first paid, and its
+`refunded` is the total that's taken off that for refunds. Unless it's 0, the report shows it in a
+row `Refunded`, under `Local spend`.
+
+If a line is also disallowed, its refund comes off what the findings leave, and stops at nothing.
+Any more of it is already in `disallowed`, so it isn't in `refunded` too.
 
 A case is refused if two bonuses have the same name, or if two ids among its people, companies and
 vendors are the same. Bonuses may share a test. "The same" means equal once spaces (U+0020) are
@@ -151,7 +164,7 @@ pub fn advice(case_json: Str) -> Text {
 ```
 
 The ledger is added up again for each disputed finding. With 200,000 lines, 1,000 disputes take
-about a second, and 10,000 about ten. A finding on a payee or its owner is also copied to each of
+about a second, and 10,000 about ten. A finding that disallows a payee is also copied to each of
 that payee's lines, so don't repeat it for every line: 5,000 repeats on 5,000 lines need 600 MB,
 and 2,000 disputed repeats on 2,000 lines take about ten seconds.
 
@@ -165,16 +178,18 @@ lines, payees and findings, by src/validity.stet, src/rules.stet and the spec fu
 src/award.stet and src/disputes.stet. The program runs none of those.
 
 - A case is settled exactly when it's valid, and otherwise refused. Valid means that it breaks none
-  of the rules here and in NOTES.md on ids, names, dates, `pay_for`, `pay_of`, parts, owners and
-  grounds, and that neither its ledger nor its advances total more than about 92 quadrillion.
+  of the rules here and in NOTES.md on ids, names, dates, `pay_for`, `pay_of`, refunds, parts, owners
+  and grounds, and that neither its ledger nor its advances total more than about 92 quadrillion.
 - Settling always ends, and never overflows or panics, unless memory runs out.
-- The final award never exceeds the amount reserved, or the local spend that the audit allowed.
-- A person's allowed local pay is added up, whether it went to them, their company, a vendor that
-  they're found to own or a vendor on their behalf. A line that a `pay_of` names is the pay of that
-  finding's person instead. The cap applies once, to the total. Just those who are over it are
-  listed, with the right amounts.
-- A local cent is removed once if any finding names it, however many do, and otherwise isn't. Every
-  local cent is disallowed, over a cap or qualified, and only one of those.
+- The final award never exceeds the amount reserved, or the local spend less what's disallowed and
+  refunded.
+- A person's allowed local pay is added up after refunds, whether it went to them, their company, a
+  vendor that they're found to own or a vendor on their behalf. A line that a `pay_of` names is the
+  pay of that finding's person instead. The cap applies once, to the total. Just those who are over
+  it are listed, with the right amounts.
+- A local cent is disallowed once if any finding names it, however many do, and otherwise isn't.
+- Each local line adds its refund to `refunded`, or what the findings leave of it if that's less.
+  Every local cent is refunded, disallowed, over a cap or qualified, and only one of those.
 - A bonus survives exactly when the audited figures meet its test. A person counts as a resident,
   and a day as rural, only if the case says so and no finding says otherwise.
 - No settlement has two bonuses with the same name.
@@ -210,6 +225,10 @@ As a check on the rules themselves, src/harms.stet proves that:
 - A ledger qualifies for one cap at most if each line is given to one person by a `pay_of`, or else
   has no `pay_of` and is paid to that person or such a company.
 - If every line is disallowed, by its id or its payee, the award is nothing.
+- Whichever findings stand, a line counts for no more than its amount less its refund, and no less
+  than nothing. Neither the qualified spend nor the award is more than what was paid locally and
+  didn't come back.
+- `refunded` is never more than came back on local lines, so with no refunds it's 0.
 - A valid `appeal` changes nothing in the settlement.
 - Every disputed finding is in some ground, and no set of grounds reverses an undisputed one.
 - Winning a plan leaves at least today's award after its fees, and each of its grounds has more at
@@ -226,7 +245,9 @@ different names is paid twice. For a shared company, or a vendor with no known o
 - That the reason given for a refusal is true of the case is tested on randomly spoiled cases. Its
   wording has example tests.
 - Reading and writing JSON are tested on examples and random cases, and reading on damaged input too.
-- The report, with the plan's warning and changed bonuses, and the exit codes have example tests.
+- The report, with its `Refunded` row and the plan's warning and changed bonuses, and the exit codes
+  have example tests. So does the rule that a case with no refunds prints what it did before there
+  were any, but for the JSON's `refunded`.
 - That the rules say what NOTES.md means is tested on cases worked by hand. Every field of a
   settlement and a plan is also compared with a slow model, on random cases.
 - A script calls the library from another project.
