@@ -6,8 +6,8 @@
   disallowed and 20 refunded qualifies 50, the only figure that keeps rule 13 whichever cents came
   back. If the 20 was really part of the 30, the production is 20 of qualified spend short.
 - **Which row shows the cents that must be both?** For now it's `Disallowed`, which a refund never
-  changes. So a line of 100 with 90 disallowed and 20 refunded adds just 10 to `refunded`, and a line
-  that's wholly disallowed adds nothing. The award is the same either way.
+  changes. So a line of 100 with 90 disallowed and 20 refunded adds just 10 to `refunded`, and a
+  line that's wholly disallowed adds nothing. The award is the same either way.
 
 ## Rules that must always hold
 1. The final award never exceeds the amount reserved.

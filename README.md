@@ -178,8 +178,9 @@ lines, payees and findings, by src/validity.stet, src/rules.stet and the spec fu
 src/award.stet and src/disputes.stet. The program runs none of those.
 
 - A case is settled exactly when it's valid, and otherwise refused. Valid means that it breaks none
-  of the rules here and in NOTES.md on ids, names, dates, `pay_for`, `pay_of`, refunds, parts, owners
-  and grounds, and that neither its ledger nor its advances total more than about 92 quadrillion.
+  of the rules here and in NOTES.md on ids, names, dates, `pay_for`, `pay_of`, refunds, parts,
+  owners and grounds, and that neither its ledger nor its advances total more than about 92
+  quadrillion.
 - Settling always ends, and never overflows or panics, unless memory runs out.
 - The final award never exceeds the amount reserved, or the local spend less what's disallowed and
   refunded.
