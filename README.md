@@ -173,9 +173,8 @@ about half a second with 2,000 people, and under two seconds with 20,000. If hun
 disputes repeat one finding on a payee, it's about seven.
 
 ## What's proved
-These are claims on `settle`, for every `Case`. They're stated in terms of the case's own ledger
-lines, payees and findings, by src/validity.stet, src/rules.stet and the spec functions in
-src/award.stet and src/disputes.stet. The program runs none of those.
+These hold for `settle`, on every `Case`. The claims are in src/settlement.stet, and the rules that
+they refer to are in src/validity.stet, src/rules.stet, src/award.stet and src/disputes.stet.
 
 - A case is settled exactly when it's valid, and otherwise refused. Valid means that it breaks none
   of the rules here and in NOTES.md on ids, names, dates, `pay_for`, `pay_of`, refunds, parts,
@@ -189,8 +188,9 @@ src/award.stet and src/disputes.stet. The program runs none of those.
   pay of that finding's person instead. The cap applies once, to the total. Just those who are over
   it are listed, with the right amounts.
 - A local cent is disallowed once if any finding names it, however many do, and otherwise isn't.
-- Each local line adds its refund to `refunded`, or what the findings leave of it if that's less.
-  Every local cent is refunded, disallowed, over a cap or qualified, and only one of those.
+- A local line's refund comes off what the findings leave of that line, and stops at nothing.
+  `refunded` is the total that comes off.
+- The refunded, disallowed, over-cap and qualified amounts add up to the local spend.
 - A bonus survives exactly when the audited figures meet its test. A person counts as a resident,
   and a day as rural, only if the case says so and no finding says otherwise.
 - No settlement has two bonuses with the same name.
@@ -203,15 +203,16 @@ src/award.stet and src/disputes.stet. The program runs none of those.
   most valuable is first, and equals stay in the auditor's order. The award with all reversed is the
   award without any disputed finding.
 
-These are claims on `plan_appeal`, stated by src/appeal_rules.stet and the spec functions in
-src/appeal.stet.
+These hold for `plan_appeal`. The claims are in src/appeal.stet, and their rules are in
+src/appeal_rules.stet.
 
 - A plan is made exactly when the case is valid and has at most 16 grounds in all. Planning always
   ends, and never overflows or panics, unless memory runs out.
 - The plan's fees are within the budget, and no set of grounds within the budget has a greater net
   gain. Ties go to the lowest fees, then the fewest grounds, then the earliest ground that differs.
-- It lists just that set's grounds, in order. Its stakes, net gain and worst award are worked out
-  from the awards that the rules above give without those findings.
+- The plan lists just the chosen grounds, in order. Its stakes and net gain come from the awards
+  that the rules above give when grounds are won.
+- The worst award is the lowest that winning all, some or none of the chosen grounds gives.
 - `if_won` is what `settle` returns for the case without the plan's findings and its `appeal`.
 
 As a check on the rules themselves, src/harms.stet proves that:
@@ -221,10 +222,11 @@ As a check on the rules themselves, src/harms.stet proves that:
 - If a `pay_of` says whose pay a line is, it's theirs and nobody else's. That finding changes no
   line's allowed amount, and no other line's person.
 - No settled case has two people, companies or vendors whose ids are the same.
-- A payment to a person, to a company that's theirs alone or on their behalf comes under their cap,
-  unless a `pay_of` gives it to someone else. That includes a vendor that they're found to own.
-- A ledger qualifies for one cap at most if each line is given to one person by a `pay_of`, or else
-  has no `pay_of` and is paid to that person or such a company.
+- A line comes under a person's cap if it's paid to them, to a company that's theirs alone or to a
+  vendor that they're found to own, or if its `pay_for` names them. Only a `pay_of` can give it to
+  someone else.
+- If the whole ledger is one person's pay, no more than one cap qualifies, however it's spread over
+  them, such companies and vendors, and lines that a `pay_of` gives them.
 - If every line is disallowed, by its id or its payee, the award is nothing.
 - Whichever findings stand, a line counts for no more than its amount less its refund, and no less
   than nothing. Neither the qualified spend nor the award is more than what was paid locally and
@@ -237,10 +239,18 @@ As a check on the rules themselves, src/harms.stet proves that:
 - The worst award is never more than today's, or than the award if won.
 
 The proofs begin at a `Case` and end at a `Settlement` or a `Plan`, and take Stet's own library on
-trust, including its threads. They can't tell whether the case is true. A person who is listed under
-two different ids, such as `ada` and `ada-b`, gets two caps, and a bonus that's listed under two
-different names is paid twice. For a shared company, or a vendor with no known owner, the ledger's
-`pay_for` is believed unless a `pay_of` says otherwise.
+trust, including its threads. They can't tell whether the case is true, and they leave these gaps:
+
+- A refund and a finding on one line count as different money, as far as the line's amount allows.
+  If the auditor disallows 20 of a line of 100 because it came back, and the line also has 20
+  refunded, only 60 qualifies.
+- Anything that's listed under two different ids or names counts twice. `ada` and `ada-b` get two
+  caps, and a bonus with two names is paid twice. Ledger lines and advances count twice even if
+  their ids differ only by a space or a capital.
+- A person's `role` is believed. So is a line's `pay_for` on a shared company, or on a vendor with
+  no known owner, unless a `pay_of` names someone else. Either can win the resident crew bonus.
+- A plan takes each ground as won or lost whole. Winning only some of a ground's findings can leave
+  less than the worst award, with no warning.
 
 ## What's only tested
 - That the reason given for a refusal is true of the case is tested on randomly spoiled cases. Its
