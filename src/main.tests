@@ -493,10 +493,16 @@ test "17 grounds refuse the plan until two are grouped, but the case still settl
   })
 }
 
-fn with_refund(cost: Str, amount: Str) -> Text {
+fn with_fields(cost: Str, fields: Str) -> Text {
   start = `{"id": "` + cost + `", `
   expect example_text().contains(start)
-  example_text().replace(start, start + `"refunded": ` + amount + ", ")
+  example_text().replace(start, start + fields + ", ")
+}
+
+fn with_refund(cost: Str, amount: Str) -> Text { with_fields(cost, `"refunded": ` + amount) }
+
+fn with_refund_from(cost: Str, amount: Str, from: Str) -> Text {
+  with_fields(cost, `"refunded": ` + amount + `, "refunded_from": ` + from)
 }
 
 test "a refund of nothing, or on a line that isn't local, changes nothing" with scenarios {
@@ -601,6 +607,93 @@ test "a cent that's both refunded and disallowed is removed once, and never won 
 
     if_won = plan_of(input).if_won
     expect if_won.refunded == 700_000 and if_won.figures.qualified_spend == 864_500.50
+  })
+}
+
+const part_from_0 = `{"disallow_part": {"cost": "L8", "from": 0, "amount": 20000}}`
+const part_with_no_from = `{"disallow_part": {"cost": "L8", "amount": 20000}}`
+
+// The hotel returned 20,000 of L8, starting here, and F7 disallows its first 20,000.
+fn with_hotel_refund(from: Str) -> Text {
+  with_finding(with_refund_from("L8", "20000", from), "F7", part_from_0)
+}
+
+test "money that's both refunded and disallowed comes off once, as disallowed" with scenarios {
+  with_tool(() => {
+    same = settlement_of(with_hotel_refund("0"))
+    expect same.final_award == 316_012.61 and worths(same).has(("F7", 0))
+    expect same.refunded == 0 and same.disallowed == 182_000
+
+    half = settlement_of(with_hotel_refund("10000"))
+    expect half.final_award == 313_762.61 and worths(half).has(("F7", 2_250))
+    expect half.refunded == 10_000
+
+    plan = plan_of(with_hotel_refund("10000"))
+    expect plan.grounds.map(ground => ground.id) == ["F1", "F3", "F4", "F7"]
+    expect plan.if_won.final_award == 424_737.63 and plan.if_won.refunded == 20_000
+  })
+}
+
+test "a refund and a part that don't overlap both come off" with scenarios {
+  with_tool(() => {
+    settled = settlement_of(with_hotel_refund(each("20000", "144500.50")))
+    expect settled.final_award == 311_512.61 and worths(settled).has(("F7", 4_500))
+  })
+}
+
+test "a refund can lie under several parts" with scenarios {
+  with_tool(() => {
+    under = settlement_of(with_refund_from("L7", "100000", "0"))
+    expect under.final_award == 320_512.61 and worths(under).has(("F1", 0))
+
+    beside = settlement_of(with_refund_from("L7", "100000", "150000"))
+    expect beside.final_award == 298_012.61 and worths(beside).has(("F1", 18_000))
+  })
+}
+
+fn asks_for(cost: Str, missing: Str) -> Text {
+  "incentive: the cost '{cost}' has a partial refund and a disallowed part, so {missing}; "
+    + "the same money must overlap, and separate money mustn't\n"
+}
+
+test "a partial refund and a part of its line both have to say where they start" with scenarios {
+  with_tool(() => {
+    unplaced = with_refund("L8", "20000")
+    expect refusal_of(with_finding(unplaced, "F7", part_from_0))
+      == asks_for("L8", "it needs a refunded_from")
+    expect refusal_of(with_finding(with_refund_from("L8", "20000", "0"), "F7", part_with_no_from))
+      == asks_for("L8", "'F7' needs a from")
+    expect refusal_of(with_finding(unplaced, "F7", part_with_no_from))
+      == asks_for("L8", "it needs a refunded_from and 'F7' needs a from")
+
+    several = with_refund_from("L7", "1", "0").replace(`"from": 0, `, "")
+    expect refusal_of(several.replace(`"from": 80000, `, ""))
+      == asks_for("L7", "'F1' needs a from and 'F2' needs a from")
+
+    not_local = with_finding(with_refund("L10", "1"), "F7", part_from_0.replace("L8", "L10"))
+    expect refusal_of(not_local) == asks_for("L10", "it needs a refunded_from")
+  })
+}
+
+test "a refund needn't say where it starts if it's whole, or its line has no part" with scenarios {
+  with_tool(() => {
+    expect settlement_of(with_refund("L3", "5000")).final_award == 320_512.61
+
+    whole = settlement_of(with_finding(with_refund("L8", "164500.50"), "F7", part_with_no_from))
+    expect whole.final_award == 283_500 and whole.refunded == 144_500.50
+  })
+}
+
+test "a refund can't go past the end of its line" with scenarios {
+  (cost, input) = each(
+    ("L8", with_hotel_refund("144500.51")),
+    ("L8", with_refund_from("L8", "0", "164500.51")),
+    ("L8", with_refund_from("L8", "1", "92233720368547758.07")),
+    ("L10", with_refund_from("L10", "95000", "0.01")),
+  )
+
+  with_tool(() => {
+    expect refusal_of(input) == "incentive: the refund goes past the end of the cost '{cost}'\n"
   })
 }
 
