@@ -39,6 +39,10 @@ pub data LedgerLine {
   local: Bool,
   pay_for: Id? = none,  // Whose pay this is, if the payee doesn't tell us.
   refunded: Money = 0,  // How much of the amount came back.
+
+  // How far into the amount the refund starts. It's needed when only some of the line came back and
+  // a finding names a part of it, to tell whether they mean the same cents.
+  refunded_from: Money? = none,
 }
 
 // A disputed finding counts like any other until it's reversed.
@@ -54,7 +58,7 @@ pub type Effect =
   | not_rural(time.Date)
 
 // `from` says how far into the cost the part starts. It's needed when several findings name parts
-// of one cost, to tell whether they mean the same cents.
+// of one cost, or only some of it came back, to tell whether they mean the same cents.
 pub data Part { cost: Id, amount: Money, from: Money? = none }
 
 pub data Ownership { vendor: Id, person: Id }

@@ -7,6 +7,7 @@ import ./case { Case, Finding, LedgerLine, Person }
 import ./rules
 import ./settlement
 import ./validity
+import ./money { Money }
 
 // A production isn't charged twice because the auditor said something twice.
 pub proof fn repeating_a_finding_costs_nothing(case: Case, findings: [Finding], repeat: Finding) {
@@ -132,15 +133,23 @@ pub proof fn disallowed_costs_earn_nothing(case: Case) {
   prove every person in case.people { rules.pay(case, case.findings, person) == 0 }
 }
 
-// Whichever findings stand, a line counts for no more than was kept, and no less than nothing. If
-// it counts at all, its refund and its disallowed cents have both come off in full, and just once.
-pub proof fn a_line_counts_for_no_more_than_was_kept(findings: [Finding], line: LedgerLine) {
-  require line.refunded <= line.amount
+// Whether this cent of the line neither came back nor is named by a finding.
+spec fn is_untouched(findings: [Finding], line: LedgerLine, cent: Int) -> Bool {
+  start = (line.refunded_from else Money(0)).units
+  (cent < start or cent >= start + line.refunded.units)
+    and every finding in findings { not rules.names_cent(finding.effect, line, cent) }
+}
+
+// Whichever findings stand, a local line counts for just its untouched cents. So the commission
+// pays on no cent that's refunded or disallowed, and the production loses none twice.
+pub proof fn a_line_counts_for_just_what_was_kept(findings: [Finding], line: LedgerLine) {
+  require validity.refund_fits(line)
 
   spec allowed = rules.allowed_cents(findings, line)
   claim 0 <= allowed <= (line.amount - line.refunded).units
-  claim allowed == 0
-    or allowed + line.refunded.units + rules.disallowed_cents(findings, line) == line.amount.units
+  claim if line.local {
+    allowed == range_list(0, line.amount.units).count(cent => is_untouched(findings, line, cent))
+  }
 }
 
 // The commission never counts money that came back, or pays an award on it.

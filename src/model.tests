@@ -51,7 +51,7 @@ fn tally_cents(case: Case) -> Tally {
   effects = case.findings.map(finding => finding.effect)
   var tally = Tally {}
   for line in case.ledger.filter(listed => listed.local) {
-    var came_back: SignedMoney = line.refunded
+    refund_start = (line.refunded_from else Money(0)).units
     for cent in 0..line.amount.units {
       tally.local += one_cent
       if effects.any(effect => names_cent(effect, line, cent)) {
@@ -59,8 +59,7 @@ fn tally_cents(case: Case) -> Tally {
         continue
       }
 
-      if came_back > 0 {
-        came_back -= one_cent
+      if refund_start <= cent < refund_start + line.refunded.units {
         tally.refunded += one_cent
         continue
       }
@@ -237,6 +236,12 @@ test "the random cases reach every kind of outcome" {
   expect cases.any(case => {
     came_back = case.ledger.filter(line => line.local).sum(line => line.refunded)
     0 < settle(case).refunded < came_back
+  })
+
+  // Where a refund starts sometimes changes the award.
+  expect cases.any(case => {
+    ledger = case.ledger.map(line => LedgerLine { ..line, refunded_from: Money(0) })
+    settle(Case { ..case, ledger }).final_award != settle(case).final_award
   })
 
   // Two bonuses are kept or lost in all four ways.

@@ -9,6 +9,8 @@ pub type Problem =
   | pay_not_attributed(cost: Text)
   | pay_for_outsider(cost: Text, person: Text)
   | refund_too_large(cost: Text)
+  | refund_outside_cost(cost: Text)
+  | refund_not_placed(cost: Text, needs_refunded_from: Bool, findings_with_no_from: List<Text>)
   | part_outside_cost(finding: Text, cost: Text)
   | part_not_placed(finding: Text, cost: Text)
   | two_owners(vendor: Text)
@@ -34,6 +36,13 @@ pub fn Problem.message(self) -> Text {
     :pay_for_outsider(cost, person) =>
       "the cost '{cost}' is pay for '{person}', but its payee is someone else or their company"
     :refund_too_large(cost) => "the cost '{cost}' has a refund of more than its amount"
+    :refund_outside_cost(cost) => "the refund goes past the end of the cost '{cost}'"
+    :refund_not_placed(cost, needs_refunded_from, findings_with_no_from) => {
+      var missing = findings_with_no_from.map(finding => "'{finding}' needs a from")
+      if needs_refunded_from { missing.insert(0, "it needs a refunded_from") }
+      "the cost '{cost}' has a partial refund and a disallowed part, so {missing.join(" and ")}; "
+        + "the same money must overlap, and separate money mustn't"
+    }
     :part_outside_cost(finding, cost) =>
       "the finding '{finding}' goes past the end of the cost '{cost}'"
     :part_not_placed(finding, cost) =>

@@ -103,6 +103,8 @@ fn random_refund(edit rng: Rng, line: LedgerLine) -> Money {
   }
 }
 
+pub fn is_partly_refunded(line: LedgerLine) -> Bool { 0 < line.refunded < line.amount }
+
 fn random_ownership(edit rng: Rng, case: Case) -> Ownership {
   vendor = pick(edit rng, case.vendors)
   for finding in case.findings {
@@ -196,18 +198,25 @@ pub fn random_case(seed: u64) -> Case {
     }
   }
 
-  // The only part of a cost needn't say where it starts.
+  // A partial refund on a line with parts has to say where it starts, and any other may.
   all_parts = parts(case)
-  for edit finding in case.findings {
-    if edit finding.effect is :disallow_part(part) {
-      if all_parts.count(other => other.cost == part.cost) == 1 and rng.below(2) == 0 {
-        part.from = none
+  if rng.below(2) == 0 {
+    for edit line in case.ledger {
+      line.refunded = random_refund(edit rng, line)
+      has_to_say = is_partly_refunded(line) and all_parts.any(part => part.cost == line.id)
+      if has_to_say or rng.below(2) == 0 {
+        line.refunded_from = cents_below(edit rng, (line.amount - line.refunded).units + 1)
       }
     }
   }
 
-  if rng.below(2) == 0 {
-    for edit line in case.ledger { line.refunded = random_refund(edit rng, line) }
+  // The only part of a cost needn't say where it starts, unless the cost has a partial refund.
+  for edit finding in case.findings {
+    if edit finding.effect is :disallow_part(part) {
+      has_to_say = all_parts.count(other => other.cost == part.cost) > 1
+        or case.ledger.any(line => line.id == part.cost and is_partly_refunded(line))
+      if not has_to_say and rng.below(2) == 0 { part.from = none }
+    }
   }
 
   rng.shuffle(edit case.findings)

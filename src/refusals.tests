@@ -6,7 +6,7 @@ import ./case { Advance, Appeal, Attribution, Case, Company, Effect, Finding, Gr
 import ./case { LedgerLine, Ownership, Part, Person }
 import ./money { Money }
 import ./problem { Problem }
-import ./random_cases { parts, payees, pick, random_case }
+import ./random_cases { is_partly_refunded, parts, payees, pick, random_case }
 import ./samples { may }
 import ./settlement { settle }
 
@@ -64,9 +64,35 @@ fn vendor_problems(case: Case, id: Id, named_by: Str) -> List<Problem> {
   missing("vendor", id, payees(case), named_by)
 }
 
+fn refund_problems(case: Case, line: LedgerLine) -> List<Problem> {
+  var found = List<Problem>()
+  end: i128 = (line.refunded_from else Money(0)).units + line.refunded.units
+  if end > line.amount.units {
+    found.push(
+      if line.refunded > line.amount {
+        :refund_too_large(line.id)
+      } else {
+        :refund_outside_cost(line.id)
+      }
+    )
+  }
+
+  if is_partly_refunded(line) and parts(case).any(part => part.cost == line.id) {
+    unplaced = case.findings.filter(finding => {
+      finding.effect is :disallow_part(part) and part.cost == line.id and part.from is none
+    })
+
+    if line.refunded_from is none or not unplaced.is_empty() {
+      ids = unplaced.map(finding => Text(finding.id))
+      found.push(:refund_not_placed(line.id, line.refunded_from is none, ids))
+    }
+  }
+
+  found
+}
+
 fn line_problems(case: Case, line: LedgerLine) -> List<Problem> {
-  var found = missing("payee", line.payee, payees(case), line.id)
-  if line.refunded > line.amount { found.push(:refund_too_large(line.id)) }
+  var found = missing("payee", line.payee, payees(case), line.id) + refund_problems(case, line)
   behind = people(case).filter(id => id == line.payee)
     + case.companies.filter(company => company.id == line.payee).flat_map(company => company.people)
   if line.pay_for is some(id) {
@@ -237,7 +263,7 @@ fn spoil_appeal(edit rng: Rng, edit case: Case) {
 fn spoil(edit rng: Rng, edit case: Case) {
   id = any_id(edit rng, case)
   line = rng.below(case.ledger.size)
-  match rng.below(36) {
+  match rng.below(39) {
     0 => repeat_one(edit rng, edit case.people)
     1 => repeat_one(edit rng, edit case.companies)
     2 => repeat_one(edit rng, edit case.shooting_days)
@@ -271,6 +297,11 @@ fn spoil(edit rng: Rng, edit case: Case) {
     }
     23..=27 => spoil_appeal(edit rng, edit case)
     28 => case.ledger[line].refunded = any_amount(edit rng)
+    29 => case.ledger[line].refunded_from = any_amount(edit rng)
+    30 => for edit listed in case.ledger { listed.refunded_from = none }
+    31 => for edit finding in case.findings {
+      if edit finding.effect is :disallow_part(part) { part.from = none }
+    }
     else => {
       effect = any_effect(edit rng, case)
       at = rng.below(case.findings.size + 1)
@@ -330,6 +361,9 @@ test "the spoiled cases reach every kind of refusal, and some are still settled"
       some(:pay_for_outsider(cost, _)) if is_paid_to_vendor(case, cost) => "pay for non-owner"
       some(:pay_for_outsider(_, _)) => "pay for outsider"
       some(:refund_too_large(_)) => "refund too large"
+      some(:refund_outside_cost(_)) => "refund outside cost"
+      some(:refund_not_placed(_, true, _)) => "refund not placed"
+      some(:refund_not_placed(_, false, _)) => "part not placed by refund"
       some(:part_outside_cost(_, _)) => "part outside cost"
       some(:part_not_placed(_, _)) => "part not placed"
       some(:two_owners(_)) => "two owners"
@@ -346,6 +380,7 @@ test "the spoiled cases reach every kind of refusal, and some are still settled"
   expected = listed.flat_map(kind => ["duplicate {kind}", "unknown {kind}"])
     + ["duplicate finding", "duplicate advance", "ledger too large", "advances too large"]
     + ["pay not attributed", "pay for outsider", "part outside cost", "part not placed"]
+    + ["refund outside cost", "refund not placed", "part not placed by refund"]
     + ["duplicate bonus", "respelled bonus", "respelled payee"]
     + ["company as person", "vendor as person", "company as vendor", "person as vendor"]
     + ["pay for non-owner", "two owners", "two earners", "refund too large", "settled"]

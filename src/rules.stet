@@ -20,6 +20,10 @@ pub spec fn is_disallowed(findings: [Finding], line: LedgerLine, cent: Int) -> B
   any finding in findings { names_cent(finding.effect, line, cent) }
 }
 
+pub spec fn is_refunded(line: LedgerLine, cent: Int) -> Bool {
+  0 <= cent - (line.refunded_from else Money(0)).units < line.refunded.units
+}
+
 pub spec fn owns(findings: [Finding], person: Text, vendor: Text) -> Bool {
   any finding in findings {
     finding.effect is :owned_by(owned) and owned.vendor == vendor and owned.person == person
@@ -51,9 +55,10 @@ pub spec fn disallowed_cents(findings: [Finding], line: LedgerLine) -> Int {
   range_list(0, line.amount.units).count(cent => is_disallowed(findings, line, cent))
 }
 
-// A refund comes off whatever the findings leave, so no cent is removed twice.
+// A cent that's both refunded and disallowed counts only as disallowed.
 pub spec fn refunded_cents(findings: [Finding], line: LedgerLine) -> Int {
-  min(line.refunded.units, line.amount.units - disallowed_cents(findings, line))
+  range_list(0, line.amount.units)
+    .count(cent => is_refunded(line, cent) and not is_disallowed(findings, line, cent))
 }
 
 pub spec fn allowed_cents(findings: [Finding], line: LedgerLine) -> Int {

@@ -32,7 +32,11 @@ pub spec fn has_valid_books(case: Case) -> Bool {
     and spells_each_payee_one_way(case)
     and has_valid_companies(case)
     and has_valid_findings(case)
-    and every line in case.ledger { is_valid_line(case, line) and line.refunded <= line.amount }
+    and every line in case.ledger { is_valid_line(case, line) and refund_fits(line) }
+}
+
+pub spec fn refund_fits(line: LedgerLine) -> Bool {
+  (line.refunded_from else Money(0)).units + line.refunded.units <= line.amount.units
 }
 
 pub spec fn is_person(case: Case, id: Text) -> Bool {
@@ -114,6 +118,7 @@ pub spec fn has_valid_findings(case: Case) -> Bool {
     and owners_agree(case.findings)
     and attributions_agree(case.findings)
     and parts_are_placed(case.findings)
+    and refunds_are_placed(case)
 }
 
 // What a finding names is listed, and a part lies inside its cost.
@@ -162,6 +167,19 @@ pub spec fn parts_are_placed(findings: [Finding]) -> Bool {
   every finding in findings {
     if finding.effect is :disallow_part(part) and part.from is none {
       count_parts(findings, part.cost) <= 1
+    }
+  }
+}
+
+// If only some of a line came back, its refund and each of its parts have to say where they start.
+pub spec fn refunds_are_placed(case: Case) -> Bool {
+  every finding in case.findings {
+    every line in case.ledger {
+      if finding.effect is :disallow_part(part)
+          and part.cost == line.id
+          and 0 < line.refunded < line.amount {
+        line.refunded_from is not none and part.from is not none
+      }
     }
   }
 }
