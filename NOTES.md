@@ -1,21 +1,15 @@
 # Notes
 
 ## Open questions
-- **When a line is both refunded and disallowed, are those the same cents?** A case can't say, and
-  the ticket on refunds doesn't. For now they overlap only where they must. So a line of 100 with 30
-  disallowed and 20 refunded qualifies 50, the only figure that keeps rule 13 whichever cents came
-  back. If the 20 was really part of the 30, the production is 20 of qualified spend short.
-- **Which row shows the cents that must be both?** For now it's `Disallowed`, which a refund never
-  changes. So a line of 100 with 90 disallowed and 20 refunded adds just 10 to `refunded`, and a
-  line that's wholly disallowed adds nothing. The award is the same either way.
+None.
 
 ## Rules that must always hold
 1. The final award never exceeds the amount reserved.
 2. A person's pay cap applies once, across every way they were paid.
 3. A bonus survives only if the audited figures meet its test, and nothing is awarded below the
    minimum spend.
-4. Each disallowed cent is removed once, however many findings name it. A refund takes only what
-   the findings leave of its line, so no line counts for less than nothing.
+4. Each disallowed cent is removed once, however many findings name it. A local cent that's
+   refunded, disallowed or both never qualifies, and comes off once.
 5. Once the repayment or the balance is paid, the production has had exactly its final award. It
    never repays more than it was advanced.
 6. A disputed finding is worth just what the final award would change by if it alone were reversed,
@@ -64,8 +58,10 @@
   refuses the case. If the line really is the other's, such as their room at the owner's hotel, list
   it under a second vendor id.
 - A refund goes on the line that it refunds, since a negative amount is refused. The refusal of a
-  refund that's too large names the line by its id.
-- A `disallow_part` is measured against what was first paid, whatever was refunded.
+  refund that's too large, or goes past the end of its line, names the line by its id. Even a refund
+  of 0 can't start past the end.
+- A `disallow_part` is measured against what was first paid, whatever was refunded. Even a part of
+  0, or of the whole line, needs a partial refund on its line to be placed.
 - Reversing a finding never restores refunded money. It can move cents from `disallowed` to
   `refunded`, so a plan's `if_won` may have a greater `refunded` than today's settlement.
 - A company may name the same person twice, and they count as one.

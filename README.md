@@ -94,7 +94,7 @@ most two decimal places. A field marked ? may be left out, and an unknown field 
 | `companies`? | `id`, and the `people` who are paid through it |
 | `vendors`? | The ids of all other payees |
 | `shooting_days`? | `date` and `rural` |
-| `ledger` | `id`, `payee`, `amount`, `local`, `pay_for`? and `refunded`? (0 if it's left out) |
+| `ledger` | `id`, `payee`, `amount`, `local`, `pay_for`?, `refunded`? and `refunded_from`? (each 0 if it's left out) |
 | `findings` | `id`, `effect`, `disputed`? and `reason`? |
 | `appeal`? | `budget`? (no limit if it's left out) and `grounds`? |
 | `appeal.grounds` | `id`, the ids of its `findings`, and `fee`? (0 if it's left out) |
@@ -108,13 +108,16 @@ finds that a person owns the vendor, it can name only them.
     {"id": "L8", "payee": "hotel", "amount": 164500.50, "local": true, "refunded": 20000}
 
 Refunded money doesn't qualify. If the line is someone's pay, it comes off before their cap and the
-resident crew test. On a line that isn't local it changes nothing, but on any line, a refund of more
-than the amount refuses the case. The settlement's `local_spend` is what was first paid, and its
+resident crew test. On a line that isn't local it changes nothing, but on any line, a refund that goes
+past the end refuses the case. The settlement's `local_spend` is what was first paid, and its
 `refunded` is the total that's taken off that for refunds. Unless it's 0, the report shows it in a
 row `Refunded`, under `Local spend`.
 
-If a line is also disallowed, its refund comes off what the findings leave, and stops at nothing.
-Any more of it is already in `disallowed`, so it isn't in `refunded` too.
+`refunded_from` says where in the line the refund starts, as a part's `from` does. Cents that are
+both refunded and disallowed come off once, and count as `disallowed`. So if only some of a line came
+back, and a `disallow_part` names it, the line needs `refunded_from` and each such finding needs
+`from`, whether or not the line is local. Place them so that the same money overlaps, and separate
+money doesn't.
 
 A case is refused if two bonuses have the same name, or if two ids among its people, companies and
 vendors are the same. Bonuses may share a test. "The same" means equal once spaces (U+0020) are
@@ -128,7 +131,7 @@ spent in its region. So paying non-resident crew elsewhere can win the bonus.
 | A finding's `effect` | What it says |
 |-|-|
 | `{"disallow_cost": "L3"}` | This ledger line is disallowed. |
-| `{"disallow_part": {"cost": "L7", "from": 80, "amount": 70}}` | So is the part of this one from 80 to 150. `from` is needed only if the line has several such findings. |
+| `{"disallow_part": {"cost": "L7", "from": 80, "amount": 70}}` | So is the part of this one from 80 to 150. `from` is needed only if the line has several such findings, or a partial refund. |
 | `{"disallow_payee": "hotel"}` | So is every line with this payee. |
 | `{"owned_by": {"vendor": "hotel", "person": "ada"}}` | This vendor is this person's company, so its lines are their pay. |
 | `{"pay_of": {"cost": "L2", "person": "ada"}}` | All of this ledger line is this person's pay, and nobody else's. |
@@ -188,8 +191,7 @@ they refer to are in src/validity.stet, src/rules.stet, src/award.stet and src/d
   pay of that finding's person instead. The cap applies once, to the total. Just those who are over
   it are listed, with the right amounts.
 - A local cent is disallowed once if any finding names it, however many do, and otherwise isn't.
-- A local line's refund comes off what the findings leave of that line, and stops at nothing.
-  `refunded` is the total that comes off.
+- `refunded` is the total of the local cents that came back and that no finding names.
 - The refunded, disallowed, over-cap and qualified amounts add up to the local spend.
 - A bonus survives exactly when the audited figures meet its test. A person counts as a resident,
   and a day as rural, only if the case says so and no finding says otherwise.
@@ -228,9 +230,9 @@ As a check on the rules themselves, src/harms.stet proves that:
 - If the whole ledger is one person's pay, no more than one cap qualifies, however it's spread over
   them, such companies and vendors, and lines that a `pay_of` gives them.
 - If every line is disallowed, by its id or its payee, the award is nothing.
-- Whichever findings stand, a line counts for no more than its amount less its refund, and no less
-  than nothing. Neither the qualified spend nor the award is more than what was paid locally and
-  didn't come back.
+- Whichever findings stand, a local line counts for just those of its cents that are neither
+  refunded nor disallowed, before any cap. Neither the qualified spend nor the award is more than
+  what was paid locally and didn't come back.
 - `refunded` is never more than came back on local lines, so with no refunds it's 0.
 - A valid `appeal` changes nothing in the settlement.
 - Every disputed finding is in some ground, and no set of grounds reverses an undisputed one.
@@ -241,9 +243,8 @@ As a check on the rules themselves, src/harms.stet proves that:
 The proofs begin at a `Case` and end at a `Settlement` or a `Plan`, and take Stet's own library on
 trust, including its threads. They can't tell whether the case is true, and they leave these gaps:
 
-- A refund and a finding on one line count as different money, as far as the line's amount allows.
-  If the auditor disallows 20 of a line of 100 because it came back, and the line also has 20
-  refunded, only 60 qualifies.
+- Where a refund or a part starts is believed. The same money comes off twice if it's placed apart,
+  and separate money comes off once if it's placed together.
 - Anything that's listed under two different ids or names counts twice. `ada` and `ada-b` get two
   caps, and a bonus with two names is paid twice. Ledger lines and advances count twice even if
   their ids differ only by a space or a capital.

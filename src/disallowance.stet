@@ -41,15 +41,22 @@ pub fn Audited.new(amount: Money, spans: [Span]) -> Audited {
 }
 
 pub fn Audited.disallowed(self, reversed: Reversed) -> Money {
-  // Each cent counts once if any finding names it, however many do.
   claim result.units == @disallowed_cents(reversed)
-  claim result <= @amount
+
+  @disallowed_before(reversed, @amount)
+}
+
+// How much is disallowed of the cents before `limit`.
+pub inline fn Audited.disallowed_before(self, reversed: Reversed, limit: Money) -> Money {
+  // Each cent counts once if any finding names it, however many do.
+  claim result.units == range_list(0, limit.units).count(cent => @is_disallowed(reversed, cent))
+  claim result <= limit
 
   // The spans are in order of their starts, so only what lies past `reached` can be new.
   var removed: Money = 0, reached: Money = 0
   for at, span in @spans {
-    invariant removed <= reached <= @amount
-    invariant every cent: Int {
+    invariant removed <= reached <= limit
+    invariant every cent in 0..limit.units {
       if covers(@spans[..at], reversed, cent) { cent < reached.units }
     }
 
@@ -60,22 +67,23 @@ pub fn Audited.disallowed(self, reversed: Reversed) -> Money {
     }
 
     invariant removed.units
-      == range_list(0, @amount.units).count(cent => covers(@spans[..at], reversed, cent))
+      == range_list(0, limit.units).count(cent => covers(@spans[..at], reversed, cent))
 
-    if span.end <= reached or reversed.has(span.finding) { continue }
     start = max(span.start, reached)
+    end = min(span.end, limit)
+    if end <= start or reversed.has(span.finding) { continue }
     spec before = @spans[..at]
     spec after = @spans[..at + 1]
     proof count_with_run(
-      @amount.units,
+      limit.units,
       start.units,
-      span.end.units,
+      end.units,
       cent => covers(before, reversed, cent),
       cent => covers(after, reversed, cent),
     )
 
-    removed += span.end - start
-    reached = span.end
+    removed += end - start
+    reached = end
   }
 
   removed
@@ -86,12 +94,10 @@ pub fn Audited.disputed_as_a_whole(self, disputed: Reversed) -> List<FindingId>?
   claim if result is some(whole) {
     every reversed: Reversed {
       if findings.is_within(reversed, disputed) {
-        @disallowed_cents(reversed)
-          == if findings.all_reversed(whole, reversed) {
-            @disallowed_cents(disputed)
-          } else {
-            @amount.units
-          }
+        every cent in 0..@amount.units {
+          @is_disallowed(reversed, cent)
+            == (@is_disallowed(disputed, cent) or not findings.all_reversed(whole, reversed))
+        }
       }
     }
   }

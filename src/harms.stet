@@ -4,10 +4,10 @@
 import ./appeal { Plan }
 import ./appeal_rules
 import ./case { Case, Finding, LedgerLine, Person }
+import ./money { Money }
 import ./rules
 import ./settlement
 import ./validity
-import ./money { Money }
 
 // A production isn't charged twice because the auditor said something twice.
 pub proof fn repeating_a_finding_costs_nothing(case: Case, findings: [Finding], repeat: Finding) {
@@ -140,6 +140,16 @@ spec fn is_untouched(findings: [Finding], line: LedgerLine, cent: Int) -> Bool {
     and every finding in findings { not rules.names_cent(finding.effect, line, cent) }
 }
 
+proof fn refund_has_its_length(line: LedgerLine, size: Int) {
+  require size >= 0
+
+  spec start = (line.refunded_from else Money(0)).units
+  claim range_list(0, size).count(cent => rules.is_refunded(line, cent))
+    == min(start + line.refunded.units, size) - min(start, size)
+
+  if size > 0 { refund_has_its_length(line, size - 1) }
+}
+
 // Whichever findings stand, a local line counts for just its untouched cents. So the commission
 // pays on no cent that's refunded or disallowed, and the production loses none twice.
 pub proof fn a_line_counts_for_just_what_was_kept(findings: [Finding], line: LedgerLine) {
@@ -150,6 +160,8 @@ pub proof fn a_line_counts_for_just_what_was_kept(findings: [Finding], line: Led
   claim if line.local {
     allowed == range_list(0, line.amount.units).count(cent => is_untouched(findings, line, cent))
   }
+
+  refund_has_its_length(line, line.amount.units)
 }
 
 // The commission never counts money that came back, or pays an award on it.
@@ -160,6 +172,12 @@ pub proof fn money_that_came_back_never_qualifies(case: Case) {
     case.ledger.sum(line => if line.local { (line.amount - line.refunded).units } else { 0 })
   spec settled = settlement.settle(case)
   claim settled.figures.qualified_spend.units <= kept and settled.final_award.units <= kept
+
+  prove every line in case.ledger {
+    rules.allowed_cents(case.findings, line) <= (line.amount - line.refunded).units
+  } by {
+    a_line_counts_for_just_what_was_kept(case.findings, line)
+  }
 }
 
 // A production isn't charged for more than came back on its local lines. So with no refunds there,
@@ -168,6 +186,12 @@ pub proof fn no_more_is_taken_off_than_came_back(case: Case) {
   require validity.is_valid(case)
   claim settlement.settle(case).refunded.units
     <= case.ledger.sum(line => if line.local { line.refunded.units } else { 0 })
+
+  prove every line in case.ledger {
+    rules.refunded_cents(case.findings, line) <= line.refunded.units
+  } by {
+    refund_has_its_length(line, line.amount.units)
+  }
 }
 
 // No choice of grounds removes a finding that isn't disputed, and every disputed one can be

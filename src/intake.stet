@@ -7,7 +7,7 @@ import ./matching
 import ./money { Money, SignedMoney }
 import ./problem { Problem }
 import ./rules
-import ./spending { Cost, Earner }
+import ./spending { Cost, Earner, Refund }
 import ./validity { payee_ids }
 
 part intake_proofs
@@ -222,6 +222,26 @@ fn check_parts_are_placed(findings: [Finding]) {
   }
 }
 
+// A refund of 100 and a finding of 100 on one cost are in the same doubt.
+fn check_refunds_are_placed(case: Case, directory: Directory) {
+  proved require directory.lists(case)
+  proved require every finding in case.findings { validity.is_valid_effect(case, finding.effect) }
+  claim succeeds == validity.refunds_are_placed(case)
+
+  for finding in case.findings {
+    :disallow_part(part) = finding.effect else continue
+    line = case.ledger[directory.costs.find(part.cost, finding.id)]
+    if 0 < line.refunded < line.amount and (line.refunded_from is none or part.from is none) {
+      unplaced = case.findings.filter(other => {
+        other.effect is :disallow_part(named) and named.cost == line.id and named.from is none
+      })
+
+      ids = unplaced.map(other => Text(other.id))
+      fail Problem.refund_not_placed(line.id, line.refunded_from is none, ids)
+    }
+  }
+}
+
 // Returns false if another finding named a different person.
 fn add_finding(edit earner: Earner, finding: FindingId, person: Int) -> Bool {
   if edit earner is :found(found, by_findings) {
@@ -308,8 +328,16 @@ fn file_findings(case: Case, directory: Directory) -> Filed {
     filed.add(case, directory, at)
   }
 
+  check_refunds_are_placed(case, directory)
   check_parts_are_placed(case.findings)
   filed
+}
+
+fn refund_of(line: LedgerLine) -> Box<Refund>? {
+  start = line.refunded_from else Money(0)
+  if line.refunded > line.amount { fail Problem.refund_too_large(line.id) }
+  if line.refunded > line.amount - start { fail Problem.refund_outside_cost(line.id) }
+  if line.refunded == 0 { none } else { Box.of(Refund { start, end: start + line.refunded }) }
 }
 
 // The ledger line at this position, with its findings and the person whose pay it is.
@@ -326,8 +354,7 @@ fn line_cost(
   proved require filed.has_findings(case, case.findings.size), validity.has_valid_findings(case)
   claim never panics
   claim succeeds
-    == (validity.is_valid_line(case, case.ledger[at])
-      and case.ledger[at].refunded <= case.ledger[at].amount)
+    == (validity.is_valid_line(case, case.ledger[at]) and validity.refund_fits(case.ledger[at]))
   claim if succeeds {
     result.audited.amount == case.ledger[at].amount and result.has_earners_among(case.people.size)
   }
@@ -345,7 +372,7 @@ fn line_cost(
   }
 
   line = case.ledger[at]
-  if line.refunded > line.amount { fail Problem.refund_too_large(line.id) }
+  refund = refund_of(line)
   payee = directory.payees.find(line.payee, line.id)
   PayeeFindings { disallowed_by, owner } = filed.payees[payee]
   spans = filed.costs[at] + disallowed_by.map(finding => whole_cost(finding, line))
@@ -353,7 +380,7 @@ fn line_cost(
   declared = declared_earner(line, behind_payees[payee], owner, directory)
   Cost {
     audited: Audited(line.amount, spans),
-    refunded: line.refunded,
+    refund,
     is_local: line.local,
     earner: if declared is :nobody { owner } else { declared },
     attributed: if filed.attributed[at] is :nobody { none } else { Box.of(filed.attributed[at]) },

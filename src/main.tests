@@ -599,14 +599,15 @@ test "a cent that's both refunded and disallowed is removed once, and never won 
   with_tool(() => {
     expect settlement_of(with_refund("L3", "12000")) == settlement_of(example_text())
 
-    input = with_refund("L7", "700000").replace(`"minimum_spend": 1000000`, `"minimum_spend": 0`)
+    input = with_refund_from("L7", "700000", "120000")
+      .replace(`"minimum_spend": 1000000`, `"minimum_spend": 0`)
     settled = settlement_of(input)
     expect settled.refunded == 670_000 and settled.disallowed == 162_000
     expect settled.figures.qualified_spend == 754_500.50
-    expect worths(settled).has(("F1", 11_250))  // 22.5% of 50,000
+    expect worths(settled).has(("F1", 18_000))  // 22.5% of 80,000
 
     if_won = plan_of(input).if_won
-    expect if_won.refunded == 700_000 and if_won.figures.qualified_spend == 864_500.50
+    expect if_won.refunded == 670_000 and if_won.figures.qualified_spend == 894_500.50
   })
 }
 

@@ -22,11 +22,11 @@ pub spec fn in_force(case: Case, reversed: Reversed) -> [Finding] {
 
 pub spec fn has_same_cents(cost: Cost, line: LedgerLine, case: Case, reversed: Reversed) -> Bool {
   cost.audited.amount == line.amount
-    and cost.refunded == line.refunded
     and cost.is_local == line.local
     and every cent in 0..line.amount.units {
       cost.audited.is_disallowed(reversed, cent)
-        == rules.is_disallowed(in_force(case, reversed), line, cent)
+          == rules.is_disallowed(in_force(case, reversed), line, cent)
+        and cost.is_refunded(cent) == rules.is_refunded(line, cent)
     }
 }
 

@@ -107,6 +107,7 @@ test "the largest amount can be refunded, and disallowed too" {
 test "a part is measured against what was first paid" {
   var case = with_findings([:disallow_part(Part { cost: "L5", from: 350, amount: 50 })])
   case.ledger[4].refunded = 100
+  case.ledger[4].refunded_from = Money(0)
   settled = settle(case)
   expect settled.refunded == 100 and settled.disallowed == 50
   expect settled.figures.qualified_spend == 850

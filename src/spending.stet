@@ -12,16 +12,19 @@ pub type Earner =
   // It's theirs while any of these stands.
   | found(person: Int, by_findings: Frozen<List<FindingId>>)
 
+// The cents of a cost that came back, from `start` up to, but not including, `end`.
+pub data Refund { start: Money, end: Money } where start <= end
+
 pub data Cost {
   audited: Audited,
-  refunded: Money = 0,
+  refund: Box<Refund>? = none,  // Few costs have one, so it's boxed, as `attributed` is.
   is_local: Bool,
   earner: Earner,
 
   // What findings on this very cost say, which beats `earner`. It's boxed to keep a Cost small,
   // since few have one and the ledger is read again for each dispute.
   attributed: Box<Earner>? = none,
-}
+} where refund is not some(run) or run.end <= audited.amount
 
 // What's left of the local spend after disallowances and refunds is in `pay` or in `other_spend`.
 pub data Spending {
@@ -48,8 +51,13 @@ pub spec fn Cost.earned_by(self, reversed: Reversed) -> Int? {
   @attributed?.standing(reversed) else @earner.standing(reversed)
 }
 
+pub spec fn Cost.is_refunded(self, cent: Int) -> Bool {
+  @refund is some(refund) and refund.start.units <= cent < refund.end.units
+}
+
 pub spec fn Cost.refunded_cents(self, reversed: Reversed) -> Int {
-  min(@refunded.units, @audited.amount.units - @audited.disallowed_cents(reversed))
+  range_list(0, @audited.amount.units)
+    .count(cent => @is_refunded(cent) and not @audited.is_disallowed(reversed, cent))
 }
 
 pub spec fn Cost.allowed_cents(self, reversed: Reversed) -> Int {
@@ -116,19 +124,42 @@ pub inline fn Earner.person(self, reversed: Reversed) -> Int? {
 // What a local cost loses, and what it keeps.
 pub data Split { disallowed: Money, refunded: Money, allowed: Money }
 
-// Nothing says which cents came back, so the refund comes out of those that would have been
-// allowed. Any more of it must be cents that are disallowed, and those are removed only once.
+// A cent that's both refunded and disallowed comes off once, as disallowed.
 pub inline fn Cost.split(self, reversed: Reversed) -> Split {
+  claim result.disallowed.units == @audited.disallowed_cents(reversed)
+  claim result.refunded.units == @refunded_cents(reversed)
+  claim result.disallowed + result.refunded + result.allowed == @audited.amount
+
   disallowed = @audited.disallowed(reversed)
   left = @audited.amount - disallowed
-  if @refunded == 0 { return Split { disallowed, refunded: 0, allowed: left } }
+  refund = @refund else return Split { disallowed, refunded: 0, allowed: left }
 
-  refunded = min(@refunded, left)
+  overlap = @audited.disallowed_before(reversed, refund.end)
+    - @audited.disallowed_before(reversed, refund.start)
+  proof count_rest_of_run(
+    @audited.amount.units,
+    refund.start.units,
+    refund.end.units,
+    cent => @audited.is_disallowed(reversed, cent),
+  )
+
+  refunded = refund.end - refund.start - overlap
   Split { disallowed, refunded, allowed: left - refunded }
 }
 
+// What's left of a run is its length, less the cents that are taken between its ends.
+proof fn count_rest_of_run(size: Int, start: Int, end: Int, is_taken: fn(Int) -> Bool) {
+  require 0 <= start <= end <= size
+  claim range_list(0, size).count(cent => start <= cent < end and not is_taken(cent))
+    == end - start - (range_list(0, end).count(is_taken) - range_list(0, start).count(is_taken))
+
+  if size > 0 {
+    count_rest_of_run(size - 1, min(start, size - 1), min(end, size - 1), is_taken)
+  }
+}
+
 // Ranking the disputes takes a fifth longer unless this and `Earner.person` are inline, and a tenth
-// longer unless this and `Cost.split` skip a refund of 0.
+// longer unless this and `Cost.split` skip a cost with no refund.
 pub inline fn add_up(costs: [Cost], people_count: Size, reversed: Reversed) -> Spending {
   proved require can_be_added_up(costs, people_count)
   claim never panics

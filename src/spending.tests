@@ -25,11 +25,13 @@ test "a vendor's fees are its owner's pay only while the finding stands" {
   expect add_up(costs, 1, Set.of([first_finding])).pay == [0]
 }
 
+fn first(amount: Money) -> Box<Refund> { Box.of(Refund { start: 0, end: amount }) }
+
 test "a refund comes off the pay or the other spend that it was, if that's local" {
   costs = [
-    Cost { ..local_cost(30, :declared(0)), refunded: 10 },
-    Cost { ..local_cost(7, :nobody), refunded: 7 },
-    Cost { ..local_cost(50, :declared(0)), refunded: 5, is_local: false },
+    Cost { ..local_cost(30, :declared(0)), refund: first(10) },
+    Cost { ..local_cost(7, :nobody), refund: first(7) },
+    Cost { ..local_cost(50, :declared(0)), refund: first(5), is_local: false },
   ]
 
   expect add_up(costs, 1, Set())
@@ -38,17 +40,19 @@ test "a refund comes off the pay or the other spend that it was, if that's local
 
 fn with_refund_of_20(start: Money, end: Money) -> Cost {
   audited = Audited(100, [Span { finding: first_finding, start, end }])
-  Cost { audited, refunded: 20, is_local: true, earner: :nobody }
+  Cost { audited, refund: first(20), is_local: true, earner: :nobody }
 }
 
-test "a refund and a disallowed part both come off, wherever the part lies" {
-  start = each(Money(0), Money(35), Money(70))
+test "a refund and a disallowed part both come off, if they don't overlap" {
+  start = each(Money(20), Money(35), Money(70))
   expect with_refund_of_20(start, start + 30).split(Set())
     == Split { disallowed: 30, refunded: 20, allowed: 50 }
 }
 
 test "a refund takes only what the findings leave, and stays when they're reversed" {
-  expect with_refund_of_20(0, 90).split(Set()) == Split { disallowed: 90, refunded: 10, allowed: 0 }
+  expect with_refund_of_20(0, 30).split(Set()) == Split { disallowed: 30, refunded: 0, allowed: 70 }
+  expect with_refund_of_20(10, 100).split(Set())
+    == Split { disallowed: 90, refunded: 10, allowed: 0 }
   expect with_refund_of_20(0, 100).split(Set())
     == Split { disallowed: 100, refunded: 0, allowed: 0 }
   expect with_refund_of_20(0, 100).split(Set.of([first_finding]))
