@@ -2,7 +2,7 @@
 import tasks
 import server/scenarios { CommandResult, run_command }
 import ./award { Bonus }
-import ./case { Person }
+import ./case { Advance, Id, LedgerLine, Person }
 import ./money { SignedMoney }
 import ./random_cases { random_case }
 
@@ -144,6 +144,33 @@ test "a payee can't be listed twice, however it's typed" with scenarios {
 
     hyphenless = example_text().replace(`"vendors": [`, `"vendors": ["post house", `)
     expect settlement_of(hyphenless).final_award == 320_512.61
+  })
+}
+
+fn with_copy_of_l7(id: Id) -> Text {
+  var case = example_case()
+  case.ledger.push(LedgerLine { ..case.ledger[6], id })
+  json.encode(case)
+}
+
+fn with_copy_of_a1(id: Id) -> Text {
+  var case = example_case()
+  case.advances.push(Advance { ..case.advances[0], id })
+  json.encode(case)
+}
+
+test "a ledger line can't be listed twice, however it's typed" with scenarios {
+  id = each("L7 ", "l7")
+  with_tool(() => {
+    expect refusal_of(with_copy_of_l7(id)) == "incentive: the cost 'L7' is listed again as '{id}'\n"
+  })
+}
+
+test "nor can an advance, though a hyphen makes it another" with scenarios {
+  with_tool(() => {
+    expect refusal_of(with_copy_of_a1("a1"))
+      == "incentive: the advance 'A1' is listed again as 'a1'\n"
+    expect settlement_of(with_copy_of_a1("A-1")).repayment == 239_487.39
   })
 }
 
