@@ -40,6 +40,20 @@ pub proof fn retyping_an_id_makes_no_new_payee(case: Case, one: Text, other: Tex
   claim one == other
 }
 
+// The commission doesn't count a cost twice, and a production doesn't repay an advance twice,
+// because it was listed again with other capitals or spaces.
+pub proof fn retyping_an_id_makes_no_new_money(case: Case, one: Int, other: Int) {
+  require validity.is_valid(case), 0 <= one < other
+  claim if other < case.ledger.size {
+    validity.plain_spelling(case.ledger[one].id) != validity.plain_spelling(case.ledger[other].id)
+  }
+
+  claim if other < case.advances.size {
+    validity.plain_spelling(case.advances[one].id)
+      != validity.plain_spelling(case.advances[other].id)
+  }
+}
+
 // Whether the payee is the star, or a business that the case or the auditor says is theirs alone.
 spec fn goes_only_to(case: Case, line: LedgerLine, star: Text) -> Bool {
   line.payee == star

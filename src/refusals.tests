@@ -176,10 +176,10 @@ fn problems(case: Case) -> List<Problem> {
   repeats("person", people(case))
     + repeats("vendor", case.vendors)
     + repeated_names("payee", payees(case).map(id => Text(id)))
-    + repeats("cost", costs(case))
+    + repeated_names("cost", costs(case).map(id => Text(id)))
     + repeats("shooting day", days(case))
     + repeats("finding", case.findings.map(finding => finding.id))
-    + repeats("advance", case.advances.map(advance => advance.id))
+    + repeated_names("advance", case.advances.map(advance => Text(advance.id)))
     + repeated_names("bonus", case.award.bonuses.map(bonus => bonus.name))
     + excess("ledger", case.ledger.map(line => line.amount))
     + excess("advances", case.advances.map(advance => advance.amount))
@@ -263,7 +263,7 @@ fn spoil_appeal(edit rng: Rng, edit case: Case) {
 fn spoil(edit rng: Rng, edit case: Case) {
   id = any_id(edit rng, case)
   line = rng.below(case.ledger.size)
-  match rng.below(39) {
+  match rng.below(41) {
     0 => repeat_one(edit rng, edit case.people)
     1 => repeat_one(edit rng, edit case.companies)
     2 => repeat_one(edit rng, edit case.shooting_days)
@@ -301,6 +301,13 @@ fn spoil(edit rng: Rng, edit case: Case) {
     30 => for edit listed in case.ledger { listed.refunded_from = none }
     31 => for edit finding in case.findings {
       if edit finding.effect is :disallow_part(part) { part.from = none }
+    }
+    32 => {
+      again = retyped(edit rng, case.ledger[line].id)
+      case.ledger.push(LedgerLine { ..case.ledger[line], id: again })
+    }
+    33 => for name in [Text("Advance b"), retyped(edit rng, "Advance b")] {
+      case.advances.push(Advance { id: name, amount: 0.01 })
     }
     else => {
       effect = any_effect(edit rng, case)
@@ -382,6 +389,7 @@ test "the spoiled cases reach every kind of refusal, and some are still settled"
     + ["pay not attributed", "pay for outsider", "part outside cost", "part not placed"]
     + ["refund outside cost", "refund not placed", "part not placed by refund"]
     + ["duplicate bonus", "respelled bonus", "respelled payee"]
+    + ["respelled cost", "respelled advance"]
     + ["company as person", "vendor as person", "company as vendor", "person as vendor"]
     + ["pay for non-owner", "two owners", "two earners", "refund too large", "settled"]
     + ["duplicate ground", "unknown finding", "empty ground", "not disputed", "ground id taken"]

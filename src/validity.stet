@@ -22,7 +22,7 @@ pub spec fn lists_each_bonus_once(case: Case) -> Bool {
 }
 
 pub spec fn has_valid_advances(case: Case) -> Bool {
-  case.advances.all_distinct(advance => advance.id)
+  case.advances.all_distinct(advance => plain_spelling(advance.id))
     and case.advances.sum(advance => advance.amount.units) <= Int.max_value()
 }
 
@@ -30,6 +30,7 @@ pub spec fn has_valid_books(case: Case) -> Bool {
   case.ledger.sum(line => line.amount.units) <= Int.max_value()
     and lists_each_record_once(case)
     and spells_each_payee_one_way(case)
+    and spells_each_cost_one_way(case)
     and has_valid_companies(case)
     and has_valid_findings(case)
     and every line in case.ledger { is_valid_line(case, line) and refund_fits(line) }
@@ -63,6 +64,10 @@ pub spec fn payee_ids(case: Case) -> [Text] {
 
 pub spec fn spells_each_payee_one_way(case: Case) -> Bool {
   payee_ids(case).all_distinct(id => plain_spelling(id))
+}
+
+pub spec fn spells_each_cost_one_way(case: Case) -> Bool {
+  case.ledger.all_distinct(line => plain_spelling(line.id))
 }
 
 pub spec fn lists_each_record_once(case: Case) -> Bool {
