@@ -15,8 +15,8 @@ None.
 6. A disputed finding is worth just what the final award would change by if it alone were reversed,
    and the most valuable comes first.
 7. A case is refused only for a reason given here or in README.md. Every other case is settled.
-8. No award comes from a case that lists a bonus or a payee twice, under names or ids that README.md
-   calls the same.
+8. No award comes from a case that lists a bonus, a payee, a ledger line or an advance twice, under
+   names or ids that README.md calls the same.
 9. Each ledger line is at most one person's pay. If the auditor says whose, it's theirs, and their
    cap applies once. Only that finding takes a payment out of the cap that it's otherwise under.
 10. No set of grounds within the budget has a greater net gain than the plan, and the plan's fees

@@ -119,11 +119,11 @@ back, and a `disallow_part` names it, the line needs `refunded_from` and each su
 `from`, whether or not the line is local. Place them so that the same money overlaps, and separate
 money doesn't.
 
-A case is refused if two bonuses have the same name, or if two ids among its people, companies and
-vendors are the same. Bonuses may share a test. "The same" means equal once spaces (U+0020) are
-dropped and A to Z are read as a to z. Nothing else is matched, so names that differ by a hyphen, a
-tab, a no-break space or as `É` does from `é` are different. Other ids, and every mention of an id,
-are compared exactly.
+A case is refused if two bonuses have the same name, if two ledger lines or two advances have the
+same id, or if two ids among its people, companies and vendors are the same. Bonuses may share a
+test. "The same" means equal once spaces (U+0020) are dropped and A to Z are read as a to z. Nothing
+else is matched, so names that differ by a hyphen, a tab, a no-break space or as `É` does from `é`
+are different. Other ids, and every mention of an id, are compared exactly.
 
 The resident crew test doesn't see pay that isn't local, since the commission judges only what's
 spent in its region. So paying non-resident crew elsewhere can win the bonus.
@@ -223,7 +223,8 @@ As a check on the rules themselves, src/harms.stet proves that:
 - No ledger line is two people's pay.
 - If a `pay_of` says whose pay a line is, it's theirs and nobody else's. That finding changes no
   line's allowed amount, and no other line's person.
-- No settled case has two people, companies or vendors whose ids are the same.
+- No settled case has two people, companies or vendors whose ids are the same, nor two such ledger
+  lines or advances.
 - A line comes under a person's cap if it's paid to them, to a company that's theirs alone or to a
   vendor that they're found to own, or if its `pay_for` names them. Only a `pay_of` can give it to
   someone else.
@@ -246,8 +247,7 @@ trust, including its threads. They can't tell whether the case is true, and they
 - Where a refund or a part starts is believed. The same money comes off twice if it's placed apart,
   and separate money comes off once if it's placed together.
 - Anything that's listed under two different ids or names counts twice. `ada` and `ada-b` get two
-  caps, and a bonus with two names is paid twice. Ledger lines and advances count twice even if
-  their ids differ only by a space or a capital.
+  caps, and a bonus with two names is paid twice. So is a ledger line that's both `L7` and `L-7`.
 - A person's `role` is believed. So is a line's `pay_for` on a shared company, or on a vendor with
   no known owner, unless a `pay_of` names someone else. Either can win the resident crew bonus.
 - A plan takes each ground as won or lost whole. Winning only some of a ground's findings can leave

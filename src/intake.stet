@@ -69,23 +69,27 @@ type Directory { people: Index, vendors: Index, payees: Index, costs: Index, day
 // ambiguous.
 fn Directory.new(case: Case) -> Directory {
   claim succeeds
-    == (validity.lists_each_record_once(case) and validity.spells_each_payee_one_way(case))
+    == (validity.lists_each_record_once(case)
+      and validity.spells_each_payee_one_way(case)
+      and validity.spells_each_cost_one_way(case))
   claim if succeeds { result.lists(case) }
 
   people = case.people.map(person => Text(person.id))
   companies = case.companies.map(company => Text(company.id))
   vendors = case.vendors.map(vendor => Text(vendor))
   payees = people + companies + vendors
+  costs = case.ledger.map(line => Text(line.id))
   directory = Directory {
     people: Index("person", people),
     vendors: Index("vendor", vendors),
     payees: Index("payee", payees),
-    costs: Index("cost", case.ledger.map(line => Text(line.id))),
+    costs: Index("cost", costs),
     days: Index("shooting day", case.shooting_days.map(day => "{day.date}")),
   }
 
-  // Otherwise one person, typed two ways, would get two caps.
+  // Otherwise one person, typed two ways, would get two caps, and one cost would count twice.
   check_names_differ("payee", payees)
+  check_names_differ("cost", costs)
   directory
 }
 
@@ -175,7 +179,7 @@ pub fn total_advanced(case: Case) -> Money {
   claim succeeds == validity.has_valid_advances(case)
   claim if succeeds { result == case.advances.sum(advance => advance.amount) }
 
-  _ = Index("advance", case.advances.map(advance => Text(advance.id)))
+  check_names_differ("advance", case.advances.map(advance => Text(advance.id)))
   checked_total("advances", case.advances.map(advance => advance.amount))
 }
 

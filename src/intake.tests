@@ -62,13 +62,19 @@ test "spaces and the capitals A to Z don't make a name different, and all else d
   check_bonuses(with_bonuses(["az", "a-z", "a\tz", "a\u{a0}z", "é", "É", "@", "`", "[", "\{"]))
 }
 
-test "ids that aren't payees' may differ only in their capitals or spaces" {
-  var case = with_findings([:disallow_cost("l 1"), :not_resident("bo")])
-  case.ledger[1].id = "l 1"
+test "findings' ids may differ only in their capitals or spaces" {
+  var case = with_findings([:disallow_cost("L2"), :not_resident("bo")])
   case.findings[1].id = "f 1"
-  case.advances[1].id = "a 1"
   expect books(case).costs.map(cost => cost.audited.disallowed(Set())) == [0, 130, 0, 0, 0, 0]
-  expect total_advanced(case) == 250
+}
+
+test "those of costs and advances may not, and a mention of one is still compared exactly" {
+  var case = sample()
+  case.ledger[1].id = "l 1"
+  case.advances[1].id = "a 1"
+  expect books(case) fails :respelled("cost", "L1", "l 1")
+  expect total_advanced(case) fails :respelled("advance", "A1", "a 1")
+  expect books(with_findings([:disallow_cost("l 1")])) fails :unknown("cost", "l 1", "F1")
 }
 
 test "totals that don't fit are refused" {
