@@ -261,6 +261,82 @@ test "a finding on a line beats one on its vendor" with scenarios {
   })
 }
 
+fn with_role_of(input: Str, id: Str, person: Str, role: Str) -> Text {
+  with_finding(input, id, `{"role_of": {"person": "` + person + `", "role": "` + role + `"}}`)
+}
+
+fn with_dev_as_cast() -> Text {
+  example_text().replace(`"id": "dev", "role": "crew"`, `"id": "dev", "role": "cast"`)
+}
+
+test "the auditor can put someone who's listed as cast back in the crew test" with scenarios {
+  with_tool(() => {
+    expect settlement_of(with_dev_as_cast()).final_award == 391_737.63
+
+    once = with_role_of(with_dev_as_cast(), "F7", "dev", "crew")
+    settled = settlement_of(once)
+    expect settled.final_award == 320_512.61
+    expect worths(settled).first_items(2) == [("F3", 71_225.02), ("F7", 71_225.02)]
+
+    twice = settlement_of(with_role_of(once, "F8", "dev", "crew"))
+    expect twice.final_award == 320_512.61 and worths(twice).last_items(2) == [("F7", 0), ("F8", 0)]
+    expect refusal_of(with_role_of(once, "F8", "dev", "cast"))
+      == "incentive: the findings give the person 'dev' two different roles\n"
+  })
+}
+
+test "the auditor can take someone out of the crew test" with scenarios {
+  with_tool(() => {
+    settled = settlement_of(with_role_of(example_text(), "F7", "dev", "cast"))
+    expect settled.final_award == 391_737.63 and worths(settled).has(("F7", -71_225.02))
+  })
+}
+
+fn with_not_pay(input: Str, id: Str, cost: Str) -> Text {
+  with_finding(input, id, `{"not_pay": "` + cost + `"}`)
+}
+
+test "the auditor can say that a bill under a resident's name is nobody's pay" with scenarios {
+  with_tool(() => {
+    relabeled = with_fields("L8", `"pay_for": "ben"`)
+    expect settlement_of(relabeled).final_award == 385_000
+
+    once = with_not_pay(relabeled, "F7", "L8")
+    settled = settlement_of(once)
+    expect settled.final_award == 320_512.61 and worths(settled).has(("F7", 64_487.39))
+
+    twice = settlement_of(with_not_pay(once, "F8", "L8"))
+    expect twice.final_award == 320_512.61 and worths(twice).last_items(2) == [("F7", 0), ("F8", 0)]
+
+    pay_first = with_not_pay(with_pay_of(relabeled, "F7", "L8", "ben"), "F8", "L8")
+    expect refusal_of(each(with_pay_of(once, "F8", "L8", "ben"), pay_first))
+      == "incentive: the findings make the cost 'L8' both someone's pay and nobody's\n"
+  })
+}
+
+test "a finding that a line is nobody's pay beats one on its vendor" with scenarios {
+  with_tool(() => {
+    settled = settlement_of(with_not_pay(example_text(), "F7", "L9"))
+    expect settled.final_award == 334_012.61
+    expect worths(settled).has(("F4", 0)) and worths(settled).has(("F7", -13_500))
+  })
+}
+
+test "those findings need a listed person or line, and excuse no fault" with scenarios {
+  with_tool(() => {
+    expect refusal_of(with_role_of(example_text(), "F7", "Dev", "crew"))
+      == "incentive: 'F7' names the person 'Dev', which isn't listed\n"
+    expect refusal_of(with_role_of(example_text(), "F7", "ada-inc", "crew"))
+      == "incentive: 'F7' names the person 'ada-inc', but 'ada-inc' is a company\n"
+    expect refusal_of(with_not_pay(example_text(), "F7", "l8"))
+      == "incentive: 'F7' names the cost 'l8', which isn't listed\n"
+
+    faulty = with_fields(each("L1", "L9"), `"pay_for": "ben"`)
+    expect refusal_of(with_not_pay(with_not_pay(faulty, "F7", "L1"), "F8", "L9"))
+      == refusal_of(faulty)
+  })
+}
+
 fn with_appeal(input: Str, appeal: Str) -> Text {
   input.replace(`"advances":`, `"appeal": ` + appeal + `, "advances":`)
 }
