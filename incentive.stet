@@ -36,6 +36,7 @@ pub type Effect = cases.Effect
 pub type Part = cases.Part
 pub type Ownership = cases.Ownership
 pub type Attribution = cases.Attribution
+pub type Assignment = cases.Assignment
 pub type Appeal = cases.Appeal
 pub type Ground = cases.Ground
 

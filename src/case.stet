@@ -54,6 +54,8 @@ pub type Effect =
   | disallow_payee(Id)   // Every ledger line that has this payee.
   | owned_by(Ownership)  // A vendor is really a person's company, so it comes under their cap.
   | pay_of(Attribution)  // A ledger line is this person's pay, whatever else says whose it is.
+  | not_pay(Id)          // A ledger line is nobody's pay, whatever else says whose it is.
+  | role_of(Assignment)  // A person has this role, and not the listed one.
   | not_resident(Id)
   | not_rural(time.Date)
 
@@ -64,6 +66,8 @@ pub data Part { cost: Id, amount: Money, from: Money? = none }
 pub data Ownership { vendor: Id, person: Id }
 
 pub data Attribution { cost: Id, person: Id }
+
+pub data Assignment { person: Id, role: Role }
 
 // What the production could argue, and what it can spend on that. No budget means no limit.
 pub data Appeal { budget: Money? = none, grounds: List<Ground> = [] }

@@ -3,7 +3,7 @@
 // themselves.
 import ./appeal { Plan }
 import ./appeal_rules
-import ./case { Case, Finding, LedgerLine, Person }
+import ./case { Case, Finding, LedgerLine, Person, Role }
 import ./money { Money }
 import ./rules
 import ./settlement
@@ -71,9 +71,10 @@ spec fn is_found_to_be_theirs(case: Case, line: LedgerLine, star: Text) -> Bool 
   }
 }
 
-spec fn is_found_to_be_anothers(case: Case, line: LedgerLine, star: Text) -> Bool {
+spec fn is_found_not_to_be_theirs(case: Case, line: LedgerLine, star: Text) -> Bool {
   any finding in case.findings {
     finding.effect is :pay_of(said) and said.cost == line.id and said.person != star
+      or finding.effect is :not_pay(cost) and cost == line.id
   }
 }
 
@@ -83,7 +84,55 @@ pub proof fn the_auditor_has_the_last_word(case: Case, line: LedgerLine, star: T
   claim rules.is_pay_of(case, case.findings, line, person) == (person == star)
 }
 
-// Saying whose pay a line is neither removes nor restores a cent, and moves no other line.
+// Whichever other findings are reversed, a line that the auditor says isn't pay is nobody's.
+pub proof fn no_label_makes_a_cost_pay(
+  case: Case,
+  standing: [Finding],
+  line: LedgerLine,
+  person: Text,
+) {
+  require any finding in standing { finding.effect == :not_pay(line.id) }
+  claim not rules.is_pay_of(case, standing, line, person)
+}
+
+// Whichever other findings are reversed, listing someone in another role gains nothing once the
+// auditor has given theirs.
+pub proof fn no_listing_beats_the_auditors_role(
+  case: Case,
+  standing: [Finding],
+  person: Person,
+  role: Role,
+) {
+  require validity.is_valid(case), every finding in standing { case.findings.has(finding) }
+  require any finding in standing {
+    finding.effect is :role_of(said) and said.person == person.id and said.role == role
+  }
+
+  claim rules.is_crew(standing, person) == (role is :crew)
+}
+
+// A role decides only who's in the crew test. It moves no cap, and nobody else's role.
+pub proof fn a_role_changes_nothing_else(
+  case: Case,
+  findings: [Finding],
+  added: Finding,
+  line: LedgerLine,
+  person: Person,
+) {
+  require added.effect is :role_of(_)
+
+  spec more = findings + [added]
+  claim rules.allowed_cents(more, line) == rules.allowed_cents(findings, line)
+  claim rules.is_pay_of(case, more, line, person.id)
+    == rules.is_pay_of(case, findings, line, person.id)
+  claim rules.is_resident(more, person) == rules.is_resident(findings, person)
+  claim if added.effect is :role_of(said) and said.person != person.id {
+    rules.is_crew(more, person) == rules.is_crew(findings, person)
+  }
+}
+
+// Saying whose pay a line is, or that it's nobody's, neither removes nor restores a cent, and moves
+// no other line.
 pub proof fn attribution_changes_nothing_else(
   case: Case,
   findings: [Finding],
@@ -91,24 +140,25 @@ pub proof fn attribution_changes_nothing_else(
   line: LedgerLine,
   person: Text,
 ) {
-  require added.effect is :pay_of(_)
+  require added.effect is :pay_of(_) | :not_pay(_)
 
   spec more = findings + [added]
   claim rules.allowed_cents(more, line) == rules.allowed_cents(findings, line)
-  claim if added.effect is :pay_of(said) and said.cost != line.id {
+  claim if added.effect is :pay_of(said) and said.cost != line.id
+      or added.effect is :not_pay(cost) and cost != line.id {
     rules.is_pay_of(case, more, line, person) == rules.is_pay_of(case, findings, line, person)
   }
 }
 
-// Only a finding that it's someone else's pay gets a payment out of the cap of someone whom it was
-// paid to, or paid for.
+// Only a finding that it's someone else's pay, or nobody's, gets a payment out of the cap of
+// someone whom it was paid to, or paid for.
 pub proof fn no_payment_escapes_its_cap(case: Case, at: Int, star: Person) {
   require validity.is_valid(case), 0 <= at < case.ledger.size, validity.is_person(case, star.id)
 
   spec line = case.ledger[at]
   claim if goes_only_to(case, line, star.id) or line.pay_for == star.id {
     rules.is_pay_of(case, case.findings, line, star.id)
-      or is_found_to_be_anothers(case, line, star.id)
+      or is_found_not_to_be_theirs(case, line, star.id)
   }
 }
 
@@ -120,7 +170,7 @@ pub proof fn splitting_pay_gains_nothing(case: Case, at: Int) {
   require every line in case.ledger {
     id = case.people[at].id
     is_found_to_be_theirs(case, line, id)
-      or goes_only_to(case, line, id) and not is_found_to_be_anothers(case, line, id)
+      or goes_only_to(case, line, id) and not is_found_not_to_be_theirs(case, line, id)
   }
 
   claim rules.figures(case, case.findings).qualified_spend <= case.award.pay_cap.units

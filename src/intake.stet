@@ -303,6 +303,7 @@ fn Filed.add(edit self, case: Case, directory: Directory, at: Int) {
         fail Problem.two_earners(cost)
       }
     }
+    :not_pay(_) | :role_of(_) => {}
     :not_resident(id) => @people[directory.find_person(id, name)].push(finding)
     :not_rural(date) => @days[directory.days.find("{date}", name)].push(finding)
   }

@@ -2,7 +2,7 @@
 // reads the case by its ids, and calls none of the library.
 import ./appeal { ChosenGround, Plan, plan }
 import ./award { BonusResult, Figures }
-import ./case { Case, Effect, Finding, Ground, LedgerLine }
+import ./case { Case, Effect, Finding, Ground, LedgerLine, Person, Role }
 import ./disputes { Dispute }
 import ./money { Money, Percent, SignedMoney }
 import ./random_cases { random_case }
@@ -14,13 +14,15 @@ fn names_cent(effect: Effect, line: LedgerLine, cent: Int) -> Bool {
     :disallow_payee(id) => id == line.payee
     :disallow_part(part) =>
       part.cost == line.id and 0 <= cent - (part.from else Money(0)).units < part.amount.units
-    :owned_by(_) | :pay_of(_) | :not_resident(_) | :not_rural(_) => false
+    :owned_by(_) | :pay_of(_) | :not_pay(_) | :role_of(_) | :not_resident(_) | :not_rural(_) =>
+      false
   }
 }
 
 fn whose_pay(case: Case, line: LedgerLine) -> Text? {
   for finding in case.findings {
     if finding.effect is :pay_of(said) and said.cost == line.id { return said.person }
+    if finding.effect == :not_pay(line.id) { return none }
   }
 
   if line.pay_for is some(id) { return id }
@@ -34,6 +36,14 @@ fn whose_pay(case: Case, line: LedgerLine) -> Text? {
   }
 
   none
+}
+
+fn role_of(case: Case, person: Person) -> Role {
+  for finding in case.findings {
+    if finding.effect is :role_of(said) and said.person == person.id { return said.role }
+  }
+
+  person.role
 }
 
 const one_cent: Money = 0.01
@@ -72,7 +82,7 @@ fn tally_cents(case: Case) -> Tally {
         }
 
         person = case.people.first_where(listed => listed.id == id) else panic("it's listed")
-        if person.role is :crew {
+        if role_of(case, person) is :crew {
           tally.figures.crew_pay += one_cent
           if person.resident and not effects.has(:not_resident(id)) {
             tally.figures.resident_pay += one_cent
@@ -209,6 +219,10 @@ fn overrules(case: Case, is_chosen: fn(LedgerLine) -> Bool) -> Bool {
   })
 }
 
+fn worth_of_all(case: Case, is_chosen: fn(Effect) -> Bool) -> SignedMoney {
+  settle(without(case, finding => is_chosen(finding.effect))).final_award - settle(case).final_award
+}
+
 test "the random cases reach every kind of outcome" {
   cases = List.filled_by(300, seed => random_case(u64(seed)))
   expect cases.any(case => case.people.is_empty())
@@ -223,6 +237,13 @@ test "the random cases reach every kind of outcome" {
   expect cases.any(
     case => overrules(case, line => line.pay_for is none and case.vendors.has(line.payee))
   )
+
+  // A role, and a line that's nobody's pay, each sometimes raise the award and sometimes lower it.
+  roles = cases.map(case => worth_of_all(case, effect => effect is :role_of(_)))
+  expect roles.any(worth => worth > 0) and roles.any(worth => worth < 0)
+
+  not_pay = cases.map(case => worth_of_all(case, effect => effect is :not_pay(_)))
+  expect not_pay.any(worth => worth > 0) and not_pay.any(worth => worth < 0)
 
   outcomes = cases.map(case => settle(case))
   expect outcomes.any(settled => settled.earned > settled.reserved)

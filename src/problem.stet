@@ -15,6 +15,8 @@ pub type Problem =
   | part_not_placed(finding: Text, cost: Text)
   | two_owners(vendor: Text)
   | two_earners(cost: Text)
+  | pay_and_not_pay(cost: Text)
+  | two_roles(person: Text)
   | total_too_large(of: Text)
   | empty_ground(ground: Text)
   | not_disputed(finding: Text, ground: Text)
@@ -49,6 +51,8 @@ pub fn Problem.message(self) -> Text {
       "several findings disallow parts of the cost '{cost}', so '{finding}' needs a from"
     :two_owners(vendor) => "the findings give the vendor '{vendor}' two different owners"
     :two_earners(cost) => "the findings make the cost '{cost}' the pay of two different people"
+    :pay_and_not_pay(cost) => "the findings make the cost '{cost}' both someone's pay and nobody's"
+    :two_roles(person) => "the findings give the person '{person}' two different roles"
     :total_too_large(of) => "the total of the {of} is too large to work with"
     :empty_ground(ground) => "the ground '{ground}' has no findings"
     :not_disputed(finding, ground) =>

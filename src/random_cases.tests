@@ -2,8 +2,8 @@
 // people are paid in several ways, and figures land on their thresholds.
 import random { Rng }
 import ./award { Bonus, Figures, Terms }
-import ./case { Advance, Appeal, Attribution, Case, Company, Effect, Finding, Ground, Id }
-import ./case { LedgerLine, Ownership, Part, Person, ShootingDay }
+import ./case { Advance, Appeal, Assignment, Attribution, Case, Company, Effect, Finding, Ground }
+import ./case { Id, LedgerLine, Ownership, Part, Person, Role, ShootingDay }
 import ./money { Money, Percent }
 import ./samples { may }
 import ./settlement
@@ -114,23 +114,38 @@ fn random_ownership(edit rng: Rng, case: Case) -> Ownership {
   Ownership { vendor, person: pick(edit rng, case.people).id }
 }
 
-fn random_attribution(edit rng: Rng, case: Case, cost: Id) -> Attribution {
+// Says whose pay the cost is, or that it's nobody's, as any earlier finding did.
+fn random_attribution(edit rng: Rng, case: Case, cost: Id) -> Effect {
   for finding in case.findings {
-    if finding.effect is :pay_of(said) and said.cost == cost { return said }
+    effect = finding.effect
+    if effect is :pay_of(said) and said.cost == cost or effect == :not_pay(cost) { return effect }
   }
 
-  Attribution { cost, person: pick(edit rng, case.people).id }
+  if rng.below(3) == 0 { return :not_pay(cost) }
+  :pay_of(Attribution { cost, person: pick(edit rng, case.people).id })
+}
+
+pub fn random_role(edit rng: Rng) -> Role { pick(edit rng, Role.all) }
+
+fn random_assignment(edit rng: Rng, case: Case) -> Assignment {
+  person = pick(edit rng, case.people).id
+  for finding in case.findings {
+    if finding.effect is :role_of(said) and said.person == person { return said }
+  }
+
+  Assignment { person, role: random_role(edit rng) }
 }
 
 fn random_effect(edit rng: Rng, case: Case) -> Effect {
   line = pick(edit rng, case.ledger.first_items(4))  // With so few, findings often overlap.
-  match rng.below(12) {
+  match rng.below(15) {
     0 => :disallow_cost(line.id)
     1 => :disallow_payee(if rng.below(3) > 0 { line.payee } else { pick(edit rng, payees(case)) })
     2 | 3 if not case.people.is_empty() => :owned_by(random_ownership(edit rng, case))
     4 if not case.people.is_empty() => :not_resident(pick(edit rng, case.people).id)
     5 if not case.shooting_days.is_empty() => :not_rural(pick(edit rng, case.shooting_days).date)
-    6 | 7 if not case.people.is_empty() => :pay_of(random_attribution(edit rng, case, line.id))
+    6..=8 if not case.people.is_empty() => random_attribution(edit rng, case, line.id)
+    9 | 10 if not case.people.is_empty() => :role_of(random_assignment(edit rng, case))
     else => {
       from = cents_below(edit rng, line.amount.units + 1)
       amount = cents_below(edit rng, (line.amount - from).units + 1)

@@ -2,11 +2,11 @@
 import random { Rng }
 import ./appeal { plan }
 import ./award { Bonus, Terms }
-import ./case { Advance, Appeal, Attribution, Case, Company, Effect, Finding, Ground, Id }
-import ./case { LedgerLine, Ownership, Part, Person }
+import ./case { Advance, Appeal, Assignment, Attribution, Case, Company, Effect, Finding, Ground }
+import ./case { Id, LedgerLine, Ownership, Part, Person }
 import ./money { Money }
 import ./problem { Problem }
-import ./random_cases { is_partly_refunded, parts, payees, pick, random_case }
+import ./random_cases { is_partly_refunded, parts, payees, pick, random_case, random_role }
 import ./samples { may }
 import ./settlement { settle }
 
@@ -143,6 +143,19 @@ fn attribution_problems(case: Case, name: Str, said: Attribution) -> List<Proble
     if finding.effect is :pay_of(other) and other.cost == said.cost and other != said {
       found.push(:two_earners(said.cost))
     }
+
+    if finding.effect == :not_pay(said.cost) { found.push(:pay_and_not_pay(said.cost)) }
+  }
+
+  found
+}
+
+fn role_problems(case: Case, name: Str, said: Assignment) -> List<Problem> {
+  var found = person_problems(case, said.person, name)
+  for finding in case.findings {
+    if finding.effect is :role_of(other) and other.person == said.person and other != said {
+      found.push(:two_roles(said.person))
+    }
   }
 
   found
@@ -189,11 +202,12 @@ fn problems(case: Case) -> List<Problem> {
     })
     + case.ledger.flat_map(line => line_problems(case, line))
     + case.findings.flat_map(finding => match finding.effect {
-      :disallow_cost(id) => missing("cost", id, costs(case), finding.id)
+      :disallow_cost(id) | :not_pay(id) => missing("cost", id, costs(case), finding.id)
       :disallow_part(part) => part_problems(case, finding.id, part)
       :disallow_payee(id) => missing("payee", id, payees(case), finding.id)
       :owned_by(owned) => ownership_problems(case, finding.id, owned)
       :pay_of(said) => attribution_problems(case, finding.id, said)
+      :role_of(said) => role_problems(case, finding.id, said)
       :not_resident(id) => person_problems(case, id, finding.id)
       :not_rural(date) => missing("shooting day", "{date}", days(case), finding.id)
     })
@@ -211,7 +225,7 @@ fn any_amount(edit rng: Rng) -> Money {
 }
 
 fn any_effect(edit rng: Rng, case: Case) -> Effect {
-  match rng.below(10) {
+  match rng.below(13) {
     0 => :disallow_cost(any_id(edit rng, case))
     1 => :disallow_payee(any_id(edit rng, case))
     2 => :not_resident(any_id(edit rng, case))
@@ -219,6 +233,8 @@ fn any_effect(edit rng: Rng, case: Case) -> Effect {
     4 => :owned_by(Ownership { vendor: any_id(edit rng, case), person: any_id(edit rng, case) })
     5 => :owned_by(Ownership { vendor: case.vendors[0], person: any_id(edit rng, case) })
     6 | 7 => :pay_of(Attribution { cost: "{rng.below(4)}", person: any_id(edit rng, case) })
+    8 | 9 => :not_pay("{rng.below(4)}")
+    10 => :role_of(Assignment { person: any_id(edit rng, case), role: random_role(edit rng) })
     else => :disallow_part(Part {
       cost: "{rng.below(3)}",
       amount: any_amount(edit rng),
@@ -263,7 +279,7 @@ fn spoil_appeal(edit rng: Rng, edit case: Case) {
 fn spoil(edit rng: Rng, edit case: Case) {
   id = any_id(edit rng, case)
   line = rng.below(case.ledger.size)
-  match rng.below(41) {
+  match rng.below(44) {
     0 => repeat_one(edit rng, edit case.people)
     1 => repeat_one(edit rng, edit case.companies)
     2 => repeat_one(edit rng, edit case.shooting_days)
@@ -308,6 +324,9 @@ fn spoil(edit rng: Rng, edit case: Case) {
     }
     33 => for name in [Text("Advance b"), retyped(edit rng, "Advance b")] {
       case.advances.push(Advance { id: name, amount: 0.01 })
+    }
+    34 => for edit finding in case.findings {
+      if edit finding.effect is :role_of(said) { said.role = random_role(edit rng) }
     }
     else => {
       effect = any_effect(edit rng, case)
@@ -375,6 +394,8 @@ test "the spoiled cases reach every kind of refusal, and some are still settled"
       some(:part_not_placed(_, _)) => "part not placed"
       some(:two_owners(_)) => "two owners"
       some(:two_earners(_)) => "two earners"
+      some(:pay_and_not_pay(_)) => "pay and not pay"
+      some(:two_roles(_)) => "two roles"
       some(:total_too_large(of)) => "{of} too large"
       some(:empty_ground(_)) => "empty ground"
       some(:not_disputed(_, _)) => "not disputed"
@@ -389,7 +410,7 @@ test "the spoiled cases reach every kind of refusal, and some are still settled"
     + ["pay not attributed", "pay for outsider", "part outside cost", "part not placed"]
     + ["refund outside cost", "refund not placed", "part not placed by refund"]
     + ["duplicate bonus", "respelled bonus", "respelled payee"]
-    + ["respelled cost", "respelled advance"]
+    + ["respelled cost", "respelled advance", "pay and not pay", "two roles"]
     + ["company as person", "vendor as person", "company as vendor", "person as vendor"]
     + ["pay for non-owner", "two owners", "two earners", "refund too large", "settled"]
     + ["duplicate ground", "unknown finding", "empty ground", "not disputed", "ground id taken"]

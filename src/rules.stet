@@ -12,7 +12,8 @@ pub spec fn names_cent(effect: Effect, line: LedgerLine, cent: Int) -> Bool {
     :disallow_payee(id) => id == line.payee
     :disallow_part(part) =>
       part.cost == line.id and 0 <= cent - (part.from else Money(0)).units < part.amount.units
-    :owned_by(_) | :pay_of(_) | :not_resident(_) | :not_rural(_) => false
+    :owned_by(_) | :pay_of(_) | :not_pay(_) | :role_of(_) | :not_resident(_) | :not_rural(_) =>
+      false
   }
 }
 
@@ -32,6 +33,7 @@ pub spec fn owns(findings: [Finding], person: Text, vendor: Text) -> Bool {
 
 // Every way in which a line can be a person's pay. A finding on the line itself beats the rest.
 pub spec fn is_pay_of(case: Case, findings: [Finding], line: LedgerLine, person: Text) -> Bool {
+  if any finding in findings { finding.effect is :not_pay(id) and id == line.id } { return false }
   if any finding in findings { finding.effect is :pay_of(said) and said.cost == line.id } {
     return any finding in findings {
       finding.effect is :pay_of(said) and said.cost == line.id and said.person == person
@@ -40,6 +42,19 @@ pub spec fn is_pay_of(case: Case, findings: [Finding], line: LedgerLine, person:
 
   if line.pay_for is some(id) { return id == person }
   validity.is_paid_through(case, line.payee, person) or owns(findings, person, line.payee)
+}
+
+// A finding on a person's role beats the listed one.
+pub spec fn is_crew(findings: [Finding], person: Person) -> Bool {
+  if any finding in findings {
+    finding.effect is :role_of(said) and said.person == person.id
+  } {
+    return any finding in findings {
+      finding.effect is :role_of(said) and said.person == person.id and said.role is :crew
+    }
+  }
+
+  person.role is :crew
 }
 
 pub spec fn is_resident(findings: [Finding], person: Person) -> Bool {
@@ -108,11 +123,11 @@ pub spec fn capped_pay(case: Case, findings: [Finding], chosen: fn(Person) -> Bo
 pub spec fn figures(case: Case, findings: [Finding]) -> ExactFigures {
   ExactFigures {
     qualified_spend: other_spend(case, findings) + capped_pay(case, findings, _ => true),
-    crew_pay: capped_pay(case, findings, person => person.role is :crew),
+    crew_pay: capped_pay(case, findings, person => is_crew(findings, person)),
     resident_pay: capped_pay(
       case,
       findings,
-      person => person.role is :crew and is_resident(findings, person),
+      person => is_crew(findings, person) and is_resident(findings, person),
     ),
     rural_days: case.shooting_days.count(day => is_rural(findings, day)),
   }

@@ -122,6 +122,7 @@ pub spec fn has_valid_findings(case: Case) -> Bool {
     and (every finding in case.findings { is_valid_effect(case, finding.effect) })
     and owners_agree(case.findings)
     and attributions_agree(case.findings)
+    and roles_agree(case.findings)
     and parts_are_placed(case.findings)
     and refunds_are_placed(case)
 }
@@ -129,7 +130,7 @@ pub spec fn has_valid_findings(case: Case) -> Bool {
 // What a finding names is listed, and a part lies inside its cost.
 pub spec fn is_valid_effect(case: Case, effect: Effect) -> Bool {
   match effect {
-    :disallow_cost(id) => any line in case.ledger { line.id == id }
+    :disallow_cost(id) | :not_pay(id) => any line in case.ledger { line.id == id }
     :disallow_part(part) => any line in case.ledger {
       line.id == part.cost
         and (part.from else Money(0)).units + part.amount.units <= line.amount.units
@@ -138,6 +139,7 @@ pub spec fn is_valid_effect(case: Case, effect: Effect) -> Bool {
     :owned_by(owned) => is_vendor(case, owned.vendor) and is_person(case, owned.person)
     :pay_of(said) => is_person(case, said.person)
       and any line in case.ledger { line.id == said.cost }
+    :role_of(said) => is_person(case, said.person)
     :not_resident(id) => is_person(case, id)
     :not_rural(date) => any day in case.shooting_days { day.date == date }
   }
@@ -156,8 +158,19 @@ pub spec fn owners_agree(findings: [Finding]) -> Bool {
 pub spec fn attributions_agree(findings: [Finding]) -> Bool {
   every one in findings {
     every other in findings {
-      if one.effect is :pay_of(a) and other.effect is :pay_of(b) and a.cost == b.cost {
-        a.person == b.person
+      if one.effect is :pay_of(a) {
+        (if other.effect is :pay_of(b) and a.cost == b.cost { a.person == b.person })
+          and not (other.effect is :not_pay(cost) and a.cost == cost)
+      }
+    }
+  }
+}
+
+pub spec fn roles_agree(findings: [Finding]) -> Bool {
+  every one in findings {
+    every other in findings {
+      if one.effect is :role_of(a) and other.effect is :role_of(b) and a.person == b.person {
+        a.role == b.role
       }
     }
   }
