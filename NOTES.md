@@ -18,7 +18,8 @@ None.
 8. No award comes from a case that lists a bonus, a payee, a ledger line or an advance twice, under
    names or ids that README.md calls the same.
 9. Each ledger line is at most one person's pay. If the auditor says whose, it's theirs, and their
-   cap applies once. Only that finding takes a payment out of the cap that it's otherwise under.
+   cap applies once. Only that finding, or one that the line is nobody's pay, takes a payment out of
+   the cap that it's otherwise under.
 10. No set of grounds within the budget has a greater net gain than the plan, and the plan's fees
     are within the budget.
 11. Every award in a plan is just what settling the case without those findings gives.
@@ -26,6 +27,8 @@ None.
 13. Money that came back never counts as qualified spend.
 14. A case with no refunds has the same report as before there were refunds, and the same JSON but
     for a `refunded` of 0.
+15. If the auditor gives a person's role, or says that a line is nobody's pay, every award follows
+    that until it's reversed.
 
 ## Other rules
 - The resident crew bonus is tested by pay, not by head count: residents' share of the crew's local

@@ -135,6 +135,8 @@ spent in its region. So paying non-resident crew elsewhere can win the bonus.
 | `{"disallow_payee": "hotel"}` | So is every line with this payee. |
 | `{"owned_by": {"vendor": "hotel", "person": "ada"}}` | This vendor is this person's company, so its lines are their pay. |
 | `{"pay_of": {"cost": "L2", "person": "ada"}}` | All of this ledger line is this person's pay, and nobody else's. |
+| `{"not_pay": "L8"}` | This ledger line is nobody's pay. |
+| `{"role_of": {"person": "dev", "role": "crew"}}` | This person is `crew`, or `cast`, however they're listed. |
 | `{"not_resident": "cleo"}` | This person isn't a resident. |
 | `{"not_rural": "2026-05-06"}` | This shooting day wasn't rural. |
 
@@ -144,6 +146,11 @@ again. It changes nothing else: `disallow_payee` still goes by the payee, a line
 still counts for nothing, and a missing or wrong `pay_for` is still refused. It may be repeated, but
 a case is refused if two of these findings give one line to different people, even if one is
 disputed.
+
+`not_pay` likewise beats the payee, a `pay_for` and an `owned_by`, and makes any line ordinary spend,
+outside every cap and the resident crew test. `role_of` decides only whether a person is in that
+test. Neither excuses a refusal, and each may be disputed or repeated. A case is refused if a line
+has both a `not_pay` and a `pay_of`, or if findings give a person two roles, even if one is disputed.
 
 ## The library
 Build a `Case` (src/case.stet), or read one from JSON, and pass it to `settle`. That returns a
@@ -180,21 +187,22 @@ These hold for `settle`, on every `Case`. The claims are in src/settlement.stet,
 they refer to are in src/validity.stet, src/rules.stet, src/award.stet and src/disputes.stet.
 
 - A case is settled exactly when it's valid, and otherwise refused. Valid means that it breaks none
-  of the rules here and in NOTES.md on ids, names, dates, `pay_for`, `pay_of`, refunds, parts,
-  owners and grounds, and that neither its ledger nor its advances total more than about 92
-  quadrillion.
+  of the rules here and in NOTES.md on ids, names, dates, `pay_for`, `pay_of`, `not_pay`, roles,
+  refunds, parts, owners and grounds, and that neither its ledger nor its advances total more than
+  about 92 quadrillion.
 - Settling always ends, and never overflows or panics, unless memory runs out.
 - The final award never exceeds the amount reserved, or the local spend less what's disallowed and
   refunded.
 - A person's allowed local pay is added up after refunds, whether it went to them, their company, a
   vendor that they're found to own or a vendor on their behalf. A line that a `pay_of` names is the
-  pay of that finding's person instead. The cap applies once, to the total. Just those who are over
-  it are listed, with the right amounts.
+  pay of that finding's person instead, and one that a `not_pay` names is nobody's. The cap applies
+  once, to the total. Just those who are over it are listed, with the right amounts.
 - A local cent is disallowed once if any finding names it, however many do, and otherwise isn't.
 - `refunded` is the total of the local cents that came back and that no finding names.
 - The refunded, disallowed, over-cap and qualified amounts add up to the local spend.
 - A bonus survives exactly when the audited figures meet its test. A person counts as a resident,
-  and a day as rural, only if the case says so and no finding says otherwise.
+  and a day as rural, only if the case says so and no finding says otherwise. A person's role is the
+  one that a `role_of` gives, or else the listed one.
 - No settlement has two bonuses with the same name.
 - The rate is the base rate plus the surviving bonuses. What's earned is the qualified spend at that
   rate, rounded down, or nothing below the minimum spend. The award is that or the reservation,
@@ -221,15 +229,18 @@ As a check on the rules themselves, src/harms.stet proves that:
 
 - Repeating a finding doesn't change the award. (A repeated part with no `from` is refused.)
 - No ledger line is two people's pay.
-- If a `pay_of` says whose pay a line is, it's theirs and nobody else's. That finding changes no
-  line's allowed amount, and no other line's person.
+- If a `pay_of` says whose pay a line is, it's theirs and nobody else's. While a `not_pay` stands,
+  its line is nobody's. Neither finding changes any line's allowed amount, or another line's person.
+- While a `role_of` stands, its person has that role, however they're listed. It changes no line's
+  allowed amount or person, nobody's residency and nobody else's role.
 - No settled case has two people, companies or vendors whose ids are the same, nor two such ledger
   lines or advances.
 - A line comes under a person's cap if it's paid to them, to a company that's theirs alone or to a
-  vendor that they're found to own, or if its `pay_for` names them. Only a `pay_of` can give it to
-  someone else.
+  vendor that they're found to own, or if its `pay_for` names them. Only a `pay_of` or a
+  `not_pay` can take it out.
 - If the whole ledger is one person's pay, no more than one cap qualifies, however it's spread over
-  them, such companies and vendors, and lines that a `pay_of` gives them.
+  them, such companies and vendors, and lines that a `pay_of` gives them, unless a finding takes a
+  line from them.
 - If every line is disallowed, by its id or its payee, the award is nothing.
 - Whichever findings stand, a local line counts for just those of its cents that are neither
   refunded nor disallowed, before any cap. Neither the qualified spend nor the award is more than
@@ -248,8 +259,9 @@ trust, including its threads. They can't tell whether the case is true, and they
   and separate money comes off once if it's placed together.
 - Anything that's listed under two different ids or names counts twice. `ada` and `ada-b` get two
   caps, and a bonus with two names is paid twice. So is a ledger line that's both `L7` and `L-7`.
-- A person's `role` is believed. So is a line's `pay_for` on a shared company, or on a vendor with
-  no known owner, unless a `pay_of` names someone else. Either can win the resident crew bonus.
+- A person's `role` is believed until a `role_of` corrects it. So is a line's `pay_for` on a shared
+  company, or on a vendor with no known owner, until a `pay_of` or a `not_pay` does. Either can win
+  the resident crew bonus.
 - A plan takes each ground as won or lost whole. Winning only some of a ground's findings can leave
   less than the worst award, with no warning.
 

@@ -1,7 +1,8 @@
 // Applies the findings and the pay cap to the books, giving the figures that the award is tested
 // on.
 import ./award { ExactFigures, Figures }
-import ./findings { FindingId, Reversed }
+import ./case { Role }
+import ./findings { FindingId, Reversed, Ruling }
 import ./money { Money }
 import ./spending { Cost, Spending }
 
@@ -9,7 +10,11 @@ import ./spending { Cost, Spending }
 // say otherwise.
 pub data Assertion { is_claimed: Bool, findings: List<FindingId> = [] }
 
-pub data Person { is_crew: Bool, residency: Assertion }
+pub data Person {
+  is_crew: Bool,  // As they're listed.
+  residency: Assertion,
+  found_role: Box<Ruling<Role>>? = none,  // Few have one, and a plan reads every person many times.
+}
 
 // The production's records, with each finding attached to what it's about.
 pub data Books { people: List<Person>, costs: List<Cost>, rural_days: List<Assertion> }
@@ -20,6 +25,11 @@ pub data Audit { spending: Spending, over_cap: Money, figures: Figures }
 
 pub spec fn Assertion.is_upheld(self, reversed: Reversed) -> Bool {
   @is_claimed and every finding in @findings { reversed.has(finding) }
+}
+
+pub spec fn Person.counts_as_crew(self, reversed: Reversed) -> Bool {
+  if @found_role is some(ruling) and ruling.stands(reversed) { return ruling.says is :crew }
+  @is_crew
 }
 
 // The qualified pay, in cents, of the people who are `chosen`. Each person's costs are added up
@@ -41,12 +51,12 @@ pub spec fn figures(books: Books, cap: Money, reversed: Reversed) -> ExactFigure
   ExactFigures {
     qualified_spend: spending.cents_earned(books.costs, reversed, none)
       + capped_pay(books, cap, reversed, _ => true),
-    crew_pay: capped_pay(books, cap, reversed, person => person.is_crew),
+    crew_pay: capped_pay(books, cap, reversed, person => person.counts_as_crew(reversed)),
     resident_pay: capped_pay(
       books,
       cap,
       reversed,
-      person => person.is_crew and person.residency.is_upheld(reversed),
+      person => person.counts_as_crew(reversed) and person.residency.is_upheld(reversed),
     ),
     rural_days: books.rural_days.count(day => day.is_upheld(reversed)),
   }
@@ -56,6 +66,16 @@ fn Assertion.holds(self, reversed: Reversed) -> Bool {
   claim result == @is_upheld(reversed)
 
   @is_claimed and not findings.any_stands(@findings, reversed)
+}
+
+inline fn Person.is_in_crew_test(self, reversed: Reversed) -> Bool {
+  claim result == @counts_as_crew(reversed)
+
+  if @found_role is some(ruling) and findings.any_stands(ruling.by_findings, reversed) {
+    return ruling.says is :crew
+  }
+
+  @is_crew
 }
 
 pub data Capped { over_cap: Money, figures: Figures }
@@ -87,12 +107,17 @@ pub fn apply_cap(
   for at, person in books.people {
     invariant qualified_spend + over_cap == other_spend + pay[..at].sum()
     invariant qualified_spend <= other_spend + cap * at
-    invariant crew_pay.units == range_list(0, at)
-      .sum(done => if books.people[done].is_crew { min(pay[done], cap).units } else { 0 })
+    invariant crew_pay.units
+      == range_list(0, at).sum(done => if books.people[done].counts_as_crew(reversed) {
+        min(pay[done], cap).units
+      } else {
+        0
+      })
+
     invariant resident_pay.units
       == range_list(0, at)
         .sum(
-          done => if books.people[done].is_crew
+          done => if books.people[done].counts_as_crew(reversed)
               and books.people[done].residency.is_upheld(reversed) {
             min(pay[done], cap).units
           } else {
@@ -103,7 +128,7 @@ pub fn apply_cap(
     capped = min(pay[at], cap)
     qualified_spend += capped
     over_cap += pay[at] - capped
-    if person.is_crew {
+    if person.is_in_crew_test(reversed) {
       crew_pay += capped
       if person.residency.holds(reversed) { resident_pay += capped }
     }

@@ -18,7 +18,7 @@ pub type Ledger {
   pub readonly disputed: Reversed,  // The findings that may be reversed.
   batches: Batches,
 
-  // The costs with a disputed part or a disputed `pay_of`. There's one at most for each dispute.
+  // The costs with a disputed part, `pay_of` or `not_pay`. There's one at most for each dispute.
   singles: List<Cost>,
 }
 
@@ -46,7 +46,11 @@ fn sole_earner(cost: Cost, disputed: Reversed) -> Earner? {
     }
   }
 
-  if cost.attributed is some(attributed) { return :declared(try attributed.person(disputed)) }
+  if cost.attributed is some(ruling) {
+    if not findings.any_stands(ruling.by_findings, disputed) { return none }
+    return if ruling.says is some(person) { Earner.declared(person) } else { Earner.nobody }
+  }
+
   if cost.earner.person(disputed) is some(person) { :declared(person) } else { cost.earner }
 }
 

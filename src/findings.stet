@@ -20,3 +20,10 @@ pub fn any_stands(findings: [FindingId], reversed: Reversed) -> Bool {
 
   findings.any(finding => not reversed.has(finding))
 }
+
+// What some findings agree on. It beats the case's own records while any of them stands.
+pub data Ruling<T> { says: T, by_findings: List<FindingId> }
+
+pub spec fn Ruling.stands(self, reversed: Reversed) -> Bool {
+  any finding in @by_findings { not reversed.has(finding) }
+}

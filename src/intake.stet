@@ -1,8 +1,8 @@
 // Checks a case, and turns it into books. Whatever would make the award a guess is refused.
 import ./audit { Assertion, Books }
-import ./case { Attribution, Case, Finding, LedgerLine, Ownership, Part }
+import ./case { Assignment, Attribution, Case, Finding, LedgerLine, Ownership, Part, Role }
 import ./disallowance { Audited, Span }
-import ./findings { FindingId, Reversed }
+import ./findings { FindingId, Reversed, Ruling }
 import ./matching
 import ./money { Money, SignedMoney }
 import ./problem { Problem }
@@ -189,9 +189,10 @@ data PayeeFindings { disallowed_by: List<FindingId> = [], owner: Earner = :nobod
 // The findings, sorted by what they're about. Each list is in the order of the case's own.
 data Filed {
   costs: List<List<Span>>,
-  attributed: List<Earner>,  // For each cost.
+  attributed: List<Box<Ruling<Int?>>?>,  // For each cost.
   payees: List<PayeeFindings>,
   people: List<List<FindingId>>,
+  roles: List<Box<Ruling<Role>>?>,  // For each person.
   days: List<List<FindingId>>,
 }
 
@@ -258,6 +259,18 @@ fn add_finding(edit earner: Earner, finding: FindingId, person: Int) -> Bool {
   true
 }
 
+// Returns false if another finding said otherwise.
+fn add_to_ruling<T: Equal>(edit ruling: Box<Ruling<T>>?, finding: FindingId, take says: T) -> Bool {
+  if edit ruling is some(made) {
+    if made.says != says { return false }
+    made.by_findings.push(finding)
+  } else {
+    ruling = Box.of(Ruling { says, by_findings: [finding] })
+  }
+
+  true
+}
+
 // Files the finding at this position, after all those before it.
 fn Filed.add(edit self, case: Case, directory: Directory, at: Int) {
   proved require directory.lists(case), 0 <= at < case.findings.size
@@ -267,6 +280,7 @@ fn Filed.add(edit self, case: Case, directory: Directory, at: Int) {
     not validity.is_valid_effect(case, case.findings[at].effect)
       or not validity.owners_agree(case.findings)
       or not validity.attributions_agree(case.findings)
+      or not validity.roles_agree(case.findings)
   }
 
   claim if succeeds { @fits(case, case.findings[..at + 1]) }
@@ -275,6 +289,7 @@ fn Filed.add(edit self, case: Case, directory: Directory, at: Int) {
   claim if succeeds { @has_owners(case, at + 1) }
   claim if succeeds { @has_attributions(case, at + 1) }
   claim if succeeds { @has_people(case, at + 1) }
+  claim if succeeds { @has_roles(case, at + 1) }
   claim if succeeds { @has_days(case, at + 1) }
 
   Finding { id: name, effect, .. } = case.findings[at]
@@ -299,11 +314,19 @@ fn Filed.add(edit self, case: Case, directory: Directory, at: Int) {
     }
     :pay_of(Attribution { cost, person }) => {
       edit attributed = @attributed[directory.costs.find(cost, name)]
-      if not add_finding(edit attributed, finding, directory.find_person(person, name)) {
+      if not add_to_ruling(edit attributed, finding, some(directory.find_person(person, name))) {
+        if attributed is some(ruling) and ruling.says is none { fail Problem.pay_and_not_pay(cost) }
         fail Problem.two_earners(cost)
       }
     }
-    :not_pay(_) | :role_of(_) => {}
+    :not_pay(cost) => {
+      edit attributed = @attributed[directory.costs.find(cost, name)]
+      if not add_to_ruling(edit attributed, finding, none) { fail Problem.pay_and_not_pay(cost) }
+    }
+    :role_of(Assignment { person, role }) => {
+      edit found_role = @roles[directory.find_person(person, name)]
+      if not add_to_ruling(edit found_role, finding, role) { fail Problem.two_roles(person) }
+    }
     :not_resident(id) => @people[directory.find_person(id, name)].push(finding)
     :not_rural(date) => @days[directory.days.find("{date}", name)].push(finding)
   }
@@ -320,9 +343,10 @@ fn file_findings(case: Case, directory: Directory) -> Filed {
 
   var filed = Filed {
     costs: List.filled(case.ledger.size, List<Span>()),
-    attributed: List.filled(case.ledger.size, Earner.nobody),
+    attributed: List.filled(case.ledger.size, none),
     payees: List.filled(directory.payees.positions.size, PayeeFindings {}),
     people: List.filled(case.people.size, List<FindingId>()),
+    roles: List.filled(case.people.size, none),
     days: List.filled(case.shooting_days.size, List<FindingId>()),
   }
 
@@ -388,7 +412,7 @@ fn line_cost(
     refund,
     is_local: line.local,
     earner: if declared is :nobody { owner } else { declared },
-    attributed: if filed.attributed[at] is :nobody { none } else { Box.of(filed.attributed[at]) },
+    attributed: filed.attributed[at],
   }
 }
 
@@ -425,6 +449,7 @@ pub fn books(case: Case) -> Books {
     people: List.filled_by(case.people.size, at => audit.Person {
       is_crew: case.people[at].role is :crew,
       residency: Assertion { is_claimed: case.people[at].resident, findings: filed.people[at] },
+      found_role: filed.roles[at],
     }),
     costs,
     rural_days: List.filled_by(case.shooting_days.size, at => Assertion {

@@ -45,29 +45,42 @@ spec fn is_owner_in(findings: [Finding], case: Case, payee: Text, owner: Earner)
   }
 }
 
-// Whether `attributed` is the person whose pay these findings say the cost is, if they name one.
-spec fn is_attributed_in(findings: [Finding], case: Case, cost: Text, attributed: Earner) -> Bool {
-  if attributed is :found(person, _) {
-    0 <= person < case.people.size
-      and (any finding in findings { finding.effect is :pay_of(said) and said.cost == cost })
-      and every finding in findings {
-        if finding.effect is :pay_of(said) and said.cost == cost {
-          said.person == case.people[person].id
-        }
-      }
-  } else {
-    attributed is :nobody
-      and every finding in findings { not (finding.effect is :pay_of(said) and said.cost == cost) }
+// Whether `attributed` is what these findings say of whose pay the cost is, if they say anything.
+spec fn is_attributed_in(
+  findings: [Finding],
+  case: Case,
+  cost: Text,
+  attributed: Box<Ruling<Int?>>?,
+) -> Bool {
+  is_pay = any finding in findings { finding.effect is :pay_of(said) and said.cost == cost }
+  is_not_pay = any finding in findings { finding.effect is :not_pay(id) and id == cost }
+  ruling = attributed else return not is_pay and not is_not_pay
+  person = ruling.says else return is_not_pay and not is_pay
+  0 <= person < case.people.size and is_pay and not is_not_pay and every finding in findings {
+    if finding.effect is :pay_of(said) and said.cost == cost {
+      said.person == case.people[person].id
+    }
   }
 }
 
-// Whether this has a place for each of the case's records, and the earners that `done` gives.
+// Whether `role` is the one that these findings give the person, if they give one.
+spec fn is_role_in(findings: [Finding], person: Text, role: Box<Ruling<Role>>?) -> Bool {
+  is_given = any finding in findings { finding.effect is :role_of(said) and said.person == person }
+  ruling = role else return not is_given
+  is_given and every finding in findings {
+    if finding.effect is :role_of(said) and said.person == person { said.role == ruling.says }
+  }
+}
+
+// Whether this has a place for each of the case's records, and the earners and roles in `done`.
 spec fn Filed.fits(self, case: Case, done: [Finding]) -> Bool {
   @costs.size == case.ledger.size
     and @attributed.size == case.ledger.size
     and @payees.size == payee_ids(case).size
     and @people.size == case.people.size
+    and @roles.size == case.people.size
     and @days.size == case.shooting_days.size
+    and (every at, person in case.people { is_role_in(done, person.id, @roles[at]) })
     and (every at, line in case.ledger {
       every span in @costs[at] { span.end <= line.amount }
     })
@@ -125,9 +138,10 @@ spec fn Filed.has_owners(self, case: Case, count: Int) -> Bool {
 spec fn Filed.has_attributions(self, case: Case, count: Int) -> Bool {
   @attributed.size == case.ledger.size and every at, line in case.ledger {
     every reversed: Reversed {
-      (@attributed[at] is :found(_, ids) and stands(ids, reversed))
+      (@attributed[at] is some(ruling) and ruling.stands(reversed))
         == any finding in matching.standing(case, count, reversed) {
           finding.effect is :pay_of(said) and said.cost == line.id
+            or finding.effect is :not_pay(id) and id == line.id
         }
     }
   }
@@ -139,6 +153,17 @@ spec fn Filed.has_people(self, case: Case, count: Int) -> Bool {
       stands(@people[at], reversed) == any finding in matching.standing(case, count, reversed) {
         finding.effect == :not_resident(person.id)
       }
+    }
+  }
+}
+
+spec fn Filed.has_roles(self, case: Case, count: Int) -> Bool {
+  @roles.size == case.people.size and every at, person in case.people {
+    every reversed: Reversed {
+      (@roles[at] is some(ruling) and ruling.stands(reversed))
+        == any finding in matching.standing(case, count, reversed) {
+          finding.effect is :role_of(said) and said.person == person.id
+        }
     }
   }
 }
@@ -160,5 +185,6 @@ spec fn Filed.has_findings(self, case: Case, count: Int) -> Bool {
     and @has_owners(case, count)
     and @has_attributions(case, count)
     and @has_people(case, count)
+    and @has_roles(case, count)
     and @has_days(case, count)
 }

@@ -47,7 +47,7 @@ pub spec fn has_same_costs(books: Books, case: Case, reversed: Reversed) -> Bool
 
 pub spec fn has_same_people(books: Books, case: Case, reversed: Reversed) -> Bool {
   books.people.size == case.people.size and every at, person in case.people {
-    books.people[at].is_crew == (person.role is :crew)
+    books.people[at].counts_as_crew(reversed) == rules.is_crew(in_force(case, reversed), person)
       and books.people[at].residency.is_upheld(reversed)
         == rules.is_resident(in_force(case, reversed), person)
   }

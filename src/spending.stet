@@ -1,7 +1,7 @@
 // Adds up the ledger after disallowances and refunds, and gathers each person's pay however it
 // reached them.
 import ./disallowance { Audited }
-import ./findings { FindingId, Reversed }
+import ./findings { FindingId, Reversed, Ruling }
 import ./money { Money }
 
 // Whose pay a cost is. A person is a position in the list of people. The findings are frozen to
@@ -21,9 +21,9 @@ pub data Cost {
   is_local: Bool,
   earner: Earner,
 
-  // What findings on this very cost say, which beats `earner`. It's boxed to keep a Cost small,
-  // since few have one and the ledger is read again for each dispute.
-  attributed: Box<Earner>? = none,
+  // Whose pay findings on this very cost say it is, if anyone's, which beats `earner`. It's boxed
+  // to keep a Cost small, since few have one and the ledger is read again for each dispute.
+  attributed: Box<Ruling<Int?>>? = none,
 } where refund is not some(run) or run.end <= audited.amount
 
 // What's left of the local spend after disallowances and refunds is in `pay` or in `other_spend`.
@@ -48,7 +48,8 @@ pub spec fn Earner.standing(self, reversed: Reversed) -> Int? {
 }
 
 pub spec fn Cost.earned_by(self, reversed: Reversed) -> Int? {
-  @attributed?.standing(reversed) else @earner.standing(reversed)
+  if @attributed is some(ruling) and ruling.stands(reversed) { return ruling.says }
+  @earner.standing(reversed)
 }
 
 pub spec fn Cost.is_refunded(self, cent: Int) -> Bool {
@@ -100,7 +101,9 @@ pub spec fn Earner.is_among(self, people_count: Int) -> Bool {
 
 pub spec fn Cost.has_earners_among(self, people_count: Int) -> Bool {
   @earner.is_among(people_count)
-    and if @attributed is some(attributed) { attributed.is_among(people_count) }
+    and if @attributed is some(ruling) and ruling.says is some(person) {
+      0 <= person < people_count
+    }
 }
 
 // Whether the total fits in an amount, and each earner is one of the people.
@@ -119,6 +122,14 @@ pub inline fn Earner.person(self, reversed: Reversed) -> Int? {
       none
     }
   }
+}
+
+inline fn Cost.person(self, reversed: Reversed) -> Int? {
+  if @attributed is some(ruling) and findings.any_stands(ruling.by_findings, reversed) {
+    return ruling.says
+  }
+
+  @earner.person(reversed)
 }
 
 // What a local cost loses, and what it keeps.
@@ -183,7 +194,7 @@ pub inline fn add_up(costs: [Cost], people_count: Size, reversed: Reversed) -> S
     if split.refunded > 0 { refunded += split.refunded }
     disallowed += split.disallowed
 
-    if (cost.attributed?.person(reversed) else cost.earner.person(reversed)) is some(person) {
+    if cost.person(reversed) is some(person) {
       pay[person] += split.allowed
     } else {
       other_spend += split.allowed

@@ -9,7 +9,7 @@ stet add "$library" film/incentive
 cp "$library/examples/salt-road.json" src/
 cat > src/main.stet <<'END'
 import json
-import film/incentive { Appeal, Attribution, Case, Effect, Finding, Ground, Problem }
+import film/incentive { Appeal, Assignment, Attribution, Case, Effect, Finding, Ground, Problem }
 
 const example: [u8] = embed "salt-road.json"
 
@@ -25,6 +25,8 @@ fn main() {
   Console.print(outcome(case))
   case.findings[6].effect = Effect.pay_of(Attribution { cost: "L9", person: "ben" })
   Console.print(outcome(case))
+  case.findings[6].effect = Effect.role_of(Assignment { person: "dev", role: :cast })
+  Console.print("{incentive.settle(case).final_award} with dev as cast")
 
   case.findings.truncate(6)
   case.appeal = Appeal { grounds: [Ground { id: "stage", findings: ["F1"], fee: 25_000 }] }
@@ -44,6 +46,7 @@ diff - printed <<'END'
 320512.61, or 391737.63
 'F7' names the cost 'L99', which isn't listed
 334012.61, or 408237.63
+391737.63 with dev as cast
 F3 and F4 gain 87725.02
 20000.00 back: 316012.61, or 386237.63
 the cost 'L8' has a refund of more than its amount
