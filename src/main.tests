@@ -516,9 +516,13 @@ test "the budget decides which grounds can be afforded" with scenarios {
   })
 }
 
+fn with_l6_disallowed() -> Text {
+  with_finding(example_text(), "F7", `{"disallow_cost": "L6"}`)
+}
+
 test "the report warns if a partial win could lower the award" with scenarios {
   with_tool(() => {
-    input = with_finding(example_text(), "F7", `{"disallow_cost": "L6"}`)
+    input = with_l6_disallowed()
     expect settlement_of(input).final_award == 353_237.63
 
     plan = plan_of(input)
@@ -532,6 +536,27 @@ test "the report warns if a partial win could lower the award" with scenarios {
     dear = with_appeal(input, `{"grounds": [{"id": "cleo", "findings": ["F3"], "fee": 40000}]}`)
     expect plan_of(dear).grounds.map(ground => ground.id) == ["F1", "F4"]
     expect plan_of(dear).net_gain == 38_500 and not plan_report(dear).contains("Warning")
+  })
+}
+
+fn with_f7_grouped(fee: Str) -> Text {
+  ground = `{"id": "g", "findings": ["F3", "F7"], "fee": ` + fee + "}"
+  with_appeal(with_l6_disallowed(), `{"grounds": [` + ground + "]}")
+}
+
+test "grouping a finding that would lower the award doesn't hide it" with scenarios {
+  with_tool(() => {
+    free = with_f7_grouped("0")
+    expect plan_of(free).grounds.map(ground => ground.id) == ["g", "F1", "F4"]
+    expect plan_of(free).worst_award == 353_237.63
+    expect plan_report(free).ends_with(
+      "\n\nWarning: winning F7 alone would cut the award to 320,512.61, "
+        + "which is 32,725.02 less than today's.\n"
+    )
+
+    dear = with_f7_grouped("40000")
+    expect plan_of(dear).grounds.map(ground => ground.id) == ["F1", "F4"]
+    expect not plan_report(dear).contains("Warning")
   })
 }
 
