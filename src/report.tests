@@ -1,4 +1,5 @@
 import ./case { Appeal, Ground, Person }
+import ./random_cases { random_case }
 import ./samples { line, sample, with_findings }
 
 fn has_row(report: Str, row: Str) -> Bool {
@@ -77,4 +78,55 @@ test "text in a case can't forge a line of the plan either" {
   report = plan_report(case)
   expect report.count("Net gain 9") == 3
   expect not has_row(report, "Net gain 9") and not report.contains("\u{1b}")
+}
+
+// The findings that the plan appeals and that would lower the award if won alone, each with that
+// award. The highest is first, and equals are in the auditor's order.
+fn harmful_wins(case: Case, plan: Plan) -> List<(Text, SignedMoney)> {
+  today = settlement.settle(case).final_award
+  appealed = grounds.all(case).filter(ground => plan.grounds.any(chosen => chosen.id == ground.id))
+  var wins = List<(Text, SignedMoney)>()
+  for finding in case.findings {
+    if not appealed.any(ground => ground.findings.has(finding.id)) { continue }
+    others = case.findings.filter(other => other != finding)
+    if_won = settlement.settle(Case { ..case, findings: others, appeal: none }).final_award
+    if if_won < today { wins.push((finding.id, if_won)) }
+  }
+
+  wins.sorted_by(win => -win.1)
+}
+
+fn is_grouped(case: Case, plan: Plan, finding: Str) -> Bool {
+  grounds.all(case).any(ground => {
+    plan.grounds.any(chosen => chosen.id == ground.id)
+      and ground.findings.any(id => id == finding)
+      and ground.findings.any(id => id != finding)
+  })
+}
+
+test "however findings are grouped, no plan appeals one that's harmful alone without a warning" {
+  var grouped_count = 0
+  for seed in 0..3000 {
+    case = random_case(u64(seed))
+    today = settlement.settle(case).final_award
+    plan = appeal.plan(case)
+    var expected = List<Text>()
+    if plan.worst_award < today {
+      expected.push("Warning: a partial win could cut the award to {plan.worst_award}")
+    }
+
+    for (finding, if_won) in harmful_wins(case, plan) {
+      if is_grouped(case, plan, finding) {
+        grouped_count += 1
+        expected.push("Warning: winning {finding} alone would cut the award to {if_won}")
+      } else {
+        expect plan.worst_award <= if_won
+      }
+    }
+
+    warnings = plan_report(case).lines().filter(printed => printed.contains("Warning"))
+    expect warnings.map(printed => Text(printed.cut(',').0)) == expected
+  }
+
+  expect grouped_count >= 10
 }
