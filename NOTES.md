@@ -25,8 +25,8 @@ None.
 11. Every award in a plan is just what settling the case without those findings gives.
 12. A valid `appeal` never changes the settlement. Its fees are never production spend.
 13. Money that came back never counts as qualified spend.
-14. A case with no refunds has the same report as before there were refunds, and the same JSON but
-    for a `refunded` of 0.
+14. A case with no refunds shows no sign of them in its report, and none in its JSON but a
+    `refunded` of 0.
 15. If the auditor gives a person's role, or says that a line is nobody's pay, every award follows
     that until it's reversed.
 
@@ -82,5 +82,8 @@ None.
   award, so it's never the plan.
 - With more than 16 grounds in all, the plan is refused, even if the budget rules some of them out.
   The case still settles.
-- The report warns only if the plan's worst award is less than today's. It calls a bonus won back or
-  lost by the bonus's test alone, even if the reservation or the minimum spend hides the difference.
+- The report warns of a partial win only if the plan's worst award is less than today's. Warnings of
+  single findings follow that one, even if they give the same award. A finding that a ground names
+  twice doesn't share that ground with itself.
+- The report calls a bonus won back or lost by the bonus's test alone, even if the reservation or
+  the minimum spend hides the difference.

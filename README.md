@@ -61,8 +61,12 @@ report with the one that gains the most after its fees:
     Resident crew +5%  would be won back
 
 It also says if a bonus would be lost or the minimum spend met again, and warns if a partial win
-could leave less than today's award. A case may list its grounds, and each disputed finding that
-none of them names is a free ground by itself:
+could leave less than today's award. It warns too of each finding that's worth less than 0 and shares
+a chosen ground with another, with the award if it alone is won. Findings that do harm only together
+can still go unwarned.
+
+A case may list its grounds, and each disputed finding that none of them names is a free ground by
+itself:
 
     "appeal": {
       "budget": 10000,
@@ -263,15 +267,17 @@ trust, including its threads. They can't tell whether the case is true, and they
   company, or on a vendor with no known owner, until a `pay_of` or a `not_pay` does. Either can win
   the resident crew bonus.
 - A plan takes each ground as won or lost whole. Winning only some of a ground's findings can leave
-  less than the worst award, with no warning.
+  less than the worst award. The report warns of those that do harm alone, but not of those that do
+  it only together.
 
 ## What's only tested
 - That the reason given for a refusal is true of the case is tested on randomly spoiled cases. Its
   wording has example tests.
 - Reading and writing JSON are tested on examples and random cases, and reading on damaged input too.
-- The report, with its `Refunded` row and the plan's warning and changed bonuses, and the exit codes
+- The report, with its `Refunded` row and the plan's warnings and changed bonuses, and the exit codes
   have example tests. So does the rule that a case with no refunds prints what it did before there
-  were any, but for the JSON's `refunded`.
+  were any, but for the JSON's `refunded`. The plan's warnings are also tested on random cases,
+  against settling each again without one of its findings.
 - That the rules say what NOTES.md means is tested on cases worked by hand. Every field of a
   settlement and a plan is also compared with a slow model, on random cases.
 - A script calls the library from another project.

@@ -445,7 +445,7 @@ test "the command prints the plan that the library works out" (seed: u64) with s
   with_tool(() => {
     plan = appeal.plan(case)
     expect plan_of(json.encode(case)) == plan
-    expect plan_report(json.encode(case)).contains("Warning")
+    expect plan_report(json.encode(case)).contains("Warning: a partial win")
       == (plan.worst_award < settlement.settle(case).final_award)
   })
 }
@@ -557,6 +557,19 @@ test "grouping a finding that would lower the award doesn't hide it" with scenar
     dear = with_f7_grouped("40000")
     expect plan_of(dear).grounds.map(ground => ground.id) == ["F1", "F4"]
     expect not plan_report(dear).contains("Warning")
+  })
+}
+
+test "a finding is warned of once, and only if its ground has another" with scenarios {
+  with_tool(() => {
+    shared = `{"id": "a", "findings": ["F3", "F7"]}, {"id": "b", "findings": ["F7", "F1", "F7"]}`
+    twice = with_appeal(with_l6_disallowed(), `{"grounds": [` + shared + "]}")
+    expect plan_of(twice).grounds.map(ground => ground.id) == ["a", "b", "F4"]
+    expect plan_report(twice).count("winning F7 alone") == 1
+
+    alone =
+      with_appeal(with_l6_disallowed(), `{"grounds": [{"id": "g", "findings": ["F7", "F7"]}]}`)
+    expect plan_of(alone).grounds[0].id == "g" and not plan_report(alone).contains("alone")
   })
 }
 

@@ -5,7 +5,7 @@ import ./appeal { Plan }
 import ./award { Bonus, BonusResult, Figures }
 import ./case { Case }
 import ./grounds
-import ./money { Percent, SignedMoney }
+import ./money { Money, Percent, SignedMoney }
 import ./settlement { Settlement }
 
 fn amount(value: SignedMoney) -> Text { value.text().with_commas() }
@@ -89,14 +89,25 @@ pub fn text(settled: Settlement) -> Text {
   )
 }
 
-fn chosen_grounds(case: Case, plan: Plan) -> Text {
+// The findings of each of the plan's grounds.
+fn chosen_findings(case: Case, plan: Plan) -> List<Set<Text>> {
   offered = grounds.all(case)
-  var rows: List<List<Text>> = [["Ground to appeal", "Fee", "At stake", "Findings"]]
-  for chosen in plan.grounds {
+  plan.grounds.map(chosen => {
     ground =
       offered.first_where(listed => listed.id == chosen.id) else panic("it's this case's plan")
-    findings = Set.of(ground.findings).keys().join(", ")
-    rows.push([chosen.id, amount(chosen.fee), amount(chosen.at_stake), findings])
+    Set.of(ground.findings)
+  })
+}
+
+fn chosen_grounds(plan: Plan, findings: [Set<Text>]) -> Text {
+  var rows: List<List<Text>> = [["Ground to appeal", "Fee", "At stake", "Findings"]]
+  for at, chosen in plan.grounds {
+    rows.push([
+      chosen.id,
+      amount(chosen.fee),
+      amount(chosen.at_stake),
+      findings[at].keys().join(", "),
+    ])
   }
 
   unicode.format_table(rows, [:left, :right, :right])
@@ -128,10 +139,26 @@ fn changed_conditions(today: Settlement, if_won: Settlement) -> Text {
   unicode.format_table(rows, [])
 }
 
-fn warning(today: Settlement, plan: Plan) -> Text {
-  if plan.worst_award >= today.final_award { return "" }
-  "Warning: a partial win could cut the award to {amount(plan.worst_award)}, "
-    + "which is {amount(today.final_award - plan.worst_award)} less than today's.\n"
+fn warning(danger: Str, award: Money, today: Settlement) -> Text {
+  "Warning: {danger} cut the award to {amount(award)}, "
+    + "which is {amount(today.final_award - award)} less than today's.\n"
+}
+
+fn warnings(today: Settlement, plan: Plan, findings: [Set<Text>]) -> Text {
+  var lines = ""
+  if plan.worst_award < today.final_award {
+    lines += warning("a partial win could", plan.worst_award, today)
+  }
+
+  // The worst award takes each ground as won or lost whole, so it misses these.
+  for dispute in today.disputes {
+    if dispute.worth < 0 and findings.any(named => named.size > 1 and named.has(dispute.finding)) {
+      id = printf.replace_control_chars(dispute.finding)
+      lines += warning("winning {id} alone would", dispute.award_if_reversed, today)
+    }
+  }
+
+  lines
 }
 
 // `today` and `plan` are those of this case.
@@ -141,11 +168,12 @@ pub fn plan_text(case: Case, today: Settlement, plan: Plan) -> Text {
     return "No appeal gains more than it costs{limit}.\n"
   }
 
+  findings = chosen_findings(case, plan)
   sections = [
-    chosen_grounds(case, plan),
+    chosen_grounds(plan, findings),
     outcome_if_won(plan),
     changed_conditions(today, plan.if_won),
-    warning(today, plan),
+    warnings(today, plan, findings),
   ]
 
   sections.filter(section => not section.is_empty()).join("\n")

@@ -80,6 +80,22 @@ test "text in a case can't forge a line of the plan either" {
   expect not has_row(report, "Net gain 9") and not report.contains("\u{1b}")
 }
 
+test "nor a warning, and the least harmful finding is warned of first" {
+  forged = "x\nNet gain 9\n\u{1b}[2J"
+  var case = with_findings([:disallow_cost("L4"), :disallow_cost("L7"), :disallow_cost("L5")])
+  case.ledger[3].amount = 111
+  case.ledger.push(line("L7", "cy", 112))
+  case.findings[0].id = forged
+  case.appeal = Appeal { grounds: [Ground { id: "all", findings: [forged, "F2", "F3"] }] }
+  report = plan_report(case)
+  expect not has_row(report, "Net gain 9") and not report.contains("\u{1b}")
+
+  [first, second] =
+    report.lines().filter(printed => printed.starts_with("Warning")) else panic("there are two")
+  expect first.contains("F2 alone would cut the award to 149.28")
+  expect second.contains("alone would cut the award to 149.04")
+}
+
 // The findings that the plan appeals and that would lower the award if won alone, each with that
 // award. The highest is first, and equals are in the auditor's order.
 fn harmful_wins(case: Case, plan: Plan) -> List<(Text, SignedMoney)> {
@@ -104,10 +120,18 @@ fn is_grouped(case: Case, plan: Plan, finding: Str) -> Bool {
   })
 }
 
+// Few plans choose a small ground that has a harmful finding, but more choose one that has them
+// all.
+fn with_one_ground(case: Case) -> Case {
+  disputed = case.findings.filter(finding => finding.disputed).map(finding => Text(finding.id))
+  if disputed.is_empty() { return case }
+  Case { ..case, appeal: Appeal { grounds: [Ground { id: "all", findings: disputed }] } }
+}
+
 test "however findings are grouped, no plan appeals one that's harmful alone without a warning" {
   var grouped_count = 0
-  for seed in 0..3000 {
-    case = random_case(u64(seed))
+  drawn = List.filled_by(3000, seed => random_case(u64(seed)))
+  for case in drawn + drawn.map(case => with_one_ground(case)) {
     today = settlement.settle(case).final_award
     plan = appeal.plan(case)
     var expected = List<Text>()
