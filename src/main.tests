@@ -337,6 +337,31 @@ test "those findings need a listed person or line, and excuse no fault" with sce
   })
 }
 
+// Ben's pay goes through a payroll service.
+fn with_payroll() -> Text {
+  example_text()
+    .replace(`"vendors": [`, `"vendors": ["payroll", `)
+    .replace(`"payee": "ben"`, `"payee": "payroll", "pay_for": "ben"`)
+}
+
+test "a payee with no ledger line can't be disallowed" with scenarios {
+  with_tool(() => {
+    expect refusal_of(with_finding(with_payroll(), "F7", `{"disallow_payee": "ben"}`))
+      == "incentive: 'F7' disallows the payee 'ben', but no ledger line has that payee, "
+        + "and lines paid on someone's behalf need disallow_cost\n"
+
+    by_cost = with_finding(with_payroll(), "F7", `{"disallow_cost": "L4"}`)
+    expect settlement_of(by_cost).final_award == 295_762.61
+  })
+}
+
+test "a payee whose only line isn't local can be" with scenarios {
+  with_tool(() => {
+    input = with_finding(example_text(), "F7", `{"disallow_payee": "post-house"}`)
+    expect settlement_of(input).final_award == 320_512.61
+  })
+}
+
 fn with_appeal(input: Str, appeal: Str) -> Text {
   input.replace(`"advances":`, `"appeal": ` + appeal + `, "advances":`)
 }
