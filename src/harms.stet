@@ -183,6 +183,18 @@ pub proof fn splitting_pay_gains_nothing(case: Case, at: Int) {
   }
 }
 
+// An auditor who disallows something is never answered with an award in which that matched no line.
+pub proof fn no_disallowance_misses_the_ledger(case: Case, finding: Finding) {
+  require validity.is_valid(case), case.findings.has(finding)
+  claim if finding.effect is :disallow_cost(_) | :disallow_payee(_) {
+    any line in case.ledger { rules.names_cent(finding.effect, line, 0) }
+  }
+
+  claim if finding.effect is :disallow_part(part) {
+    any line in case.ledger { line.id == part.cost and part.amount <= line.amount }
+  }
+}
+
 // The commission pays nothing for a ledger that the auditor threw out.
 pub proof fn disallowed_costs_earn_nothing(case: Case) {
   require every line in case.ledger {

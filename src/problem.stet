@@ -13,6 +13,7 @@ pub type Problem =
   | refund_not_placed(cost: Text, needs_refunded_from: Bool, findings_with_no_from: List<Text>)
   | part_outside_cost(finding: Text, cost: Text)
   | part_not_placed(finding: Text, cost: Text)
+  | payee_not_paid(finding: Text, payee: Text)
   | two_owners(vendor: Text)
   | two_earners(cost: Text)
   | pay_and_not_pay(cost: Text)
@@ -49,6 +50,9 @@ pub fn Problem.message(self) -> Text {
       "the finding '{finding}' goes past the end of the cost '{cost}'"
     :part_not_placed(finding, cost) =>
       "several findings disallow parts of the cost '{cost}', so '{finding}' needs a from"
+    :payee_not_paid(finding, payee) =>
+      "'{finding}' disallows the payee '{payee}', but no ledger line has that payee, "
+        + "and lines paid on someone's behalf need disallow_cost"
     :two_owners(vendor) => "the findings give the vendor '{vendor}' two different owners"
     :two_earners(cost) => "the findings make the cost '{cost}' the pay of two different people"
     :pay_and_not_pay(cost) => "the findings make the cost '{cost}' both someone's pay and nobody's"

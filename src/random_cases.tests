@@ -140,7 +140,9 @@ fn random_effect(edit rng: Rng, case: Case) -> Effect {
   line = pick(edit rng, case.ledger.first_items(4))  // With so few, findings often overlap.
   match rng.below(15) {
     0 => :disallow_cost(line.id)
-    1 => :disallow_payee(if rng.below(3) > 0 { line.payee } else { pick(edit rng, payees(case)) })
+    1 => :disallow_payee(
+      if rng.below(3) > 0 { line.payee } else { pick(edit rng, case.ledger).payee }
+    )
     2 | 3 if not case.people.is_empty() => :owned_by(random_ownership(edit rng, case))
     4 if not case.people.is_empty() => :not_resident(pick(edit rng, case.people).id)
     5 if not case.shooting_days.is_empty() => :not_rural(pick(edit rng, case.shooting_days).date)

@@ -125,6 +125,14 @@ fn part_problems(case: Case, name: Str, part: Part) -> List<Problem> {
   found
 }
 
+fn payee_problems(case: Case, name: Str, id: Id) -> List<Problem> {
+  if payees(case).has(id) and case.ledger.all(line => line.payee != id) {
+    return [:payee_not_paid(name, id)]
+  }
+
+  missing("payee", id, payees(case), name)
+}
+
 fn ownership_problems(case: Case, name: Str, owned: Ownership) -> List<Problem> {
   var found = vendor_problems(case, owned.vendor, name) + person_problems(case, owned.person, name)
   for finding in case.findings {
@@ -204,7 +212,7 @@ fn problems(case: Case) -> List<Problem> {
     + case.findings.flat_map(finding => match finding.effect {
       :disallow_cost(id) | :not_pay(id) => missing("cost", id, costs(case), finding.id)
       :disallow_part(part) => part_problems(case, finding.id, part)
-      :disallow_payee(id) => missing("payee", id, payees(case), finding.id)
+      :disallow_payee(id) => payee_problems(case, finding.id, id)
       :owned_by(owned) => ownership_problems(case, finding.id, owned)
       :pay_of(said) => attribution_problems(case, finding.id, said)
       :role_of(said) => role_problems(case, finding.id, said)
@@ -392,6 +400,7 @@ test "the spoiled cases reach every kind of refusal, and some are still settled"
       some(:refund_not_placed(_, false, _)) => "part not placed by refund"
       some(:part_outside_cost(_, _)) => "part outside cost"
       some(:part_not_placed(_, _)) => "part not placed"
+      some(:payee_not_paid(_, _)) => "payee not paid"
       some(:two_owners(_)) => "two owners"
       some(:two_earners(_)) => "two earners"
       some(:pay_and_not_pay(_)) => "pay and not pay"
@@ -408,7 +417,7 @@ test "the spoiled cases reach every kind of refusal, and some are still settled"
   expected = listed.flat_map(kind => ["duplicate {kind}", "unknown {kind}"])
     + ["duplicate finding", "duplicate advance", "ledger too large", "advances too large"]
     + ["pay not attributed", "pay for outsider", "part outside cost", "part not placed"]
-    + ["refund outside cost", "refund not placed", "part not placed by refund"]
+    + ["refund outside cost", "refund not placed", "part not placed by refund", "payee not paid"]
     + ["duplicate bonus", "respelled bonus", "respelled payee"]
     + ["respelled cost", "respelled advance", "pay and not pay", "two roles"]
     + ["company as person", "vendor as person", "company as vendor", "person as vendor"]

@@ -33,6 +33,7 @@ pub spec fn has_valid_books(case: Case) -> Bool {
     and spells_each_cost_one_way(case)
     and has_valid_companies(case)
     and has_valid_findings(case)
+    and disallowed_payees_were_paid(case)
     and every line in case.ledger { is_valid_line(case, line) and refund_fits(line) }
 }
 
@@ -142,6 +143,14 @@ pub spec fn is_valid_effect(case: Case, effect: Effect) -> Bool {
     :role_of(said) => is_person(case, said.person)
     :not_resident(id) => is_person(case, id)
     :not_rural(date) => any day in case.shooting_days { day.date == date }
+  }
+}
+
+pub spec fn disallowed_payees_were_paid(case: Case) -> Bool {
+  every finding in case.findings {
+    if finding.effect is :disallow_payee(id) {
+      any line in case.ledger { line.payee == id }
+    }
   }
 }
 
