@@ -144,6 +144,10 @@ spent in its region. So paying non-resident crew elsewhere can win the bonus.
 | `{"not_resident": "cleo"}` | This person isn't a resident. |
 | `{"not_rural": "2026-05-06"}` | This shooting day wasn't rural. |
 
+`disallow_payee` goes only by a line's `payee`. It never reaches lines that were paid to someone else
+on a person's behalf, so those need `disallow_cost`. If its payee has no ledger line, local or not,
+the case is refused.
+
 `pay_of` can give any line to any listed person, for the cap and the resident crew test. It beats
 the line's payee, its `pay_for` and an `owned_by` on its vendor, and if it's reversed, they decide
 again. It changes nothing else: `disallow_payee` still goes by the payee, a line that isn't local
@@ -192,8 +196,8 @@ they refer to are in src/validity.stet, src/rules.stet, src/award.stet and src/d
 
 - A case is settled exactly when it's valid, and otherwise refused. Valid means that it breaks none
   of the rules here and in NOTES.md on ids, names, dates, `pay_for`, `pay_of`, `not_pay`, roles,
-  refunds, parts, owners and grounds, and that neither its ledger nor its advances total more than
-  about 92 quadrillion.
+  refunds, parts, disallowed payees, owners and grounds, and that neither its ledger nor its
+  advances total more than about 92 quadrillion.
 - Settling always ends, and never overflows or panics, unless memory runs out.
 - The final award never exceeds the amount reserved, or the local spend less what's disallowed and
   refunded.
@@ -245,6 +249,7 @@ As a check on the rules themselves, src/harms.stet proves that:
 - If the whole ledger is one person's pay, no more than one cap qualifies, however it's spread over
   them, such companies and vendors, and lines that a `pay_of` gives them, unless a finding takes a
   line from them.
+- In a settled case, every finding that disallows a cost, a part or a payee matches a ledger line.
 - If every line is disallowed, by its id or its payee, the award is nothing.
 - Whichever findings stand, a local line counts for just those of its cents that are neither
   refunded nor disallowed, before any cap. Neither the qualified spend nor the award is more than
@@ -266,6 +271,9 @@ trust, including its threads. They can't tell whether the case is true, and they
 - A person's `role` is believed until a `role_of` corrects it. So is a line's `pay_for` on a shared
   company, or on a vendor with no known owner, until a `pay_of` or a `not_pay` does. Either can win
   the resident crew bonus.
+- If a disallowed person has a line of their own, nothing warns of others that were paid on their
+  behalf. Nor does anything warn of another kind of finding that changes nothing, such as an
+  `owned_by` on a vendor with no lines.
 - A plan takes each ground as won or lost whole. Winning only some of a ground's findings can leave
   less than the worst award. The report warns of those that do harm alone, but not of those that do
   it only together.

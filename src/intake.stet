@@ -416,6 +416,19 @@ fn line_cost(
   }
 }
 
+// Otherwise the auditor would take a person's pay to be disallowed, when it had all gone through
+// someone else and none of it came off.
+fn check_disallowed_payees(case: Case) {
+  claim succeeds == validity.disallowed_payees_were_paid(case)
+
+  paid = Set.of(case.ledger.map(line => Text(line.payee)))
+  for finding in case.findings {
+    if finding.effect is :disallow_payee(id) and not paid.has(id) {
+      fail Problem.payee_not_paid(finding.id, id)
+    }
+  }
+}
+
 pub fn books(case: Case) -> Books {
   claim never panics
   claim succeeds == validity.has_valid_books(case)
@@ -445,6 +458,7 @@ pub fn books(case: Case) -> Books {
     costs.push(line_cost(case, directory, behind_payees, filed, at))
   }
 
+  check_disallowed_payees(case)
   Books {
     people: List.filled_by(case.people.size, at => audit.Person {
       is_crew: case.people[at].role is :crew,
