@@ -254,6 +254,7 @@ As a check on the rules themselves, src/harms.stet proves that:
 - Whichever findings stand, a local line counts for just those of its cents that are neither
   refunded nor disallowed, before any cap. Neither the qualified spend nor the award is more than
   what was paid locally and didn't come back.
+- Where `refunded_from` may be left out, the refund takes the same amount off wherever it starts.
 - `refunded` is never more than came back on local lines, so with no refunds it's 0.
 - A valid `appeal` changes nothing in the settlement.
 - Every disputed finding is in some ground, and no set of grounds reverses an undisputed one.

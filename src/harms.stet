@@ -240,6 +240,20 @@ pub proof fn a_line_counts_for_just_what_was_kept(findings: [Finding], line: Led
   refund_has_its_length(line, line.amount.units)
 }
 
+// Nobody gains or loses by leaving out a `refunded_from` where that's allowed. Wherever such a
+// refund starts, it takes what the findings leave of its line, up to its own amount.
+pub proof fn an_optional_start_changes_nothing(findings: [Finding], line: LedgerLine) {
+  require validity.refund_fits(line)
+  require line.refunded == 0 or line.refunded == line.amount or every finding in findings {
+    not (finding.effect is :disallow_part(part) and part.cost == line.id)
+  }
+
+  claim rules.refunded_cents(findings, line)
+    == min(line.refunded.units, line.amount.units - rules.disallowed_cents(findings, line))
+
+  refund_has_its_length(line, line.amount.units)
+}
+
 // The commission never counts money that came back, or pays an award on it.
 pub proof fn money_that_came_back_never_qualifies(case: Case) {
   require validity.is_valid(case)
