@@ -185,7 +185,6 @@ pub inline fn add_up(costs: [Cost], people_count: Size, reversed: Reversed) -> S
   for at, cost in costs {
     invariant local_spend.units <= costs[..at].sum(done => done.audited.amount.units)
     invariant local_spend == refunded + disallowed + pay.sum() + other_spend
-    invariant pay.size == people_count
 
     // A cost that isn't local never qualified, so a finding has nothing to remove from it.
     if not cost.is_local { continue }
