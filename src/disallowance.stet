@@ -42,11 +42,13 @@ pub fn Audited.new(amount: Money, spans: [Span]) -> Audited {
 
 pub fn Audited.disallowed(self, reversed: Reversed) -> Money {
   claim result.units == @disallowed_cents(reversed)
+  claim result <= @amount
 
   @disallowed_before(reversed, @amount)
 }
 
-// How much is disallowed of the cents before `limit`.
+// How much is disallowed of the cents before `limit`. Ranking the disputes is slower unless this is
+// inline.
 pub inline fn Audited.disallowed_before(self, reversed: Reversed, limit: Money) -> Money {
   // Each cent counts once if any finding names it, however many do.
   claim result.units == range_list(0, limit.units).count(cent => @is_disallowed(reversed, cent))
