@@ -61,9 +61,9 @@ report with the one that gains the most after its fees:
     Resident crew +5%  would be won back
 
 It also says if a bonus would be lost or the minimum spend met again, and warns if a partial win
-could leave less than today's award. It warns too of each finding that's worth less than 0 and shares
-a chosen ground with another, with the award if it alone is won. Findings that do harm only together
-can still go unwarned.
+could leave less than today's award. It warns too of each finding that's worth less than 0 and
+shares a chosen ground with another, with the award if it alone is won. Findings that do harm only
+together can still go unwarned.
 
 A case may list its grounds, and each disputed finding that none of them names is a free ground by
 itself:
@@ -98,7 +98,7 @@ most two decimal places. A field marked ? may be left out, and an unknown field 
 | `companies`? | `id`, and the `people` who are paid through it |
 | `vendors`? | The ids of all other payees |
 | `shooting_days`? | `date` and `rural` |
-| `ledger` | `id`, `payee`, `amount`, `local`, `pay_for`?, `refunded`? and `refunded_from`? (each 0 if it's left out) |
+| `ledger` | `id`, `payee`, `amount`, `local`, `pay_for`?, `refunded`? and `refunded_from`? (the last two are 0 if they're left out) |
 | `findings` | `id`, `effect`, `disputed`? and `reason`? |
 | `appeal`? | `budget`? (no limit if it's left out) and `grounds`? |
 | `appeal.grounds` | `id`, the ids of its `findings`, and `fee`? (0 if it's left out) |
@@ -112,16 +112,16 @@ finds that a person owns the vendor, it can name only them.
     {"id": "L8", "payee": "hotel", "amount": 164500.50, "local": true, "refunded": 20000}
 
 Refunded money doesn't qualify. If the line is someone's pay, it comes off before their cap and the
-resident crew test. On a line that isn't local it changes nothing, but on any line, a refund that goes
-past the end refuses the case. The settlement's `local_spend` is what was first paid, and its
+resident crew test. On a line that isn't local it changes nothing, but on any line, a refund that
+goes past the end refuses the case. The settlement's `local_spend` is what was first paid, and its
 `refunded` is the total that's taken off that for refunds. Unless it's 0, the report shows it in a
 row `Refunded`, under `Local spend`.
 
 `refunded_from` says where in the line the refund starts, as a part's `from` does. Cents that are
-both refunded and disallowed come off once, and count as `disallowed`. So if only some of a line came
-back, and a `disallow_part` names it, the line needs `refunded_from` and each such finding needs
-`from`, whether or not the line is local. Place them so that the same money overlaps, and separate
-money doesn't.
+both refunded and disallowed come off once, and count as `disallowed`. So if only some of a line
+came back, and a `disallow_part` names it, the line needs `refunded_from` and each such finding
+needs `from`, whether or not the line is local. Place them so that the same money overlaps, and
+separate money doesn't.
 
 A case is refused if two bonuses have the same name, if two ledger lines or two advances have the
 same id, or if two ids among its people, companies and vendors are the same. Bonuses may share a
@@ -144,9 +144,9 @@ spent in its region. So paying non-resident crew elsewhere can win the bonus.
 | `{"not_resident": "cleo"}` | This person isn't a resident. |
 | `{"not_rural": "2026-05-06"}` | This shooting day wasn't rural. |
 
-`disallow_payee` goes only by a line's `payee`. It never reaches lines that were paid to someone else
-on a person's behalf, so those need `disallow_cost`. If its payee has no ledger line, local or not,
-the case is refused.
+`disallow_payee` goes only by a line's `payee`. It never reaches lines that were paid to someone
+else on a person's behalf, so those need `disallow_cost`. If its payee has no ledger line, local or
+not, the case is refused.
 
 `pay_of` can give any line to any listed person, for the cap and the resident crew test. It beats
 the line's payee, its `pay_for` and an `owned_by` on its vendor, and if it's reversed, they decide
@@ -155,10 +155,11 @@ still counts for nothing, and a missing or wrong `pay_for` is still refused. It 
 a case is refused if two of these findings give one line to different people, even if one is
 disputed.
 
-`not_pay` likewise beats the payee, a `pay_for` and an `owned_by`, and makes any line ordinary spend,
-outside every cap and the resident crew test. `role_of` decides only whether a person is in that
-test. Neither excuses a refusal, and each may be disputed or repeated. A case is refused if a line
-has both a `not_pay` and a `pay_of`, or if findings give a person two roles, even if one is disputed.
+`not_pay` likewise beats the payee, a `pay_for` and an `owned_by`, and makes any line ordinary
+spend, outside every cap and the resident crew test. `role_of` decides only whether a person is in
+that test. Neither excuses a refusal, and each may be disputed or repeated. A case is refused if a
+line has both a `not_pay` and a `pay_of`, or if findings give a person two roles, even if one is
+disputed.
 
 ## The library
 Build a `Case` (src/case.stet), or read one from JSON, and pass it to `settle`. That returns a
@@ -268,7 +269,7 @@ trust, including its threads. They can't tell whether the case is true, and they
 - Where a refund or a part starts is believed. The same money comes off twice if it's placed apart,
   and separate money comes off once if it's placed together.
 - Anything that's listed under two different ids or names counts twice. `ada` and `ada-b` get two
-  caps, and a bonus with two names is paid twice. So is a ledger line that's both `L7` and `L-7`.
+  caps, a bonus with two names is paid twice, and a line that's both `L7` and `L-7` qualifies twice.
 - A person's `role` is believed until a `role_of` corrects it. So is a line's `pay_for` on a shared
   company, or on a vendor with no known owner, until a `pay_of` or a `not_pay` does. Either can win
   the resident crew bonus.
@@ -283,10 +284,10 @@ trust, including its threads. They can't tell whether the case is true, and they
 - That the reason given for a refusal is true of the case is tested on randomly spoiled cases. Its
   wording has example tests.
 - Reading and writing JSON are tested on examples and random cases, and reading on damaged input too.
-- The report, with its `Refunded` row and the plan's warnings and changed bonuses, and the exit codes
-  have example tests. So does the rule that a case with no refunds prints what it did before there
-  were any, but for the JSON's `refunded`. The plan's warnings are also tested on random cases,
-  against settling each again without one of its findings.
+- The report, with its `Refunded` row and the plan's warnings and changed bonuses, and the exit
+  codes have example tests. So does the rule that a case with no refunds shows no sign of them, but
+  for the JSON's `refunded`. The plan's warnings are also tested on random cases, against settling
+  each again without one of its findings.
 - That the rules say what NOTES.md means is tested on cases worked by hand. Every field of a
   settlement and a plan is also compared with a slow model, on random cases.
 - A script calls the library from another project.
