@@ -3,8 +3,8 @@
 A Stet library, with a small command, that turns a film's provisional regional incentive into its
 final award. It removes refunds and the costs that the auditor disallowed, caps each person's pay
 across them and their companies, and retests each bonus and the minimum spend. It returns the final
-award, any repayment, and the disputed findings ranked by what reversing each would be worth. It can
-also plan the best appeal.
+award, any repayment, and the disputed findings ranked by what reversing each would be worth. Those
+count in the award until they're reversed. It can also plan the best appeal.
 
 NOTES.md has the rules that apply where the spec is silent. Read them before you rely on an award.
 
@@ -65,8 +65,8 @@ could leave less than today's award. It warns too of each finding that's worth l
 shares a chosen ground with another, with the award if it alone is won. Findings that do harm only
 together can still go unwarned.
 
-A case may list its grounds, and each disputed finding that none of them names is a free ground by
-itself:
+Winning a ground reverses all of its findings. A case may list its grounds, and each disputed
+finding that none of them names is a free ground by itself:
 
     "appeal": {
       "budget": 10000,
@@ -144,9 +144,9 @@ spent in its region. So paying non-resident crew elsewhere can win the bonus.
 | `{"not_resident": "cleo"}` | This person isn't a resident. |
 | `{"not_rural": "2026-05-06"}` | This shooting day wasn't rural. |
 
-`disallow_payee` goes only by a line's `payee`. It never reaches lines that were paid to someone
-else on a person's behalf, so those need `disallow_cost`. If its payee has no ledger line, local or
-not, the case is refused.
+`disallow_payee` goes only by a line's `payee`. It never reaches a person's company, or lines that
+were paid to someone else on their behalf, so those need findings of their own. If its payee has no
+ledger line, local or not, the case is refused.
 
 `pay_of` can give any line to any listed person, for the cap and the resident crew test. It beats
 the line's payee, its `pay_for` and an `owned_by` on its vendor, and if it's reversed, they decide
