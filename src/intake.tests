@@ -1,6 +1,6 @@
 import ./award { Bonus, Terms }
 import ./case { Advance, Company, Effect }
-import ./samples { line, may, sample, with_findings, with_lines }
+import ./samples { line, may, owned_by, part, sample, with_findings, with_lines }
 
 test "pay is traced to its person, whoever was paid" {
   case = with_lines([
@@ -68,7 +68,7 @@ test "findings' ids may differ only in their capitals or spaces" {
   expect books(case).costs.map(cost => cost.audited.disallowed(Set())) == [0, 130, 0, 0, 0, 0]
 }
 
-test "those of costs and advances may not, and a mention of one is still compared exactly" {
+test "capitals and spaces make no new cost or advance, though a mention is compared exactly" {
   var case = sample()
   case.ledger[1].id = "l 1"
   case.advances[1].id = "a 1"
@@ -87,12 +87,6 @@ test "totals that don't fit are refused" {
   advances = [Advance { id: "A1", amount: most }, Advance { id: "A2", amount: 0.01 }]
   expect total_advanced(Case { ..sample(), advances }) fails :total_too_large("advances")
 }
-
-fn part(cost: Str, amount: Money, from: Money? = none) -> Effect {
-  :disallow_part(Part { cost, amount, from })
-}
-
-fn owned_by(vendor: Str, person: Str) -> Effect { :owned_by(Ownership { vendor, person }) }
 
 fn disallowed(effects: [Effect]) -> List<Money> {
   books(with_findings(effects)).costs.map(cost => cost.audited.disallowed(Set()))

@@ -5,6 +5,7 @@ import ./award { Bonus }
 import ./case { Advance, Id, LedgerLine, Person }
 import ./money { SignedMoney }
 import ./random_cases { random_case }
+import ./samples { worths }
 
 const example: [u8] = embed "../examples/salt-road.json"
 const example_report: [u8] = embed "../examples/salt-road.txt"
@@ -47,7 +48,8 @@ test "the example is settled" with scenarios {
     expect settled.figures.qualified_spend == 1_424_500.50
     expect settled.final_award == 320_512.61 and settled.repayment == 39_487.39
     expect settled.award_if_all_reversed == 430_237.63
-    expect worths(settled) == [("F3", 71_225.02), ("F1", 18_000), ("F4", 13_500), ("F5", 0)]
+    expect worths(settled.disputes)
+      == [("F3", 71_225.02), ("F1", 18_000), ("F4", 13_500), ("F5", 0)]
   })
 }
 
@@ -215,17 +217,13 @@ fn with_fee_under_bens_name() -> Text {
     .replace(`"payee": "ada-inc"`, `"payee": "duo", "pay_for": "ben"`)
 }
 
-fn worths(settled: Settlement) -> List<(Text, SignedMoney)> {
-  settled.disputes.map(dispute => (dispute.finding, dispute.worth))
-}
-
 test "the auditor can put pay that's under a partner's name back under its cap" with scenarios {
   with_tool(() => {
     expect settlement_of(with_fee_under_bens_name()).final_award == 419_237.63
 
     settled = settlement_of(with_pay_of(with_fee_under_bens_name(), "F7", "L2", "ada"))
     expect settled.final_award == 320_512.61 and settled.award_if_all_reversed == 441_237.63
-    expect worths(settled)
+    expect worths(settled.disputes)
       == [("F7", 98_725.02), ("F3", 71_225.02), ("F1", 18_000), ("F4", 13_500), ("F5", 0)]
   })
 }
@@ -236,7 +234,7 @@ test "the auditor can say whose pay a line is twice, but can't give it to two pe
     once = with_pay_of(with_fee_under_bens_name(), "F7", "L2", "ada")
     twice = settlement_of(with_pay_of(once, "F8", "L2", "ada"))
     expect twice.final_award == 320_512.61
-    expect worths(twice).last_items(2) == [("F7", 0), ("F8", 0)]
+    expect worths(twice.disputes).last_items(2) == [("F7", 0), ("F8", 0)]
     expect refusal_of(with_pay_of(once, "F8", "L2", "dev"))
       == "incentive: the findings make the cost 'L2' the pay of two different people\n"
   })
@@ -248,7 +246,7 @@ test "pay that the auditor gives to someone else leaves its payee's" with scenar
     expect settled.capped_people.map(person => (person.id, person.pay)) == [("ada", 530_000)]
     expect settled.figures.resident_pay == 110_000 and settled.figures.crew_pay == 200_000
     expect settled.bonuses[0].survives and settled.final_award == 353_237.63
-    expect worths(settled).last_items(1) == [("F7", -32_725.02)]
+    expect worths(settled.disputes).last_items(1) == [("F7", -32_725.02)]
   })
 }
 
@@ -257,7 +255,7 @@ test "a finding on a line beats one on its vendor" with scenarios {
     settled = settlement_of(with_pay_of(example_text(), "F7", "L9", "ben"))
     expect settled.figures.resident_pay == 170_000 and settled.figures.crew_pay == 400_000
     expect settled.final_award == 334_012.61
-    expect worths(settled).has(("F4", 0)) and worths(settled).has(("F7", -13_500))
+    expect worths(settled.disputes).has(("F4", 0)) and worths(settled.disputes).has(("F7", -13_500))
   })
 }
 
@@ -276,10 +274,11 @@ test "the auditor can put someone who's listed as cast back in the crew test" wi
     once = with_role_of(with_dev_as_cast(), "F7", "dev", "crew")
     settled = settlement_of(once)
     expect settled.final_award == 320_512.61
-    expect worths(settled).first_items(2) == [("F3", 71_225.02), ("F7", 71_225.02)]
+    expect worths(settled.disputes).first_items(2) == [("F3", 71_225.02), ("F7", 71_225.02)]
 
     twice = settlement_of(with_role_of(once, "F8", "dev", "crew"))
-    expect twice.final_award == 320_512.61 and worths(twice).last_items(2) == [("F7", 0), ("F8", 0)]
+    expect twice.final_award == 320_512.61
+      and worths(twice.disputes).last_items(2) == [("F7", 0), ("F8", 0)]
     expect refusal_of(with_role_of(once, "F8", "dev", "cast"))
       == "incentive: the findings give the person 'dev' two different roles\n"
   })
@@ -288,7 +287,7 @@ test "the auditor can put someone who's listed as cast back in the crew test" wi
 test "the auditor can take someone out of the crew test" with scenarios {
   with_tool(() => {
     settled = settlement_of(with_role_of(example_text(), "F7", "dev", "cast"))
-    expect settled.final_award == 391_737.63 and worths(settled).has(("F7", -71_225.02))
+    expect settled.final_award == 391_737.63 and worths(settled.disputes).has(("F7", -71_225.02))
   })
 }
 
@@ -303,10 +302,11 @@ test "the auditor can say that a bill under a resident's name is nobody's pay" w
 
     once = with_not_pay(relabeled, "F7", "L8")
     settled = settlement_of(once)
-    expect settled.final_award == 320_512.61 and worths(settled).has(("F7", 64_487.39))
+    expect settled.final_award == 320_512.61 and worths(settled.disputes).has(("F7", 64_487.39))
 
     twice = settlement_of(with_not_pay(once, "F8", "L8"))
-    expect twice.final_award == 320_512.61 and worths(twice).last_items(2) == [("F7", 0), ("F8", 0)]
+    expect twice.final_award == 320_512.61
+      and worths(twice.disputes).last_items(2) == [("F7", 0), ("F8", 0)]
 
     pay_first = with_not_pay(with_pay_of(relabeled, "F7", "L8", "ben"), "F8", "L8")
     expect refusal_of(each(with_pay_of(once, "F8", "L8", "ben"), pay_first))
@@ -318,7 +318,7 @@ test "a finding that a line is nobody's pay beats one on its vendor" with scenar
   with_tool(() => {
     settled = settlement_of(with_not_pay(example_text(), "F7", "L9"))
     expect settled.final_award == 334_012.61
-    expect worths(settled).has(("F4", 0)) and worths(settled).has(("F7", -13_500))
+    expect worths(settled.disputes).has(("F4", 0)) and worths(settled.disputes).has(("F7", -13_500))
   })
 }
 
@@ -447,7 +447,7 @@ test "the example's appeal is planned" with scenarios {
     expect stakes(plan) == [("F1", 22_000), ("F3", 78_225.02), ("F4", 16_500)]
     expect plan.fees == 0 and plan.net_gain == 109_725.02 and plan.worst_award == 320_512.61
     expect plan.if_won.final_award == 430_237.63 and plan.if_won.still_due == 70_237.63
-    expect worths(plan.if_won) == [("F5", 0)]
+    expect worths(plan.if_won.disputes) == [("F5", 0)]
     expect plan_report(example_text()) == example_plan.utf8_lossy()
   })
 }
@@ -496,8 +496,8 @@ fn with_four_grounds(budget: Str) -> Text {
 test "grounds that are worth nothing alone are appealed together" with scenarios {
   with_tool(() => {
     input = with_four_grounds("null")
-    expect worths(settlement_of(input)).has(("F3", 0))
-      and worths(settlement_of(input)).has(("F7", 0))
+    expect worths(settlement_of(input).disputes).has(("F3", 0))
+      and worths(settlement_of(input).disputes).has(("F7", 0))
 
     plan = plan_of(input)
     expect stakes(plan) == [("cleo", 74_225.02), ("ben", 74_225.02), ("trailers", 16_500)]
@@ -700,7 +700,7 @@ test "a refund comes off the spend, the disputes and the plan" with scenarios {
     settled = settlement_of(input)
     expect settled.local_spend == 1_726_500.50 and settled.refunded == 20_000
     expect settled.final_award == 316_012.61 and settled.repayment == 43_987.39
-    expect worths(settled).has(("F3", 70_225.02))
+    expect worths(settled.disputes).has(("F3", 70_225.02))
 
     plan = plan_of(input)
     expect plan.grounds.map(ground => ground.id) == ["F1", "F3", "F4"]
@@ -714,11 +714,11 @@ test "a refund comes off a person's pay before the cap" with scenarios {
     partly = settlement_of(with_refund("L2", "100000"))
     expect partly.capped_people.map(person => (person.id, person.pay, person.over_cap))
       == [("ada", 290_000, 40_000)]
-    expect partly.final_award == 320_512.61 and worths(partly).has(("F4", 9_000))
+    expect partly.final_award == 320_512.61 and worths(partly.disputes).has(("F4", 9_000))
 
     wholly = settlement_of(with_refund("L2", "180000"))
     expect wholly.capped_people.is_empty()
-    expect wholly.final_award == 311_512.61 and worths(wholly).has(("F4", 0))
+    expect wholly.final_award == 311_512.61 and worths(wholly.disputes).has(("F4", 0))
   })
 }
 
@@ -770,7 +770,7 @@ test "a cent that's both refunded and disallowed is removed once, and never won 
     settled = settlement_of(input)
     expect settled.refunded == 670_000 and settled.disallowed == 162_000
     expect settled.figures.qualified_spend == 754_500.50
-    expect worths(settled).has(("F1", 18_000))  // 22.5% of 80,000
+    expect worths(settled.disputes).has(("F1", 18_000))  // 22.5% of 80,000
 
     if_won = plan_of(input).if_won
     expect if_won.refunded == 670_000 and if_won.figures.qualified_spend == 894_500.50
@@ -788,11 +788,11 @@ fn with_hotel_refund(from: Str) -> Text {
 test "money that's both refunded and disallowed comes off once, as disallowed" with scenarios {
   with_tool(() => {
     same = settlement_of(with_hotel_refund("0"))
-    expect same.final_award == 316_012.61 and worths(same).has(("F7", 0))
+    expect same.final_award == 316_012.61 and worths(same.disputes).has(("F7", 0))
     expect same.refunded == 0 and same.disallowed == 182_000
 
     half = settlement_of(with_hotel_refund("10000"))
-    expect half.final_award == 313_762.61 and worths(half).has(("F7", 2_250))
+    expect half.final_award == 313_762.61 and worths(half.disputes).has(("F7", 2_250))
     expect half.refunded == 10_000
 
     plan = plan_of(with_hotel_refund("10000"))
@@ -804,17 +804,17 @@ test "money that's both refunded and disallowed comes off once, as disallowed" w
 test "a refund and a part that don't overlap both come off" with scenarios {
   with_tool(() => {
     settled = settlement_of(with_hotel_refund(each("20000", "144500.50")))
-    expect settled.final_award == 311_512.61 and worths(settled).has(("F7", 4_500))
+    expect settled.final_award == 311_512.61 and worths(settled.disputes).has(("F7", 4_500))
   })
 }
 
 test "a refund can lie under several parts" with scenarios {
   with_tool(() => {
     under = settlement_of(with_refund_from("L7", "100000", "0"))
-    expect under.final_award == 320_512.61 and worths(under).has(("F1", 0))
+    expect under.final_award == 320_512.61 and worths(under.disputes).has(("F1", 0))
 
     beside = settlement_of(with_refund_from("L7", "100000", "150000"))
-    expect beside.final_award == 298_012.61 and worths(beside).has(("F1", 18_000))
+    expect beside.final_award == 298_012.61 and worths(beside.disputes).has(("F1", 18_000))
   })
 }
 

@@ -1,6 +1,6 @@
-import ./case { Appeal, Ground, Person }
+import ./case { Ground, Person }
 import ./random_cases { random_case }
-import ./samples { line, sample, with_findings }
+import ./samples { ground, line, sample, with_findings, with_grounds }
 
 fn has_row(report: Str, row: Str) -> Bool {
   report.lines().any(printed => printed.words().list().join(" ") == row)
@@ -26,7 +26,7 @@ test "text in a case can't forge a line or control the terminal" {
   expect not has_row(report, "Final award 9") and not report.contains("\u{1b}")
 }
 
-test "nor can an id or a bonus's name" {
+test "an id or a bonus's name can't forge a line or control the terminal" {
   forged = "x\nFinal award 9\n\u{1b}[2J"
   var case = with_findings([:not_resident("bo")])
   case.people.push(Person { id: forged, role: :cast, resident: false })
@@ -64,13 +64,12 @@ fn plan_report(case: Case) -> Text { plan_text(case, settlement.settle(case), ap
 test "a plan names a bonus that it would lose, and none that it leaves alone" {
   var case = with_findings([:disallow_payee("cy"), :disallow_cost("L5")])
   case.ledger[3].amount = 111
-  case.appeal = Appeal { grounds: [Ground { id: "both", findings: ["F1", "F2"] }] }
-  report = plan_report(case)
+  report = plan_report(with_grounds(case, [ground("both", ["F1", "F2"])]))
   expect has_row(report, "both 0.00 92.04 F1, F2")  // 24% of 1,021, in place of 30% of 510
   expect has_row(report, "resident crew +6% would be lost") and report.count("would be") == 1
 }
 
-test "text in a case can't forge a line of the plan either" {
+test "text in a case can't forge a line of the plan" {
   forged = "x\nNet gain 9\n\u{1b}[2J"
   var case = with_findings([:not_resident("bo")])
   case.award.bonuses[0].name = forged
@@ -80,14 +79,13 @@ test "text in a case can't forge a line of the plan either" {
   expect not has_row(report, "Net gain 9") and not report.contains("\u{1b}")
 }
 
-test "nor a warning, and the least harmful finding is warned of first" {
+test "an id in a warning can't forge a line, and the least harmful finding is warned of first" {
   forged = "x\nNet gain 9\n\u{1b}[2J"
   var case = with_findings([:disallow_cost("L4"), :disallow_cost("L7"), :disallow_cost("L5")])
   case.ledger[3].amount = 111
   case.ledger.push(line("L7", "cy", 112))
   case.findings[0].id = forged
-  case.appeal = Appeal { grounds: [Ground { id: "all", findings: [forged, "F2", "F3"] }] }
-  report = plan_report(case)
+  report = plan_report(with_grounds(case, [ground("all", [forged, "F2", "F3"])]))
   expect not has_row(report, "Net gain 9") and not report.contains("\u{1b}")
 
   [first, second] =
@@ -125,7 +123,7 @@ fn is_grouped(case: Case, plan: Plan, finding: Str) -> Bool {
 fn with_one_ground(case: Case) -> Case {
   disputed = case.findings.filter(finding => finding.disputed).map(finding => Text(finding.id))
   if disputed.is_empty() { return case }
-  Case { ..case, appeal: Appeal { grounds: [Ground { id: "all", findings: disputed }] } }
+  with_grounds(case, [Ground { id: "all", findings: disputed }])
 }
 
 test "however findings are grouped, no plan appeals one that's harmful alone without a warning" {

@@ -1,8 +1,10 @@
-// A small case that other tests vary.
+// A small case that other tests vary, and the helpers that they share for any case.
 import time
 import ./award { Bonus, Terms }
-import ./case { Advance, Case, Company, Effect, Finding, Id, LedgerLine, Person, ShootingDay }
-import ./money { Money }
+import ./case { Advance, Appeal, Attribution, Case, Company, Effect, Finding, Ground, Id }
+import ./case { LedgerLine, Ownership, Part, Person, ShootingDay }
+import ./disputes { Dispute }
+import ./money { Money, SignedMoney }
 
 pub fn may(day: Int) -> time.Date { time.Date.of(2026, 5, day) else panic("a day in May") }
 
@@ -50,13 +52,35 @@ pub fn sample() -> Case {
 
 pub fn with_lines(ledger: [LedgerLine]) -> Case { Case { ..sample(), ledger } }
 
-// The findings are F1, F2 and so on, and all are disputed.
-pub fn with_findings(effects: [Effect]) -> Case {
-  findings = List.filled_by(effects.size, at => Finding {
-    id: "F{at + 1}",
+// Adds disputed findings after the case's own. They're numbered on from those, as F1, F2 and so on.
+pub fn with_disputes(case: Case, effects: [Effect]) -> Case {
+  added = List.filled_by(effects.size, at => Finding {
+    id: "F{case.findings.size + at + 1}",
     effect: effects[at],
     disputed: true,
   })
 
-  Case { ..sample(), findings }
+  Case { ..case, findings: case.findings + added }
+}
+
+pub fn with_findings(effects: [Effect]) -> Case { with_disputes(sample(), effects) }
+
+pub fn with_grounds(case: Case, grounds: [Ground], budget: Money? = none) -> Case {
+  Case { ..case, appeal: Appeal { budget, grounds } }
+}
+
+pub fn ground(id: Str, findings: [Str], fee: Money = 0) -> Ground {
+  Ground { id, findings: findings.map(finding => Text(finding)), fee }
+}
+
+pub fn part(cost: Str, amount: Money, from: Money? = none) -> Effect {
+  :disallow_part(Part { cost, amount, from })
+}
+
+pub fn owned_by(vendor: Str, person: Str) -> Effect { :owned_by(Ownership { vendor, person }) }
+
+pub fn pay_of(cost: Str, person: Str) -> Effect { :pay_of(Attribution { cost, person }) }
+
+pub fn worths(disputes: [Dispute]) -> List<(Text, SignedMoney)> {
+  disputes.map(dispute => (dispute.finding, dispute.worth))
 }

@@ -1,5 +1,4 @@
-import ./case { Attribution, Effect, Ownership, Part }
-import ./samples { line, may, sample, with_findings, with_lines }
+import ./samples { line, may, owned_by, part, pay_of, sample, with_findings, with_lines }
 
 test "a clean audit leaves the bonuses, and the rest of the award is due" {
   settled = settle(sample())
@@ -23,13 +22,13 @@ test "falling below the minimum spend means repaying everything" {
 }
 
 test "a company that the auditor traces to a person shares their cap" {
-  settled = settle(with_findings([:owned_by(Ownership { vendor: "trucks", person: "ann" })]))
+  settled = settle(with_findings([owned_by("trucks", "ann")]))
   expect settled.capped_people == [CappedPerson { id: "ann", pay: 450, over_cap: 250 }]
   expect settled.final_award == 240
 }
 
 test "a payment to a company that the auditor traces to a person can't be someone else's pay" {
-  var case = with_findings([:owned_by(Ownership { vendor: "trucks", person: "ann" })])
+  var case = with_findings([owned_by("trucks", "ann")])
   case.findings[0].disputed = each(true, false)
   case.ledger[5].pay_for = "bo"
   expect settle(case) fails :pay_for_outsider("L6", "bo")
@@ -37,8 +36,6 @@ test "a payment to a company that the auditor traces to a person can't be someon
   case.ledger[5].pay_for = "ann"
   expect settle(case).final_award == 240
 }
-
-fn pay_of(cost: Str, person: Str) -> Effect { :pay_of(Attribution { cost, person }) }
 
 test "a line that's nobody's pay can be found to be someone's, until that's reversed" {
   settled = settle(with_findings([pay_of("L5", "cy")]))
@@ -77,8 +74,7 @@ test "a finding on whose pay a line is needs a listed cost and person" {
 }
 
 test "a finding on whose pay a line is excuses no fault in the line" {
-  var case =
-    with_findings([pay_of("L6", "bo"), :owned_by(Ownership { vendor: "trucks", person: "ann" })])
+  var case = with_findings([pay_of("L6", "bo"), owned_by("trucks", "ann")])
   case.ledger[5] = line("L6", "duo-ltd", 200)
   expect settle(case) fails :pay_not_attributed("L6")
 
@@ -105,7 +101,7 @@ test "the largest amount can be refunded, and disallowed too" {
 }
 
 test "a part is measured against what was first paid" {
-  var case = with_findings([:disallow_part(Part { cost: "L5", from: 350, amount: 50 })])
+  var case = with_findings([part("L5", 50, from: 350)])
   case.ledger[4].refunded = 100
   case.ledger[4].refunded_from = Money(0)
   settled = settle(case)
