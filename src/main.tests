@@ -20,6 +20,13 @@ fn with_tool(scene: fn()) {
   scenarios.run(main, autostart: false, files: [("case.json", example_text())], scene)
 }
 
+// Runs the command on a new simulated machine, where case.json is the example.
+pub fn run(arguments: Str, input: Str = "") -> CommandResult {
+  var outcome = CommandResult {}
+  with_tool(() => { outcome = run_command(arguments, input: input) })
+  outcome
+}
+
 fn settlement_of(input: Str) -> Settlement {
   outcome = run_command("- --json", input: input)
   expect outcome.exit_code == 0 and outcome.stderr == ""

@@ -1,8 +1,9 @@
 // A small case that other tests vary, and the helpers that they share for any case.
 import time
+import ./appeal { Plan }
 import ./award { Bonus, Terms }
-import ./case { Advance, Appeal, Attribution, Case, Company, Effect, Finding, Ground, Id }
-import ./case { LedgerLine, Ownership, Part, Person, ShootingDay }
+import ./case { Advance, Appeal, Assignment, Attribution, Case, Company, Effect, Finding, Ground }
+import ./case { Id, LedgerLine, Ownership, Part, Person, Role, ShootingDay }
 import ./disputes { Dispute }
 import ./money { Money, SignedMoney }
 
@@ -81,6 +82,14 @@ pub fn owned_by(vendor: Str, person: Str) -> Effect { :owned_by(Ownership { vend
 
 pub fn pay_of(cost: Str, person: Str) -> Effect { :pay_of(Attribution { cost, person }) }
 
+pub fn role_of(person: Str, role: Role) -> Effect { :role_of(Assignment { person, role }) }
+
 pub fn worths(disputes: [Dispute]) -> List<(Text, SignedMoney)> {
   disputes.map(dispute => (dispute.finding, dispute.worth))
+}
+
+pub fn chosen_ids(plan: Plan) -> List<Text> { plan.grounds.map(chosen => chosen.id) }
+
+pub fn stakes(plan: Plan) -> List<(Text, SignedMoney)> {
+  plan.grounds.map(chosen => (chosen.id, chosen.at_stake))
 }
