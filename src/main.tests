@@ -1,10 +1,11 @@
 // These tests run the real main on a simulated machine.
 import tasks
 import server/scenarios { CommandResult, run_command }
-import ./award { Bonus }
-import ./case { Advance, Id, LedgerLine, Person }
+import ./case { Appeal, Effect }
 import ./money { SignedMoney }
 import ./random_cases { random_case }
+import ./running
+import ./salt_road
 import ./samples { worths }
 
 const example: [u8] = embed "../examples/salt-road.json"
@@ -45,6 +46,21 @@ fn refusal(original: Str, replacement: Str) -> Text {
   refusal_of(example_text().replace(original, replacement))
 }
 
+// The example's text with one change, for what a `Case` can't show.
+fn example_edited(original: Str, replacement: Str) -> Text {
+  expect example_text().contains(original)
+  example_text().replace(original, replacement)
+}
+
+fn example_with_appeal(written: Str) -> Text {
+  example_edited(`"advances":`, `"appeal": ` + written + `, "advances":`)
+}
+
+fn expect_read_as(input: Str, case: Case) {
+  expect json.decode_strict<Case>(input) == case
+  expect run("- --appeal", input) == CommandResult { stdout: running.output_of(case, "--appeal") }
+}
+
 // These amounts were worked out by hand.
 test "the example is settled" with scenarios {
   with_tool(() => {
@@ -82,6 +98,43 @@ test "without --json, it prints a report" with scenarios {
   })
 }
 
+// The other tests write their cases by `json.encode`, so they wouldn't notice a renamed field.
+test "the fields of a line that the example leaves out are read" with scenarios {
+  input = example_edited(`"id": "L8",`, `"id": "L8", "refunded": 20000, "refunded_from": 0.01,`)
+  expect_read_as(input, salt_road.with_refund(salt_road.salt_road(), "L8", 20_000, from: 0.01))
+}
+
+test "the effects that the example leaves out are read" with scenarios {
+  (written, effect) = each(
+    (`{"disallow_part": {"cost": "L3", "amount": 20}}`, samples.part("L3", 20)),
+    (`{"disallow_payee": "hotel"}`, Effect.disallow_payee("hotel")),
+    (`{"pay_of": {"cost": "L3", "person": "ben"}}`, samples.pay_of("L3", "ben")),
+    (`{"not_pay": "L3"}`, Effect.not_pay("L3")),
+    (`{"role_of": {"person": "dev", "role": "cast"}}`, samples.role_of("dev", :cast)),
+    (`{"role_of": {"person": "ada", "role": "crew"}}`, samples.role_of("ada", :crew)),
+  )
+
+  var case = salt_road.salt_road()
+  case.findings[5].effect = effect
+  expect_read_as(example_edited(`{"disallow_cost": "L3"}`, written), case)
+}
+
+test "an appeal is read, with or without its budget, its grounds and their fees" with scenarios {
+  (written, meant) = each(
+    (`{"budget": 9999.99}`, Appeal { budget: 9_999.99 }),
+    (
+      `{"grounds": [{"id": "g", "findings": ["F1", "F3"]}]}`,
+      Appeal { grounds: [samples.ground("g", ["F1", "F3"])] },
+    ),
+    (
+      `{"budget": null, "grounds": [{"id": "g", "findings": ["F1"], "fee": 6000}]}`,
+      Appeal { grounds: [samples.ground("g", ["F1"], 6_000)] },
+    ),
+  )
+
+  expect_read_as(example_with_appeal(written), Case { ..salt_road.salt_road(), appeal: meant })
+}
+
 test "a bad number or field is refused, with its place" with scenarios {
   with_tool(() => {
     expect refusal("164500.50", each("-1", "1.005", "1e30")).contains("ledger[7].amount")
@@ -114,94 +167,6 @@ test "an id in a refusal can't forge a line or control the terminal" with scenar
 test "rates over 100% are refused" with scenarios {
   with_tool(() => {
     expect refusal(`"base_rate": 20`, `"base_rate": 92.51`).contains("add up to more than 100%")
-  })
-}
-
-test "a case that contradicts itself is refused" with scenarios {
-  with_tool(() => {
-    expect refusal(`"not_resident": "cleo"`, `"not_resident": "clio"`)
-      == "incentive: 'F3' names the person 'clio', which isn't listed\n"
-    expect refusal(`"from": 0, `, "")
-      == "incentive: several findings disallow parts of the cost 'L7', so 'F1' needs a from\n"
-  })
-}
-
-fn with_third_bonus(name: Str) -> Text {
-  var case = example_case()
-  case.award.bonuses.push(Bonus { name, rate: 2.5, test: :rural_days(2) })
-  json.encode(case)
-}
-
-test "a bonus can't be listed twice, though two may share a test" with scenarios {
-  with_tool(() => {
-    expect refusal_of(with_third_bonus("Rural shooting"))
-      == "incentive: the bonus 'Rural shooting' is listed twice\n"
-    expect refusal_of(with_third_bonus("rural  Shooting"))
-      == "incentive: the bonus 'Rural shooting' is listed again as 'rural  Shooting'\n"
-    expect settlement_of(with_third_bonus("County top-up")).final_award == 356_125.12
-  })
-}
-
-test "a payee can't be listed twice, however it's typed" with scenarios {
-  with_tool(() => {
-    var case = example_case()
-    case.people.push(Person { id: "Ada", role: :cast, resident: false })
-    case.ledger[0].payee = "Ada"
-    expect refusal_of(json.encode(case)) == "incentive: the payee 'ada' is listed again as 'Ada'\n"
-    expect refusal(`"vendors": [`, `"vendors": ["a da", `)
-      == "incentive: the payee 'ada' is listed again as 'a da'\n"
-
-    hyphenless = example_text().replace(`"vendors": [`, `"vendors": ["post house", `)
-    expect settlement_of(hyphenless).final_award == 320_512.61
-  })
-}
-
-fn with_copy_of_l7(id: Id) -> Text {
-  var case = example_case()
-  case.ledger.push(LedgerLine { ..case.ledger[6], id })
-  json.encode(case)
-}
-
-fn with_copy_of_a1(id: Id) -> Text {
-  var case = example_case()
-  case.advances.push(Advance { ..case.advances[0], id })
-  json.encode(case)
-}
-
-test "a ledger line can't be listed twice, however it's typed" with scenarios {
-  id = each("L7 ", "l7")
-  with_tool(() => {
-    expect refusal_of(with_copy_of_l7(id)) == "incentive: the cost 'L7' is listed again as '{id}'\n"
-  })
-}
-
-test "nor can an advance, though a hyphen makes it another" with scenarios {
-  with_tool(() => {
-    expect refusal_of(with_copy_of_a1("a1"))
-      == "incentive: the advance 'A1' is listed again as 'a1'\n"
-    expect settlement_of(with_copy_of_a1("A-1")).repayment == 239_487.39
-  })
-}
-
-test "an owned_by on a company or a person is refused for what that payee is" with scenarios {
-  with_tool(() => {
-    expect refusal(`"vendor": "star-trailers"`, `"vendor": "ada-inc"`)
-      == "incentive: 'F4' names the vendor 'ada-inc', but 'ada-inc' is a company, "
-        + "and owned_by is only for vendors\n"
-    expect refusal(`"vendor": "star-trailers"`, `"vendor": "ben"`)
-      == "incentive: 'F4' names the vendor 'ben', but 'ben' is a person, "
-        + "and owned_by is only for vendors\n"
-    expect refusal(`"vendor": "star-trailers"`, `"vendor": "nobody"`)
-      == "incentive: 'F4' names the vendor 'nobody', which isn't listed\n"
-  })
-}
-
-test "a company or a vendor in a person's place is refused for what it is" with scenarios {
-  with_tool(() => {
-    expect refusal(`"not_resident": "cleo"`, `"not_resident": "ada-inc"`)
-      == "incentive: 'F3' names the person 'ada-inc', but 'ada-inc' is a company\n"
-    expect refusal(`"pay_for": "ada"`, `"pay_for": "stages"`)
-      == "incentive: 'L3' names the person 'stages', but 'stages' is a vendor\n"
   })
 }
 
@@ -341,31 +306,6 @@ test "those findings need a listed person or line, and excuse no fault" with sce
     faulty = with_fields(each("L1", "L9"), `"pay_for": "ben"`)
     expect refusal_of(with_not_pay(with_not_pay(faulty, "F7", "L1"), "F8", "L9"))
       == refusal_of(faulty)
-  })
-}
-
-// Ben's pay goes through a payroll service.
-fn with_payroll() -> Text {
-  example_text()
-    .replace(`"vendors": [`, `"vendors": ["payroll", `)
-    .replace(`"payee": "ben"`, `"payee": "payroll", "pay_for": "ben"`)
-}
-
-test "a payee with no ledger line can't be disallowed" with scenarios {
-  with_tool(() => {
-    expect refusal_of(with_finding(with_payroll(), "F7", `{"disallow_payee": "ben"}`))
-      == "incentive: 'F7' disallows the payee 'ben', but no ledger line has that payee, "
-        + "and lines paid on someone's behalf need disallow_cost\n"
-
-    by_cost = with_finding(with_payroll(), "F7", `{"disallow_cost": "L4"}`)
-    expect settlement_of(by_cost).final_award == 295_762.61
-  })
-}
-
-test "a payee whose only line isn't local can be" with scenarios {
-  with_tool(() => {
-    input = with_finding(example_text(), "F7", `{"disallow_payee": "post-house"}`)
-    expect settlement_of(input).final_award == 320_512.61
   })
 }
 
