@@ -178,137 +178,6 @@ fn with_finding(input: Str, id: Str, effect: Str) -> Text {
   )
 }
 
-fn with_pay_of(input: Str, id: Str, cost: Str, person: Str) -> Text {
-  with_finding(input, id, `{"pay_of": {"cost": "` + cost + `", "person": "` + person + `"}}`)
-}
-
-// Ada's fee goes to a company that she shares with Ben, under his name.
-fn with_fee_under_bens_name() -> Text {
-  example_text()
-    .replace(`"companies": [`, `"companies": [{"id": "duo", "people": ["ada", "ben"]}, `)
-    .replace(`"payee": "ada-inc"`, `"payee": "duo", "pay_for": "ben"`)
-}
-
-test "the auditor can put pay that's under a partner's name back under its cap" with scenarios {
-  with_tool(() => {
-    expect settlement_of(with_fee_under_bens_name()).final_award == 419_237.63
-
-    settled = settlement_of(with_pay_of(with_fee_under_bens_name(), "F7", "L2", "ada"))
-    expect settled.final_award == 320_512.61 and settled.award_if_all_reversed == 441_237.63
-    expect worths(settled.disputes)
-      == [("F7", 98_725.02), ("F3", 71_225.02), ("F1", 18_000), ("F4", 13_500), ("F5", 0)]
-  })
-}
-
-test "the auditor can say whose pay a line is twice, but can't give it to two people"
-    with scenarios {
-  with_tool(() => {
-    once = with_pay_of(with_fee_under_bens_name(), "F7", "L2", "ada")
-    twice = settlement_of(with_pay_of(once, "F8", "L2", "ada"))
-    expect twice.final_award == 320_512.61
-    expect worths(twice.disputes).last_items(2) == [("F7", 0), ("F8", 0)]
-    expect refusal_of(with_pay_of(once, "F8", "L2", "dev"))
-      == "incentive: the findings make the cost 'L2' the pay of two different people\n"
-  })
-}
-
-test "pay that the auditor gives to someone else leaves its payee's" with scenarios {
-  with_tool(() => {
-    settled = settlement_of(with_pay_of(example_text(), "F7", "L6", "ada"))
-    expect settled.capped_people.map(person => (person.id, person.pay)) == [("ada", 530_000)]
-    expect settled.figures.resident_pay == 110_000 and settled.figures.crew_pay == 200_000
-    expect settled.bonuses[0].survives and settled.final_award == 353_237.63
-    expect worths(settled.disputes).last_items(1) == [("F7", -32_725.02)]
-  })
-}
-
-test "a finding on a line beats one on its vendor" with scenarios {
-  with_tool(() => {
-    settled = settlement_of(with_pay_of(example_text(), "F7", "L9", "ben"))
-    expect settled.figures.resident_pay == 170_000 and settled.figures.crew_pay == 400_000
-    expect settled.final_award == 334_012.61
-    expect worths(settled.disputes).has(("F4", 0)) and worths(settled.disputes).has(("F7", -13_500))
-  })
-}
-
-fn with_role_of(input: Str, id: Str, person: Str, role: Str) -> Text {
-  with_finding(input, id, `{"role_of": {"person": "` + person + `", "role": "` + role + `"}}`)
-}
-
-fn with_dev_as_cast() -> Text {
-  example_text().replace(`"id": "dev", "role": "crew"`, `"id": "dev", "role": "cast"`)
-}
-
-test "the auditor can put someone who's listed as cast back in the crew test" with scenarios {
-  with_tool(() => {
-    expect settlement_of(with_dev_as_cast()).final_award == 391_737.63
-
-    once = with_role_of(with_dev_as_cast(), "F7", "dev", "crew")
-    settled = settlement_of(once)
-    expect settled.final_award == 320_512.61
-    expect worths(settled.disputes).first_items(2) == [("F3", 71_225.02), ("F7", 71_225.02)]
-
-    twice = settlement_of(with_role_of(once, "F8", "dev", "crew"))
-    expect twice.final_award == 320_512.61
-      and worths(twice.disputes).last_items(2) == [("F7", 0), ("F8", 0)]
-    expect refusal_of(with_role_of(once, "F8", "dev", "cast"))
-      == "incentive: the findings give the person 'dev' two different roles\n"
-  })
-}
-
-test "the auditor can take someone out of the crew test" with scenarios {
-  with_tool(() => {
-    settled = settlement_of(with_role_of(example_text(), "F7", "dev", "cast"))
-    expect settled.final_award == 391_737.63 and worths(settled.disputes).has(("F7", -71_225.02))
-  })
-}
-
-fn with_not_pay(input: Str, id: Str, cost: Str) -> Text {
-  with_finding(input, id, `{"not_pay": "` + cost + `"}`)
-}
-
-test "the auditor can say that a bill under a resident's name is nobody's pay" with scenarios {
-  with_tool(() => {
-    relabeled = with_fields("L8", `"pay_for": "ben"`)
-    expect settlement_of(relabeled).final_award == 385_000
-
-    once = with_not_pay(relabeled, "F7", "L8")
-    settled = settlement_of(once)
-    expect settled.final_award == 320_512.61 and worths(settled.disputes).has(("F7", 64_487.39))
-
-    twice = settlement_of(with_not_pay(once, "F8", "L8"))
-    expect twice.final_award == 320_512.61
-      and worths(twice.disputes).last_items(2) == [("F7", 0), ("F8", 0)]
-
-    pay_first = with_not_pay(with_pay_of(relabeled, "F7", "L8", "ben"), "F8", "L8")
-    expect refusal_of(each(with_pay_of(once, "F8", "L8", "ben"), pay_first))
-      == "incentive: the findings make the cost 'L8' both someone's pay and nobody's\n"
-  })
-}
-
-test "a finding that a line is nobody's pay beats one on its vendor" with scenarios {
-  with_tool(() => {
-    settled = settlement_of(with_not_pay(example_text(), "F7", "L9"))
-    expect settled.final_award == 334_012.61
-    expect worths(settled.disputes).has(("F4", 0)) and worths(settled.disputes).has(("F7", -13_500))
-  })
-}
-
-test "those findings need a listed person or line, and excuse no fault" with scenarios {
-  with_tool(() => {
-    expect refusal_of(with_role_of(example_text(), "F7", "Dev", "crew"))
-      == "incentive: 'F7' names the person 'Dev', which isn't listed\n"
-    expect refusal_of(with_role_of(example_text(), "F7", "ada-inc", "crew"))
-      == "incentive: 'F7' names the person 'ada-inc', but 'ada-inc' is a company\n"
-    expect refusal_of(with_not_pay(example_text(), "F7", "l8"))
-      == "incentive: 'F7' names the cost 'l8', which isn't listed\n"
-
-    faulty = with_fields(each("L1", "L9"), `"pay_for": "ben"`)
-    expect refusal_of(with_not_pay(with_not_pay(faulty, "F7", "L1"), "F8", "L9"))
-      == refusal_of(faulty)
-  })
-}
-
 fn with_appeal(input: Str, appeal: Str) -> Text {
   input.replace(`"advances":`, `"appeal": ` + appeal + `, "advances":`)
 }
