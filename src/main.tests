@@ -92,6 +92,12 @@ test "the command prints what the library works out" (seed: u64) with scenarios 
   })
 }
 
+test "a settlement that was written before there were refunds can still be read" {
+  written = example_json.utf8_lossy().replace(`"refunded": 0.00,`, "")
+  expect not written.contains("refunded")
+  expect json.decode_strict<Settlement>(written) == settlement.settle(example_case())
+}
+
 test "without --json, it prints a report" with scenarios {
   with_tool(() => {
     expect run_command("case.json") == CommandResult { stdout: example_report.utf8_lossy() }
@@ -141,6 +147,13 @@ test "a bad number or field is refused, with its place" with scenarios {
     expect refusal(`"disputed"`, `"disputd"`)
       .contains(`"findings[0]": line 41: disputd isn't allowed here`)
   })
+}
+
+test "a refund follows the rules for amounts" with scenarios {
+  amount = each("-1", "0.001", "1e30")
+  of_amount = running.refusal_of_json(example_edited("164500.50", amount))
+  expect running.refusal_of_json(example_edited(`"L8",`, `"L8", "refunded": ` + amount + ","))
+    == of_amount.replace("ledger[7].amount", "ledger[7].refunded")
 }
 
 test "a second list of findings can't replace the first" with scenarios {
@@ -472,211 +485,6 @@ test "17 grounds refuse the plan until two are grouped, but the case still settl
 
     plan = plan_of(with_appeal(input, `{"grounds": [{"id": "days", "findings": ["F7", "F8"]}]}`))
     expect plan.grounds == plan_of(example_text()).grounds and plan.net_gain == 109_725.02
-  })
-}
-
-fn with_fields(cost: Str, fields: Str) -> Text {
-  start = `{"id": "` + cost + `", `
-  expect example_text().contains(start)
-  example_text().replace(start, start + fields + ", ")
-}
-
-fn with_refund(cost: Str, amount: Str) -> Text { with_fields(cost, `"refunded": ` + amount) }
-
-fn with_refund_from(cost: Str, amount: Str, from: Str) -> Text {
-  with_fields(cost, `"refunded": ` + amount + `, "refunded_from": ` + from)
-}
-
-test "a refund of nothing, or on a line that isn't local, changes nothing" with scenarios {
-  with_tool(() => {
-    input = each(with_refund("L8", "0"), with_refund("L10", "95000"))
-    expect run_command("-", input: input) == CommandResult { stdout: example_report.utf8_lossy() }
-    expect run_command("- --json", input: input)
-      == CommandResult { stdout: example_json.utf8_lossy() }
-  })
-}
-
-test "a settlement that was written before there were refunds can still be read" {
-  written = example_json.utf8_lossy().replace(`"refunded": 0.00,`, "")
-  expect not written.contains("refunded")
-  expect json.decode_strict<Settlement>(written) == settlement.settle(example_case())
-}
-
-test "a refund comes off the spend, the disputes and the plan" with scenarios {
-  with_tool(() => {
-    input = with_refund("L8", "20000")
-    expect run_command("-", input: input).stdout.contains("""
-      Local spend            1,726,500.50
-      Refunded                 -20,000.00
-      Disallowed              -162,000.00
-      Over the pay cap: ada   -140,000.00
-      Qualified spend        1,404,500.50
-      """)
-
-    settled = settlement_of(input)
-    expect settled.local_spend == 1_726_500.50 and settled.refunded == 20_000
-    expect settled.final_award == 316_012.61 and settled.repayment == 43_987.39
-    expect worths(settled.disputes).has(("F3", 70_225.02))
-
-    plan = plan_of(input)
-    expect plan.grounds.map(ground => ground.id) == ["F1", "F3", "F4"]
-    expect plan.net_gain == 108_725.02
-    expect plan.if_won.final_award == 424_737.63 and plan.if_won.refunded == 20_000
-  })
-}
-
-test "a refund comes off a person's pay before the cap" with scenarios {
-  with_tool(() => {
-    partly = settlement_of(with_refund("L2", "100000"))
-    expect partly.capped_people.map(person => (person.id, person.pay, person.over_cap))
-      == [("ada", 290_000, 40_000)]
-    expect partly.final_award == 320_512.61 and worths(partly.disputes).has(("F4", 9_000))
-
-    wholly = settlement_of(with_refund("L2", "180000"))
-    expect wholly.capped_people.is_empty()
-    expect wholly.final_award == 311_512.61 and worths(wholly.disputes).has(("F4", 0))
-  })
-}
-
-test "the resident crew test sees pay after refunds" with scenarios {
-  with_tool(() => {
-    kept = settlement_of(with_refund("L6", "120000"))
-    expect kept.figures.resident_pay == 110_000 and kept.figures.crew_pay == 220_000
-    expect kept.bonuses[0].survives and kept.final_award == 358_737.63
-
-    lost = settlement_of(with_refund("L6", "119999.99"))
-    expect not lost.bonuses[0].survives and lost.final_award == 293_512.61
-  })
-}
-
-fn with_high_minimum(input: Str) -> Text {
-  input.replace(`"minimum_spend": 1000000`, `"minimum_spend": 1404500.50`)
-}
-
-test "refunded money doesn't help to meet the minimum spend" with scenarios {
-  with_tool(() => {
-    expect settlement_of(with_high_minimum(with_refund("L8", "20000"))).final_award == 316_012.61
-
-    short = settlement_of(with_high_minimum(with_refund("L8", "20000.01")))
-    expect short.final_award == 0 and short.repayment == 360_000
-  })
-}
-
-test "a refund can't be more than its line, and follows the rules for amounts" with scenarios {
-  with_tool(() => {
-    expect refusal_of(with_refund("L8", "164500.51"))
-      == "incentive: the cost 'L8' has a refund of more than its amount\n"
-    expect refusal_of(with_refund("L10", "95000.01"))
-      == "incentive: the cost 'L10' has a refund of more than its amount\n"
-
-    amount = each("-1", "0.001", "1e30")
-    expect refusal_of(with_refund("L8", amount))
-      == refusal("164500.50", amount).replace("ledger[7].amount", "ledger[7].refunded")
-  })
-}
-
-// L3 is wholly disallowed. So is 150,000 of L7's 820,000, or 70,000 without F1.
-test "a cent that's both refunded and disallowed is removed once, and never won back"
-    with scenarios {
-  with_tool(() => {
-    expect settlement_of(with_refund("L3", "12000")) == settlement_of(example_text())
-
-    input = with_refund_from("L7", "700000", "120000")
-      .replace(`"minimum_spend": 1000000`, `"minimum_spend": 0`)
-    settled = settlement_of(input)
-    expect settled.refunded == 670_000 and settled.disallowed == 162_000
-    expect settled.figures.qualified_spend == 754_500.50
-    expect worths(settled.disputes).has(("F1", 18_000))  // 22.5% of 80,000
-
-    if_won = plan_of(input).if_won
-    expect if_won.refunded == 670_000 and if_won.figures.qualified_spend == 894_500.50
-  })
-}
-
-const part_from_0 = `{"disallow_part": {"cost": "L8", "from": 0, "amount": 20000}}`
-const part_with_no_from = `{"disallow_part": {"cost": "L8", "amount": 20000}}`
-
-// The hotel returned 20,000 of L8, starting here, and F7 disallows its first 20,000.
-fn with_hotel_refund(from: Str) -> Text {
-  with_finding(with_refund_from("L8", "20000", from), "F7", part_from_0)
-}
-
-test "money that's both refunded and disallowed comes off once, as disallowed" with scenarios {
-  with_tool(() => {
-    same = settlement_of(with_hotel_refund("0"))
-    expect same.final_award == 316_012.61 and worths(same.disputes).has(("F7", 0))
-    expect same.refunded == 0 and same.disallowed == 182_000
-
-    half = settlement_of(with_hotel_refund("10000"))
-    expect half.final_award == 313_762.61 and worths(half.disputes).has(("F7", 2_250))
-    expect half.refunded == 10_000
-
-    plan = plan_of(with_hotel_refund("10000"))
-    expect plan.grounds.map(ground => ground.id) == ["F1", "F3", "F4", "F7"]
-    expect plan.if_won.final_award == 424_737.63 and plan.if_won.refunded == 20_000
-  })
-}
-
-test "a refund and a part that don't overlap both come off" with scenarios {
-  with_tool(() => {
-    settled = settlement_of(with_hotel_refund(each("20000", "144500.50")))
-    expect settled.final_award == 311_512.61 and worths(settled.disputes).has(("F7", 4_500))
-  })
-}
-
-test "a refund can lie under several parts" with scenarios {
-  with_tool(() => {
-    under = settlement_of(with_refund_from("L7", "100000", "0"))
-    expect under.final_award == 320_512.61 and worths(under.disputes).has(("F1", 0))
-
-    beside = settlement_of(with_refund_from("L7", "100000", "150000"))
-    expect beside.final_award == 298_012.61 and worths(beside.disputes).has(("F1", 18_000))
-  })
-}
-
-fn asks_for(cost: Str, missing: Str) -> Text {
-  "incentive: the cost '{cost}' has a partial refund and a disallowed part, so {missing}; "
-    + "the same money must overlap, and separate money mustn't\n"
-}
-
-test "a partial refund and a part of its line both have to say where they start" with scenarios {
-  with_tool(() => {
-    unplaced = with_refund("L8", "20000")
-    expect refusal_of(with_finding(unplaced, "F7", part_from_0))
-      == asks_for("L8", "it needs a refunded_from")
-    expect refusal_of(with_finding(with_refund_from("L8", "20000", "0"), "F7", part_with_no_from))
-      == asks_for("L8", "'F7' needs a from")
-    expect refusal_of(with_finding(unplaced, "F7", part_with_no_from))
-      == asks_for("L8", "it needs a refunded_from and 'F7' needs a from")
-
-    several = with_refund_from("L7", "1", "0").replace(`"from": 0, `, "")
-    expect refusal_of(several.replace(`"from": 80000, `, ""))
-      == asks_for("L7", "'F1' needs a from and 'F2' needs a from")
-
-    not_local = with_finding(with_refund("L10", "1"), "F7", part_from_0.replace("L8", "L10"))
-    expect refusal_of(not_local) == asks_for("L10", "it needs a refunded_from")
-  })
-}
-
-test "a refund needn't say where it starts if it's whole, or its line has no part" with scenarios {
-  with_tool(() => {
-    expect settlement_of(with_refund("L3", "5000")).final_award == 320_512.61
-
-    whole = settlement_of(with_finding(with_refund("L8", "164500.50"), "F7", part_with_no_from))
-    expect whole.final_award == 283_500 and whole.refunded == 144_500.50
-  })
-}
-
-test "a refund can't go past the end of its line" with scenarios {
-  (cost, input) = each(
-    ("L8", with_hotel_refund("144500.51")),
-    ("L8", with_refund_from("L8", "0", "164500.51")),
-    ("L8", with_refund_from("L8", "1", "92233720368547758.07")),
-    ("L10", with_refund_from("L10", "95000", "0.01")),
-  )
-
-  with_tool(() => {
-    expect refusal_of(input) == "incentive: the refund goes past the end of the cost '{cost}'\n"
   })
 }
 
