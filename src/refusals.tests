@@ -350,13 +350,17 @@ fn spoiled_case(seed: u64) -> Case {
   case
 }
 
-fn refusal(case: Case) -> Problem? {
+fn problem_with(case: Case) -> Problem? {
   _ = settle(case) catch reason { return reason }
   none
 }
 
 fn is_judged_rightly(case: Case) -> Bool {
-  if refusal(case) is some(reason) { problems(case).has(reason) } else { problems(case).is_empty() }
+  if problem_with(case) is some(reason) {
+    problems(case).has(reason)
+  } else {
+    problems(case).is_empty()
+  }
 }
 
 test "a case is refused only for something that's wrong with it, and otherwise settled" (
@@ -368,11 +372,11 @@ test "a case is refused only for something that's wrong with it, and otherwise s
 test "a plan is refused for just the reason that its case is" (seed: u64) {
   case = spoiled_case(seed)
   _ = plan(case) catch reason {
-    expect refusal(case) == reason
+    expect problem_with(case) == reason
     return
   }
 
-  expect refusal(case) is none
+  expect problem_with(case) is none
 }
 
 fn is_paid_to_vendor(case: Case, cost: Str) -> Bool {
@@ -384,7 +388,7 @@ test "the spoiled cases reach every kind of refusal, and some are still settled"
   for seed in 0..1000 {
     case = spoiled_case(u64(seed))
     expect is_judged_rightly(case)
-    reached.add(match refusal(case) {
+    reached.add(match problem_with(case) {
       none => "settled"
       some(:duplicate(kind, _)) => "duplicate {kind}"
       some(:respelled(kind, _, _)) => "respelled {kind}"
