@@ -2,7 +2,7 @@
 // on.
 import ./award { ExactFigures, Figures }
 import ./case { Role }
-import ./findings { FindingId, Reversed, Ruling }
+import ./findings { FindingId, Reversed, Ruling, any_stands_spec }
 import ./money { Money }
 import ./spending { Cost, Spending }
 
@@ -13,7 +13,8 @@ pub data Assertion { is_claimed: Bool, findings: List<FindingId> = [] }
 pub data Person {
   is_crew: Bool,  // As they're listed.
   residency: Assertion,
-  found_role: Box<Ruling<Role>>? = none,  // Few have one, and a plan reads every person many times.
+  // Few have one, and a plan reads every person many times.
+  found_role: Frozen<Ruling<Role>>? = none,
 }
 
 // The production's records, with each finding attached to what it's about.
@@ -24,11 +25,14 @@ pub spec fn Books.can_be_added_up(self) -> Bool { spending.can_be_added_up(@cost
 pub data Audit { spending: Spending, over_cap: Money, figures: Figures }
 
 pub spec fn Assertion.is_upheld(self, reversed: Reversed) -> Bool {
-  @is_claimed and every finding in @findings { reversed.has(finding) }
+  @is_claimed and not any_stands_spec(@findings, reversed)
 }
 
 pub spec fn Person.counts_as_crew(self, reversed: Reversed) -> Bool {
-  if @found_role is some(ruling) and ruling.stands(reversed) { return ruling.says is :crew }
+  if @found_role is some(ruling) and any_stands_spec(ruling.by_findings, reversed) {
+    return ruling.says is :crew
+  }
+
   @is_crew
 }
 

@@ -2,7 +2,7 @@
 // this adds up beforehand the costs that no dispute can tell apart.
 import ./audit { Books }
 import ./award { Figures }
-import ./findings { FindingId, Reversed }
+import ./findings { FindingId, Reversed, any_stands_spec }
 import ./money { Money }
 import ./spending { Cost, Earner }
 
@@ -74,7 +74,7 @@ fn add_to_batch(
     every person: Int? {
       batches_cents(batches.entry_list(), reversed, person)
         == batches_cents((old batches).entry_list(), reversed, person)
-          + if findings.all_reversed(disallowed_by, reversed)
+          + if not any_stands_spec(disallowed_by, reversed)
               and earner.standing(reversed) == person {
                 allowed.units
               } else {

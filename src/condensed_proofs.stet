@@ -15,7 +15,7 @@ spec fn batches_total(batches: [KeyedBatch]) -> Int {
 }
 
 spec fn batches_cents(batches: [KeyedBatch], reversed: Reversed, person: Int?) -> Int {
-  batches.sum(entry => if findings.all_reversed(entry.key, reversed) {
+  batches.sum(entry => if not any_stands_spec(entry.key, reversed) {
     batch_cents(entry.value, reversed, person)
   } else {
     0

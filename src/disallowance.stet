@@ -1,6 +1,6 @@
 // Removes disallowed cents from a cost. A cost's cents are numbered from 0, and each finding names
 // a run of them, so findings that overlap remove their common cents once.
-import ./findings { FindingId, Reversed }
+import ./findings { FindingId, Reversed, any_stands_spec }
 import ./money { Money }
 
 // A finding disallows the cents from `start` up to, but not including, `end`.
@@ -98,7 +98,7 @@ pub fn Audited.disputed_as_a_whole(self, disputed: Reversed) -> List<FindingId>?
       if findings.is_within(reversed, disputed) {
         every cent in 0..@amount.units {
           @is_disallowed(reversed, cent)
-            == (@is_disallowed(disputed, cent) or not findings.all_reversed(whole, reversed))
+            == (@is_disallowed(disputed, cent) or any_stands_spec(whole, reversed))
         }
       }
     }

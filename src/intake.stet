@@ -2,7 +2,7 @@
 import ./audit { Assertion, Books }
 import ./case { Assignment, Attribution, Case, Finding, LedgerLine, Ownership, Part, Role }
 import ./disallowance { Audited, Span }
-import ./findings { FindingId, Reversed, Ruling }
+import ./findings { FindingId, Reversed, Ruling, add_to_ruling, any_stands_spec }
 import ./matching
 import ./money { Money, SignedMoney }
 import ./problem { Problem }
@@ -130,14 +130,14 @@ fn people_behind_payees(case: Case, directory: Directory) -> List<Set<Int>> {
 fn declared_earner(
   line: LedgerLine,
   behind_payee: Set<Int>,
-  owner: Earner,
+  owner: Frozen<Ruling<Int>>?,
   directory: Directory,
 ) -> Earner {
   claim succeeds
     == if line.pay_for is some(id) {
       directory.people.positions.get(id) is some(person)
         and (behind_payee.is_empty() or behind_payee.has(person))
-        and (if owner is :found(found, _) { found == person })
+        and (if owner is some(found) { found.says == person })
     } else {
       behind_payee.size <= 1
     }
@@ -147,7 +147,7 @@ fn declared_earner(
 
     // Otherwise one person's pay could be passed off as another's, and escape its cap.
     is_listed_as_anothers = not behind_payee.is_empty() and not behind_payee.has(person)
-    is_found_to_be_anothers = owner is :found(found, _) and found != person
+    is_found_to_be_anothers = owner is some(found) and found.says != person
     if is_listed_as_anothers or is_found_to_be_anothers {
       fail Problem.pay_for_outsider(line.id, id)
     }
@@ -184,15 +184,15 @@ pub fn total_advanced(case: Case) -> Money {
 }
 
 // What the findings say about one payee.
-data PayeeFindings { disallowed_by: List<FindingId> = [], owner: Earner = :nobody }
+data PayeeFindings { disallowed_by: List<FindingId> = [], owner: Frozen<Ruling<Int>>? = none }
 
 // The findings, sorted by what they're about. Each list is in the order of the case's own.
 data Filed {
   costs: List<List<Span>>,
-  attributed: List<Box<Ruling<Int?>>?>,  // For each cost.
+  attributed: List<Frozen<Ruling<Int?>>?>,  // For each cost.
   payees: List<PayeeFindings>,
   people: List<List<FindingId>>,
-  roles: List<Box<Ruling<Role>>?>,  // For each person.
+  roles: List<Frozen<Ruling<Role>>?>,  // For each person.
   days: List<List<FindingId>>,
 }
 
@@ -247,30 +247,6 @@ fn check_refunds_are_placed(case: Case, directory: Directory) {
   }
 }
 
-// Returns false if another finding named a different person.
-fn add_finding(edit earner: Earner, finding: FindingId, person: Int) -> Bool {
-  if edit earner is :found(found, by_findings) {
-    if found != person { return false }
-    by_findings.edit_value(list => list.push(finding))
-  } else {
-    earner = :found(person, Frozen.of([finding]))
-  }
-
-  true
-}
-
-// Returns false if another finding said otherwise.
-fn add_to_ruling<T: Equal>(edit ruling: Box<Ruling<T>>?, finding: FindingId, take says: T) -> Bool {
-  if edit ruling is some(made) {
-    if made.says != says { return false }
-    made.by_findings.push(finding)
-  } else {
-    ruling = Box.of(Ruling { says, by_findings: [finding] })
-  }
-
-  true
-}
-
 // Files the finding at this position, after all those before it.
 fn Filed.add(edit self, case: Case, directory: Directory, at: Int) {
   proved require directory.lists(case), 0 <= at < case.findings.size
@@ -308,7 +284,7 @@ fn Filed.add(edit self, case: Case, directory: Directory, at: Int) {
     :disallow_payee(id) => @payees[directory.payees.find(id, name)].disallowed_by.push(finding)
     :owned_by(Ownership { vendor, person }) => {
       edit payee = @payees[directory.find_vendor(vendor, name)]
-      if not add_finding(edit payee.owner, finding, directory.find_person(person, name)) {
+      if not add_to_ruling(edit payee.owner, finding, directory.find_person(person, name)) {
         fail Problem.two_owners(vendor)
       }
     }
@@ -411,7 +387,7 @@ fn line_cost(
     audited: Audited(line.amount, spans),
     refund,
     is_local: line.local,
-    earner: if declared is :nobody { owner } else { declared },
+    earner: if declared is :nobody and owner is some(found) { :found(found) } else { declared },
     attributed: filed.attributed[at],
   }
 }

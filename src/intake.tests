@@ -117,8 +117,8 @@ test "two parts of one cost have to say where they start" {
 test "a vendor's owner earns its costs, and none can be someone else's pay" {
   ledger = [line("L1", "hotel", 1), line("L2", "hotel", 1, "cy"), line("L3", "trucks", 1)]
   case = Case { ..with_findings([owned_by("hotel", "cy"), owned_by("hotel", "cy")]), ledger }
-  expect books(case).costs.map(cost => cost.earner)
-    == [:found(2, Frozen.of([FindingId(0), FindingId(1)])), :declared(2), :nobody]
+  owner = Frozen.of(Ruling { says: 2, by_findings: [FindingId(0), FindingId(1)] })
+  expect books(case).costs.map(cost => cost.earner) == [:found(owner), :declared(2), :nobody]
 
   relabeled = [line("L2", "hotel", 1, "bo")]
   expect books(Case { ..case, ledger: relabeled }) fails :pay_for_outsider("L2", "bo")

@@ -29,18 +29,20 @@ spec fn are_behind_payees(case: Case, behind_payees: [Set<Int>]) -> Bool {
 }
 
 // Whether `owner` is the person whom these findings say the payee belongs to, if they name one.
-spec fn is_owner_in(findings: [Finding], case: Case, payee: Text, owner: Earner) -> Bool {
-  if owner is :found(person, _) {
-    0 <= person < case.people.size
-      and (any finding in findings { finding.effect is :owned_by(owned) and owned.vendor == payee })
-      and every finding in findings {
-        if finding.effect is :owned_by(owned) and owned.vendor == payee {
-          owned.person == case.people[person].id
-        }
-      }
-  } else {
-    owner is :nobody and every finding in findings {
-      not (finding.effect is :owned_by(owned) and owned.vendor == payee)
+spec fn is_owner_in(
+  findings: [Finding],
+  case: Case,
+  payee: Text,
+  owner: Frozen<Ruling<Int>>?,
+) -> Bool {
+  is_owned = any finding in findings {
+    finding.effect is :owned_by(owned) and owned.vendor == payee
+  }
+
+  ruling = owner else return not is_owned
+  0 <= ruling.says < case.people.size and is_owned and every finding in findings {
+    if finding.effect is :owned_by(owned) and owned.vendor == payee {
+      owned.person == case.people[ruling.says].id
     }
   }
 }
@@ -50,7 +52,7 @@ spec fn is_attributed_in(
   findings: [Finding],
   case: Case,
   cost: Text,
-  attributed: Box<Ruling<Int?>>?,
+  attributed: Frozen<Ruling<Int?>>?,
 ) -> Bool {
   is_pay = any finding in findings { finding.effect is :pay_of(said) and said.cost == cost }
   is_not_pay = any finding in findings { finding.effect is :not_pay(id) and id == cost }
@@ -64,7 +66,7 @@ spec fn is_attributed_in(
 }
 
 // Whether `role` is the one that these findings give the person, if they give one.
-spec fn is_role_in(findings: [Finding], person: Text, role: Box<Ruling<Role>>?) -> Bool {
+spec fn is_role_in(findings: [Finding], person: Text, role: Frozen<Ruling<Role>>?) -> Bool {
   is_given = any finding in findings { finding.effect is :role_of(said) and said.person == person }
   ruling = role else return not is_given
   is_given and every finding in findings {
@@ -95,10 +97,6 @@ proof fn behind_payee_decides_validity(case: Case, line: LedgerLine, behind: Set
   claim if line.pay_for is none { validity.is_valid_line(case, line) == (behind.size <= 1) }
 }
 
-spec fn stands(ids: [FindingId], reversed: Reversed) -> Bool {
-  any id in ids { not reversed.has(id) }
-}
-
 spec fn Filed.has_costs(self, case: Case, count: Int) -> Bool {
   @costs.size == case.ledger.size and every at, line in case.ledger {
     every reversed: Reversed {
@@ -116,7 +114,7 @@ spec fn Filed.has_costs(self, case: Case, count: Int) -> Bool {
 spec fn Filed.has_payees(self, case: Case, count: Int) -> Bool {
   @payees.size == payee_ids(case).size and every at, id in payee_ids(case) {
     every reversed: Reversed {
-      stands(@payees[at].disallowed_by, reversed)
+      any_stands_spec(@payees[at].disallowed_by, reversed)
         == any finding in matching.standing(case, count, reversed) {
           finding.effect is :disallow_payee(named) and named == id
         }
@@ -127,7 +125,7 @@ spec fn Filed.has_payees(self, case: Case, count: Int) -> Bool {
 spec fn Filed.has_owners(self, case: Case, count: Int) -> Bool {
   @payees.size == payee_ids(case).size and every at, id in payee_ids(case) {
     every reversed: Reversed {
-      (@payees[at].owner is :found(_, ids) and stands(ids, reversed))
+      (@payees[at].owner is some(ruling) and any_stands_spec(ruling.by_findings, reversed))
         == any finding in matching.standing(case, count, reversed) {
           finding.effect is :owned_by(owned) and owned.vendor == id
         }
@@ -138,7 +136,7 @@ spec fn Filed.has_owners(self, case: Case, count: Int) -> Bool {
 spec fn Filed.has_attributions(self, case: Case, count: Int) -> Bool {
   @attributed.size == case.ledger.size and every at, line in case.ledger {
     every reversed: Reversed {
-      (@attributed[at] is some(ruling) and ruling.stands(reversed))
+      (@attributed[at] is some(ruling) and any_stands_spec(ruling.by_findings, reversed))
         == any finding in matching.standing(case, count, reversed) {
           finding.effect is :pay_of(said) and said.cost == line.id
             or finding.effect is :not_pay(id) and id == line.id
@@ -150,9 +148,10 @@ spec fn Filed.has_attributions(self, case: Case, count: Int) -> Bool {
 spec fn Filed.has_people(self, case: Case, count: Int) -> Bool {
   @people.size == case.people.size and every at, person in case.people {
     every reversed: Reversed {
-      stands(@people[at], reversed) == any finding in matching.standing(case, count, reversed) {
-        finding.effect == :not_resident(person.id)
-      }
+      any_stands_spec(@people[at], reversed)
+        == any finding in matching.standing(case, count, reversed) {
+          finding.effect == :not_resident(person.id)
+        }
     }
   }
 }
@@ -160,7 +159,7 @@ spec fn Filed.has_people(self, case: Case, count: Int) -> Bool {
 spec fn Filed.has_roles(self, case: Case, count: Int) -> Bool {
   @roles.size == case.people.size and every at, person in case.people {
     every reversed: Reversed {
-      (@roles[at] is some(ruling) and ruling.stands(reversed))
+      (@roles[at] is some(ruling) and any_stands_spec(ruling.by_findings, reversed))
         == any finding in matching.standing(case, count, reversed) {
           finding.effect is :role_of(said) and said.person == person.id
         }
@@ -171,9 +170,10 @@ spec fn Filed.has_roles(self, case: Case, count: Int) -> Bool {
 spec fn Filed.has_days(self, case: Case, count: Int) -> Bool {
   @days.size == case.shooting_days.size and every at, day in case.shooting_days {
     every reversed: Reversed {
-      stands(@days[at], reversed) == any finding in matching.standing(case, count, reversed) {
-        finding.effect == :not_rural(day.date)
-      }
+      any_stands_spec(@days[at], reversed)
+        == any finding in matching.standing(case, count, reversed) {
+          finding.effect == :not_rural(day.date)
+        }
     }
   }
 }

@@ -1,29 +1,26 @@
 // Adds up the ledger after disallowances and refunds, and gathers each person's pay however it
 // reached them.
 import ./disallowance { Audited }
-import ./findings { FindingId, Reversed, Ruling }
+import ./findings { Reversed, Ruling, any_stands_spec }
 import ./money { Money }
 
-// Whose pay a cost is. A person is a position in the list of people. The findings are frozen to
-// keep a Cost small, and so that a vendor's lines share them.
+// Whose pay a cost is. A person is a position in the list of people.
 pub type Earner =
   | nobody
   | declared(person: Int)
-  // It's theirs while any of these stands.
-  | found(person: Int, by_findings: Frozen<List<FindingId>>)
+  | found(owner: Frozen<Ruling<Int>>)  // The auditor found that its vendor is this person's.
 
 // The cents of a cost that came back, from `start` up to, but not including, `end`.
 pub data Refund { start: Money, end: Money } where start <= end
 
 pub data Cost {
   audited: Audited,
-  refund: Box<Refund>? = none,  // Few costs have one, so it's boxed, as `attributed` is.
+  refund: Box<Refund>? = none,  // It's boxed to keep a Cost small, since few have one.
   is_local: Bool,
   earner: Earner,
 
-  // Whose pay findings on this very cost say it is, if anyone's, which beats `earner`. It's boxed
-  // to keep a Cost small, since few have one and the ledger is read again for each dispute.
-  attributed: Box<Ruling<Int?>>? = none,
+  // Whose pay findings on this very cost say it is, if anyone's, which beats `earner`.
+  attributed: Frozen<Ruling<Int?>>? = none,
 } where refund is not some(run) or run.end <= audited.amount
 
 // What's left of the local spend after disallowances and refunds is in `pay` or in `other_spend`.
@@ -39,16 +36,15 @@ pub spec fn Earner.standing(self, reversed: Reversed) -> Int? {
   match self {
     :nobody => none
     :declared(person) => person
-    :found(person, by_findings) => if any finding in by_findings { not reversed.has(finding) } {
-      person
-    } else {
-      none
-    }
+    :found(owner) => if any_stands_spec(owner.by_findings, reversed) { owner.says } else { none }
   }
 }
 
 pub spec fn Cost.earned_by(self, reversed: Reversed) -> Int? {
-  if @attributed is some(ruling) and ruling.stands(reversed) { return ruling.says }
+  if @attributed is some(ruling) and any_stands_spec(ruling.by_findings, reversed) {
+    return ruling.says
+  }
+
   @earner.standing(reversed)
 }
 
@@ -95,7 +91,8 @@ pub spec fn Spending.is_total_of(
 pub spec fn Earner.is_among(self, people_count: Int) -> Bool {
   match self {
     :nobody => true
-    :declared(person) | :found(person, _) => 0 <= person < people_count
+    :declared(person) => 0 <= person < people_count
+    :found(owner) => 0 <= owner.says < people_count
   }
 }
 
@@ -116,8 +113,8 @@ pub inline fn Earner.person(self, reversed: Reversed) -> Int? {
   match self {
     :nobody => none
     :declared(person) => person
-    :found(person, by_findings) => if findings.any_stands(by_findings, reversed) {
-      person
+    :found(owner) => if findings.any_stands(owner.by_findings, reversed) {
+      owner.says
     } else {
       none
     }
