@@ -12,55 +12,70 @@ import ./validity { payee_ids }
 
 part intake_proofs
 
+// Where each name is, by its key. Refuses the first name that has the key of an earlier one.
+fn positions_by<K: Key + Owned + Copy>(
+  kind: Str,
+  names: [Text],
+  key_of: fn(Text) -> K,
+) -> Map<K, Int> {
+  claim succeeds == names.all_distinct(name => key_of(name))
+  claim if succeeds {
+    result.size == names.size
+      and (every at, name in names { result.get(key_of(name)) == at })
+      and every key, at in result { 0 <= at < names.size and key_of(names[at]) == key }
+  }
+
+  var positions = Map<K, Int>()
+  for at, name in names {
+    invariant positions.size == at
+    invariant every done in 0..at { positions.get(key_of(names[done])) == done }
+    invariant every key, done in positions { 0 <= done < at and key_of(names[done]) == key }
+
+    key = key_of(name)
+    if positions.get(key) is some(first) {
+      if names[first] == name { fail Problem.duplicate(kind, name) }
+      fail Problem.respelled(kind, names[first], name)
+    }
+
+    positions.put(key, at)
+  }
+
+  positions
+}
+
+// Refuses two ids that are exactly equal.
+fn check_ids_differ(kind: Str, ids: [Text]) {
+  claim succeeds == ids.all_distinct(id => id)
+
+  _ = positions_by(kind, ids, id => id)
+}
+
+// Refuses two names that are equal but for their spaces and the capitals A to Z.
+fn check_spellings_differ(kind: Str, names: [Text]) {
+  claim succeeds == names.all_distinct(name => validity.plain_spelling(name))
+
+  _ = positions_by(kind, names, name => name.bytes.filter(byte => byte != ' ').lower_ascii())
+}
+
 // Finds the records of one kind by their ids.
 type Index { kind: Text, positions: Map<Text, Int> }
 
-fn Index.new(kind: Str, take ids: List<Text>) -> Index {
-  claim succeeds == (old ids).all_distinct(id => id)
-  claim if succeeds { result.lists(old ids) }
+fn Index.new(kind: Str, ids: [Text]) -> Index {
+  claim succeeds == ids.all_distinct(id => id)
+  claim if succeeds { result.lists(ids) }
 
-  var positions = Map<Text, Int>()
-  for at, id in take ids {
-    invariant every done in 0..at { positions.get((old ids)[done]) == done }
-    invariant every key, done in positions { 0 <= done < at and (old ids)[done] == key }
-
-    if positions.has(id) { fail Problem.duplicate(kind, id) }
-    positions[id] = at
-  }
-
-  Index { kind, positions }
+  Index { kind, positions: positions_by(kind, ids, id => id) }
 }
 
 fn Index.find(self, id: Str, named_by: Str) -> Int {
   @positions.get(id) else fail Problem.unknown(@kind, id, named_by)
 }
 
-// Refuses two names that are equal but for their spaces and the capitals A to Z.
-fn check_names_differ(kind: Str, names: [Text]) {
-  claim succeeds == names.all_distinct(name => validity.plain_spelling(name))
-
-  var positions = Map<List<u8>, Int>()
-  for at, name in names {
-    invariant every done in 0..at { positions.get(validity.plain_spelling(names[done])) == done }
-    invariant every key, done in positions {
-      0 <= done < at and validity.plain_spelling(names[done]) == key
-    }
-
-    key = name.bytes.filter(byte => byte != ' ').lower_ascii()
-    if positions.get(key) is some(first) {
-      if names[first] == name { fail Problem.duplicate(kind, name) }
-      fail Problem.respelled(kind, names[first], name)
-    }
-
-    positions[key] = at
-  }
-}
-
 pub fn check_bonuses(case: Case) {
   claim never panics
   claim succeeds == validity.lists_each_bonus_once(case)
 
-  check_names_differ("bonus", case.award.bonuses.map(bonus => bonus.name))
+  check_spellings_differ("bonus", case.award.bonuses.map(bonus => bonus.name))
 }
 
 type Directory { people: Index, vendors: Index, payees: Index, costs: Index, days: Index }
@@ -88,8 +103,8 @@ fn Directory.new(case: Case) -> Directory {
   }
 
   // Otherwise one person, typed two ways, would get two caps, and one cost would count twice.
-  check_names_differ("payee", payees)
-  check_names_differ("cost", costs)
+  check_spellings_differ("payee", payees)
+  check_spellings_differ("cost", costs)
   directory
 }
 
@@ -179,7 +194,7 @@ pub fn total_advanced(case: Case) -> Money {
   claim succeeds == validity.has_valid_advances(case)
   claim if succeeds { result == case.advances.sum(advance => advance.amount) }
 
-  check_names_differ("advance", case.advances.map(advance => Text(advance.id)))
+  check_spellings_differ("advance", case.advances.map(advance => Text(advance.id)))
   checked_total("advances", case.advances.map(advance => advance.amount))
 }
 
@@ -315,7 +330,7 @@ fn file_findings(case: Case, directory: Directory) -> Filed {
     result.fits(case, case.findings) and result.has_findings(case, case.findings.size)
   }
 
-  _ = Index("finding", case.findings.map(finding => Text(finding.id)))
+  check_ids_differ("finding", case.findings.map(finding => Text(finding.id)))
 
   var filed = Filed {
     costs: List.filled(case.ledger.size, List<Span>()),
@@ -333,6 +348,8 @@ fn file_findings(case: Case, directory: Directory) -> Filed {
     filed.add(case, directory, at)
   }
 
+  // A part with no `from` can fail both checks. The refund's goes first, since its refusal lists
+  // all that the line is missing, and the other names only one finding.
   check_refunds_are_placed(case, directory)
   check_parts_are_placed(case.findings)
   filed
