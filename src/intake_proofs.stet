@@ -1,21 +1,6 @@
 // What intake.stet's working tables hold, for the proofs of its steps.
 part of intake
 
-// Whether this finds each of the ids at its position, and nothing else.
-spec fn Index.lists(self, ids: [Text]) -> Bool {
-  @positions.size == ids.size
-    and (every at, id in ids { @positions.get(id) == at })
-    and every id, at in @positions { 0 <= at < ids.size and ids[at] == id }
-}
-
-spec fn Directory.lists(self, case: Case) -> Bool {
-  @people.lists(case.people.map(person => Text(person.id)))
-    and @vendors.lists(case.vendors.map(vendor => Text(vendor)))
-    and @payees.lists(payee_ids(case))
-    and @costs.lists(case.ledger.map(line => Text(line.id)))
-    and @days.lists(case.shooting_days.map(day => "{day.date}"))
-}
-
 // Whether these are the positions of all the people who are paid through this payee.
 spec fn are_behind(case: Case, payee: Text, behind: Set<Int>) -> Bool {
   (every at in behind { 0 <= at < case.people.size }) and every at, person in case.people {
