@@ -1,6 +1,6 @@
 import ./award { Bonus, Terms }
 import ./case { Advance, Company, Effect }
-import ./findings { FindingId }
+import ./findings { FindingId, Ruling }
 import ./samples { line, may, owned_by, part, sample, with_findings, with_lines }
 
 test "pay is traced to its person, whoever was paid" {
