@@ -94,10 +94,7 @@ fn Planner.new(case: Case) -> Planner {
   claim succeeds == (validity.is_valid(case) and appeal_rules.offered(case).size <= max_grounds)
   claim if succeeds { result.is_for(case) }
 
-  books = intake.books(case)
-  _ = intake.total_advanced(case)
-  intake.check_bonuses(case)
-  grounds.check(case)
+  books = intake.check(case).books
   offered = grounds.all(case)
   if offered.size > max_grounds { fail Problem.too_many_grounds(offered.size, max_grounds) }
 

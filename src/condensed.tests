@@ -6,7 +6,7 @@ import ./samples { line, with_findings }
 
 test "the figures are the audit's, whichever disputes are won" (seed: u64) {
   case = random_case(seed)
-  books = intake.books(case)
+  books = intake.check(case).books
   disputed = disputes.disputed(case.findings)
   ledger = Ledger(books, Set.of(disputed))
 
@@ -21,7 +21,7 @@ test "the figures are the audit's, whichever disputes are won" (seed: u64) {
 test "a disputed payee's lines are added up just once" {
   var case = with_findings([:disallow_payee("hotel")])
   case.ledger = List.filled_by(100, at => line("L{at}", "hotel", 2))
-  ledger = Ledger(intake.books(case), Set.of([FindingId(0)]))
+  ledger = Ledger(intake.check(case).books, Set.of([FindingId(0)]))
   expect ledger.singles.is_empty()
   expect ledger.batches.values().map(batch => batch.values()) == [[200]]
 }

@@ -1,7 +1,7 @@
 import ./intake
 import ./samples { may, with_findings, worths }
 
-fn ranked(case: Case) -> List<Dispute> { rank(case, intake.books(case)) }
+fn ranked(case: Case) -> List<Dispute> { rank(case, intake.check(case).books) }
 
 test "a finding that costs a bonus outranks a larger one that doesn't" {
   expect worths(ranked(with_findings([:disallow_cost("L1"), :disallow_cost("L3")])))
@@ -12,13 +12,13 @@ test "a finding that isn't disputed isn't ranked, and still counts" {
   var case = with_findings([:not_resident("bo"), :disallow_cost("L6")])
   case.findings[0].disputed = false
   expect worths(ranked(case)) == [("F2", 48)]
-  expect award_if_all_reversed(case, intake.books(case)) == 240
+  expect award_if_all_reversed(case, intake.check(case).books) == 240
 }
 
 test "findings that only matter together are each worth nothing, and keep their order" {
   case = with_findings([:not_rural(may(5)), :not_rural(may(4))])
   expect worths(ranked(case)) == [("F1", 0), ("F2", 0)]
-  expect award_if_all_reversed(case, intake.books(case)) == 300
+  expect award_if_all_reversed(case, intake.check(case).books) == 300
 }
 
 test "a reversal is worth no more than what's left of the reservation" {

@@ -5,18 +5,12 @@ import ./costing
 import ./directory { Directory, check_spellings_differ }
 import ./filing
 import ./findings { Reversed }
+import ./grounds
 import ./matching
 import ./money { Money, SignedMoney }
 import ./problem { Problem }
 import ./spending { Cost }
 import ./validity
-
-pub fn check_bonuses(case: Case) {
-  claim never panics
-  claim succeeds == validity.lists_each_bonus_once(case)
-
-  check_spellings_differ("bonus", case.award.bonuses.map(bonus => bonus.name))
-}
 
 fn checked_total(of: Str, amounts: [Money]) -> Money {
   claim succeeds == (amounts.sum(amount => amount.units) <= Int.max_value())
@@ -30,7 +24,7 @@ fn checked_total(of: Str, amounts: [Money]) -> Money {
   total
 }
 
-pub fn total_advanced(case: Case) -> Money {
+fn total_advanced(case: Case) -> Money {
   claim never panics
   claim succeeds == validity.has_valid_advances(case)
   claim if succeeds { result == case.advances.sum(advance => advance.amount) }
@@ -52,7 +46,7 @@ fn check_disallowed_payees(case: Case) {
   }
 }
 
-pub fn books(case: Case) -> Books {
+fn books(case: Case) -> Books {
   claim never panics
   claim succeeds == validity.has_valid_books(case)
   claim if succeeds { matching.always_match(result, case) }
@@ -97,4 +91,33 @@ pub fn books(case: Case) -> Books {
       findings: filed.not_rural[at],
     }),
   }
+}
+
+fn check_bonuses(case: Case) {
+  claim never panics
+  claim succeeds == validity.lists_each_bonus_once(case)
+
+  check_spellings_differ("bonus", case.award.bonuses.map(bonus => bonus.name))
+}
+
+// What's worked out in checking a case.
+pub data Checked { books: Books, advanced: Money }
+
+// Runs every check. A case with several faults is refused for the first that's found, so the order
+// here and in `books` decides what its user is told.
+pub fn check(case: Case) -> Checked {
+  claim never panics
+  claim succeeds == validity.is_valid(case)
+  claim if succeeds {
+    matching.always_match(result.books, case) and result.books.can_be_added_up()
+  }
+
+  claim if succeeds {
+    result.advanced == case.advances.sum(advance => advance.amount)
+  }
+
+  checked = Checked { books: books(case), advanced: total_advanced(case) }
+  check_bonuses(case)
+  grounds.check(case)
+  checked
 }

@@ -6,8 +6,7 @@ import ./award { BonusResult, Figures }
 import ./case { Case, Person }
 import ./disputes { Dispute }
 import ./findings { Reversed }
-import ./grounds
-import ./intake
+import ./intake { Checked }
 import ./matching
 import ./money { Money, Percent }
 import ./rules
@@ -157,10 +156,7 @@ pub fn settle(case: Case) -> Settlement {
   claim if succeeds { result.repayment <= result.advanced }
 
   terms = case.award
-  books = intake.books(case)
-  advanced = intake.total_advanced(case)
-  intake.check_bonuses(case)
-  grounds.check(case)
+  Checked { books, advanced } = intake.check(case)
   none_reversed = Reversed()
   audited = audit.audit(books, terms.pay_cap, none_reversed)
   proof matching.nothing_reversed(case, case.findings.size, none_reversed)
