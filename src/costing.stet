@@ -23,15 +23,15 @@ pub spec fn are_behind_payees(case: Case, behind_payees: [Set<Int>]) -> Bool {
 }
 
 proof fn behind_payee_decides_validity(case: Case, line: LedgerLine, behind: Set<Int>) {
-  require validity.lists_each_record_once(case), validity.has_valid_companies(case)
+  require validity.lists_each_payee_once(case), validity.has_valid_companies(case)
   require validity.is_payee(case, line.payee), are_behind(case, line.payee, behind)
   claim behind.is_empty() == validity.is_vendor(case, line.payee)
-  claim if line.pay_for is none { validity.is_valid_line(case, line) == (behind.size <= 1) }
+  claim if line.pay_for is none { validity.has_valid_earner(case, line) == (behind.size <= 1) }
 }
 
 // For each payee, the people who are paid through it. A vendor has none.
 pub fn people_behind_payees(case: Case, directory: Directory) -> List<Set<Int>> {
-  proved require validity.lists_each_record_once(case)
+  proved require validity.lists_each_payee_once(case)
   proved require directory.people.lists(case.people.map(person => Text(person.id)))
   claim succeeds == validity.has_valid_companies(case)
   claim if succeeds { are_behind_payees(case, result) }
@@ -94,13 +94,12 @@ pub fn line_cost(
   filed: Filed,
   at: Int,
 ) -> Cost {
-  proved require validity.lists_each_record_once(case), validity.has_valid_companies(case)
+  proved require validity.lists_each_payee_once(case), validity.has_valid_companies(case)
   proved require directory.lists(case), are_behind_payees(case, behind_payees)
   proved require filed.fits(case, case.findings), 0 <= at < case.ledger.size
   proved require filed.has_findings(case, case.findings.size), validity.has_valid_findings(case)
   claim never panics
-  claim succeeds
-    == (validity.is_valid_line(case, case.ledger[at]) and validity.refund_fits(case.ledger[at]))
+  claim succeeds == validity.is_valid_line(case, case.ledger[at])
   claim if succeeds {
     result.audited.amount == case.ledger[at].amount and result.has_earners_among(case.people.size)
   }

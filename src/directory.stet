@@ -82,10 +82,7 @@ pub spec fn Directory.lists(self, case: Case) -> Bool {
 // People, companies and vendors share one set of ids, in that order, so that a payee is never
 // ambiguous.
 pub fn Directory.new(case: Case) -> Directory {
-  claim succeeds
-    == (validity.lists_each_record_once(case)
-      and validity.spells_each_payee_one_way(case)
-      and validity.spells_each_cost_one_way(case))
+  claim succeeds == validity.has_valid_directory(case)
   claim if succeeds { result.lists(case) }
 
   people = case.people.map(person => Text(person.id))

@@ -26,7 +26,7 @@ pub proof fn repeating_a_finding_costs_nothing(case: Case, findings: [Finding], 
 
 // The commission never counts one payment for two people.
 pub proof fn no_line_is_two_peoples_pay(case: Case, line: LedgerLine, one: Text, other: Text) {
-  require validity.is_valid(case), validity.is_valid_line(case, line)
+  require validity.is_valid(case), validity.has_valid_earner(case, line)
   require rules.is_pay_of(case, case.findings, line, one)
   require rules.is_pay_of(case, case.findings, line, other)
   claim one == other

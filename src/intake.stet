@@ -95,7 +95,7 @@ fn books(case: Case) -> Books {
 
 fn check_bonuses(case: Case) {
   claim never panics
-  claim succeeds == validity.lists_each_bonus_once(case)
+  claim succeeds == validity.spells_each_bonus_one_way(case)
 
   check_spellings_differ("bonus", case.award.bonuses.map(bonus => bonus.name))
 }

@@ -4,41 +4,32 @@ import ./case { Case, Effect, Finding, Ground, LedgerLine }
 import ./money { Money }
 
 pub spec fn is_valid(case: Case) -> Bool {
-  lists_each_bonus_once(case)
+  spells_each_bonus_one_way(case)
     and has_valid_advances(case)
     and has_valid_books(case)
     and has_valid_appeal(case)
 }
 
-// Two names are the same if they're equal once spaces are dropped and A to Z are read as a to z.
-pub spec fn plain_spelling(name: Text) -> [u8] {
-  name.bytes
-    .filter(byte => byte != ' ')
-    .map(byte => if byte is 'A'..='Z' { byte + 32 } else { byte })
-}
-
-pub spec fn lists_each_bonus_once(case: Case) -> Bool {
-  case.award.bonuses.all_distinct(bonus => plain_spelling(bonus.name))
-}
-
 pub spec fn has_valid_advances(case: Case) -> Bool {
-  case.advances.all_distinct(advance => plain_spelling(advance.id))
+  spells_each_advance_one_way(case)
     and case.advances.sum(advance => advance.amount.units) <= Int.max_value()
 }
 
 pub spec fn has_valid_books(case: Case) -> Bool {
   case.ledger.sum(line => line.amount.units) <= Int.max_value()
-    and lists_each_record_once(case)
-    and spells_each_payee_one_way(case)
-    and spells_each_cost_one_way(case)
+    and has_valid_directory(case)
     and has_valid_companies(case)
     and has_valid_findings(case)
     and disallowed_payees_were_paid(case)
-    and every line in case.ledger { is_valid_line(case, line) and refund_fits(line) }
+    and every line in case.ledger { is_valid_line(case, line) }
 }
 
-pub spec fn refund_fits(line: LedgerLine) -> Bool {
-  (line.refunded_from else Money(0)).units + line.refunded.units <= line.amount.units
+pub spec fn has_valid_directory(case: Case) -> Bool {
+  lists_each_payee_once(case)
+    and lists_each_cost_once(case)
+    and lists_each_day_once(case)
+    and spells_each_payee_one_way(case)
+    and spells_each_cost_one_way(case)
 }
 
 pub spec fn is_person(case: Case, id: Text) -> Bool {
@@ -63,6 +54,41 @@ pub spec fn payee_ids(case: Case) -> [Text] {
     + case.vendors.map(vendor => Text(vendor))
 }
 
+// Each `lists_each_…_once` compares ids exactly.
+
+pub spec fn lists_each_payee_once(case: Case) -> Bool {
+  case.people.all_distinct(person => person.id)
+    and case.companies.all_distinct(company => company.id)
+    and case.vendors.all_distinct(vendor => vendor)
+    and (every company in case.companies { not is_person(case, company.id) })
+    and (every vendor in case.vendors {
+      not is_person(case, vendor) and not is_company(case, vendor)
+    })
+}
+
+pub spec fn lists_each_cost_once(case: Case) -> Bool { case.ledger.all_distinct(line => line.id) }
+
+pub spec fn lists_each_day_once(case: Case) -> Bool {
+  case.shooting_days.all_distinct(day => day.date)
+}
+
+pub spec fn lists_each_finding_once(case: Case) -> Bool {
+  case.findings.all_distinct(finding => finding.id)
+}
+
+pub spec fn lists_each_ground_once(case: Case) -> Bool {
+  listed_grounds(case).all_distinct(ground => ground.id)
+}
+
+// Each `spells_each_…_one_way` asks for more, since it compares their plain spellings.
+
+// Two names are the same if they're equal once spaces are dropped and A to Z are read as a to z.
+pub spec fn plain_spelling(name: Text) -> [u8] {
+  name.bytes
+    .filter(byte => byte != ' ')
+    .map(byte => if byte is 'A'..='Z' { byte + 32 } else { byte })
+}
+
 pub spec fn spells_each_payee_one_way(case: Case) -> Bool {
   payee_ids(case).all_distinct(id => plain_spelling(id))
 }
@@ -71,16 +97,12 @@ pub spec fn spells_each_cost_one_way(case: Case) -> Bool {
   case.ledger.all_distinct(line => plain_spelling(line.id))
 }
 
-pub spec fn lists_each_record_once(case: Case) -> Bool {
-  case.people.all_distinct(person => person.id)
-    and case.companies.all_distinct(company => company.id)
-    and case.vendors.all_distinct(vendor => vendor)
-    and case.ledger.all_distinct(line => line.id)
-    and case.shooting_days.all_distinct(day => day.date)
-    and (every company in case.companies { not is_person(case, company.id) })
-    and (every vendor in case.vendors {
-      not is_person(case, vendor) and not is_company(case, vendor)
-    })
+pub spec fn spells_each_advance_one_way(case: Case) -> Bool {
+  case.advances.all_distinct(advance => plain_spelling(advance.id))
+}
+
+pub spec fn spells_each_bonus_one_way(case: Case) -> Bool {
+  case.award.bonuses.all_distinct(bonus => plain_spelling(bonus.name))
 }
 
 pub spec fn has_valid_companies(case: Case) -> Bool {
@@ -103,6 +125,15 @@ pub spec fn has_no_other_owner(findings: [Finding], vendor: Text, person: Text) 
 }
 
 pub spec fn is_valid_line(case: Case, line: LedgerLine) -> Bool {
+  has_valid_earner(case, line) and refund_fits(line)
+}
+
+pub spec fn refund_fits(line: LedgerLine) -> Bool {
+  (line.refunded_from else Money(0)).units + line.refunded.units <= line.amount.units
+}
+
+// The line's payee is listed, and with its `pay_for` leaves no doubt whose pay it is, if anyone's.
+pub spec fn has_valid_earner(case: Case, line: LedgerLine) -> Bool {
   if not is_payee(case, line.payee) { return false }
   if line.pay_for is some(id) {
     return is_person(case, id)
@@ -119,7 +150,7 @@ pub spec fn is_valid_line(case: Case, line: LedgerLine) -> Bool {
 }
 
 pub spec fn has_valid_findings(case: Case) -> Bool {
-  case.findings.all_distinct(finding => finding.id)
+  lists_each_finding_once(case)
     and (every finding in case.findings { is_valid_effect(case, finding.effect) })
     and owners_agree(case.findings)
     and attributions_agree(case.findings)
@@ -230,6 +261,6 @@ pub spec fn is_valid_ground(case: Case, ground: Ground) -> Bool {
 }
 
 pub spec fn has_valid_appeal(case: Case) -> Bool {
-  listed_grounds(case).all_distinct(ground => ground.id)
+  lists_each_ground_once(case)
     and every ground in listed_grounds(case) { is_valid_ground(case, ground) }
 }
