@@ -11,7 +11,7 @@ import ./spending { Cost, Spending }
 pub data Assertion { is_claimed: Bool, findings: List<FindingId> = [] }
 
 pub data Person {
-  is_crew: Bool,  // As they're listed.
+  listed_role: Role,
   residency: Assertion,
   // Few have one, and a plan reads every person many times.
   found_role: Frozen<Ruling<Role>>? = none,
@@ -24,16 +24,32 @@ pub spec fn Books.can_be_added_up(self) -> Bool { spending.can_be_added_up(@cost
 
 pub data Audit { spending: Spending, over_cap: Money, figures: Figures }
 
-pub spec fn Assertion.is_upheld(self, reversed: Reversed) -> Bool {
+fn Assertion.holds(self, reversed: Reversed) -> Bool {
+  claim result == @holds_spec(reversed)
+
+  @is_claimed and not findings.any_stands(@findings, reversed)
+}
+
+pub spec fn Assertion.holds_spec(self, reversed: Reversed) -> Bool {
   @is_claimed and not any_stands_spec(@findings, reversed)
 }
 
-pub spec fn Person.counts_as_crew(self, reversed: Reversed) -> Bool {
+inline fn Person.is_in_crew_test(self, reversed: Reversed) -> Bool {
+  claim result == @is_in_crew_test_spec(reversed)
+
+  if @found_role is some(ruling) and findings.any_stands(ruling.by_findings, reversed) {
+    return ruling.says is :crew
+  }
+
+  @listed_role is :crew
+}
+
+pub spec fn Person.is_in_crew_test_spec(self, reversed: Reversed) -> Bool {
   if @found_role is some(ruling) and any_stands_spec(ruling.by_findings, reversed) {
     return ruling.says is :crew
   }
 
-  @is_crew
+  @listed_role is :crew
 }
 
 // The qualified pay, in cents, of the people who are `chosen`. Each person's costs are added up
@@ -55,31 +71,15 @@ pub spec fn figures(books: Books, cap: Money, reversed: Reversed) -> ExactFigure
   ExactFigures {
     qualified_spend: spending.cents_earned(books.costs, reversed, none)
       + capped_pay(books, cap, reversed, _ => true),
-    crew_pay: capped_pay(books, cap, reversed, person => person.counts_as_crew(reversed)),
+    crew_pay: capped_pay(books, cap, reversed, person => person.is_in_crew_test_spec(reversed)),
     resident_pay: capped_pay(
       books,
       cap,
       reversed,
-      person => person.counts_as_crew(reversed) and person.residency.is_upheld(reversed),
+      person => person.is_in_crew_test_spec(reversed) and person.residency.holds_spec(reversed),
     ),
-    rural_days: books.rural_days.count(day => day.is_upheld(reversed)),
+    rural_days: books.rural_days.count(day => day.holds_spec(reversed)),
   }
-}
-
-fn Assertion.holds(self, reversed: Reversed) -> Bool {
-  claim result == @is_upheld(reversed)
-
-  @is_claimed and not findings.any_stands(@findings, reversed)
-}
-
-inline fn Person.is_in_crew_test(self, reversed: Reversed) -> Bool {
-  claim result == @counts_as_crew(reversed)
-
-  if @found_role is some(ruling) and findings.any_stands(ruling.by_findings, reversed) {
-    return ruling.says is :crew
-  }
-
-  @is_crew
 }
 
 pub data Capped { over_cap: Money, figures: Figures }
@@ -112,7 +112,7 @@ pub fn apply_cap(
     invariant qualified_spend + over_cap == other_spend + pay[..at].sum()
     invariant qualified_spend <= other_spend + cap * at
     invariant crew_pay.units
-      == range_list(0, at).sum(done => if books.people[done].counts_as_crew(reversed) {
+      == range_list(0, at).sum(done => if books.people[done].is_in_crew_test_spec(reversed) {
         min(pay[done], cap).units
       } else {
         0
@@ -121,8 +121,8 @@ pub fn apply_cap(
     invariant resident_pay.units
       == range_list(0, at)
         .sum(
-          done => if books.people[done].counts_as_crew(reversed)
-              and books.people[done].residency.is_upheld(reversed) {
+          done => if books.people[done].is_in_crew_test_spec(reversed)
+              and books.people[done].residency.holds_spec(reversed) {
             min(pay[done], cap).units
           } else {
             0

@@ -3,7 +3,7 @@ import ./disallowance { Audited, Span }
 const first_finding = FindingId(0)
 const unchallenged = Assertion { is_claimed: true }
 const challenged = Assertion { is_claimed: true, findings: [first_finding] }
-const resident_crew = Person { is_crew: true, residency: unchallenged }
+const resident_crew = Person { listed_role: :crew, residency: unchallenged }
 
 fn pay(person: Int, amount: Money, spans: [Span] = []) -> Cost {
   Cost { audited: Audited(amount, spans), is_local: true, earner: :declared(person) }
@@ -26,8 +26,8 @@ test "a residency finding moves pay out of the residents' share, and cast aren't
   books = Books {
     people: [
       resident_crew,
-      Person { is_crew: true, residency: challenged },
-      Person { is_crew: false, residency: unchallenged },
+      Person { listed_role: :crew, residency: challenged },
+      Person { listed_role: :cast, residency: unchallenged },
     ],
     costs: [pay(0, 10), pay(1, 500), pay(2, 7)],
     rural_days: [],

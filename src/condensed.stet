@@ -41,7 +41,7 @@ fn sole_earner(cost: Cost, disputed: Reversed) -> Earner? {
   claim if result is some(earner) {
     every reversed: Reversed {
       if findings.is_within(reversed, disputed) {
-        earner.standing(reversed) == cost.earned_by(reversed)
+        earner.person_spec(reversed) == cost.person_spec(reversed)
       }
     }
   }
@@ -75,7 +75,7 @@ fn add_to_batch(
       batches_cents(batches.entry_list(), reversed, person)
         == batches_cents((old batches).entry_list(), reversed, person)
           + if not any_stands_spec(disallowed_by, reversed)
-              and earner.standing(reversed) == person {
+              and earner.person_spec(reversed) == person {
                 allowed.units
               } else {
                 0
@@ -102,7 +102,7 @@ fn Ledger.add(edit self, cost: Cost) {
       if findings.is_within(reversed, @disputed) {
         @cents_earned(reversed, person)
           == (old self).cents_earned(reversed, person)
-            + if cost.earned_by(reversed) == person { cost.allowed_cents(reversed) } else { 0 }
+            + if cost.person_spec(reversed) == person { cost.allowed_cents(reversed) } else { 0 }
       }
     }
   }

@@ -7,7 +7,7 @@ spec fn batch_total(batch: Batch) -> Int { batch.entry_list().sum(entry => entry
 
 spec fn batch_cents(batch: Batch, reversed: Reversed, person: Int?) -> Int {
   batch.entry_list()
-    .sum(entry => if entry.key.standing(reversed) == person { entry.value.units } else { 0 })
+    .sum(entry => if entry.key.person_spec(reversed) == person { entry.value.units } else { 0 })
 }
 
 spec fn batches_total(batches: [KeyedBatch]) -> Int {

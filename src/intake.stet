@@ -78,7 +78,7 @@ fn books(case: Case) -> Books {
   check_disallowed_payees(case)
   Books {
     people: List.filled_by(case.people.size, at => audit.Person {
-      is_crew: case.people[at].role is :crew,
+      listed_role: case.people[at].role,
       residency: Assertion {
         is_claimed: case.people[at].resident,
         findings: filed.not_resident[at],

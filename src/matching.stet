@@ -31,9 +31,9 @@ pub spec fn has_same_cents(cost: Cost, line: LedgerLine, case: Case, reversed: R
 }
 
 pub spec fn has_same_earner(cost: Cost, line: LedgerLine, case: Case, reversed: Reversed) -> Bool {
-  (if cost.earned_by(reversed) is some(at) { 0 <= at < case.people.size })
+  (if cost.person_spec(reversed) is some(at) { 0 <= at < case.people.size })
     and every at, person in case.people {
-      (cost.earned_by(reversed) == at)
+      (cost.person_spec(reversed) == at)
         == rules.is_pay_of(case, in_force(case, reversed), line, person.id)
     }
 }
@@ -47,15 +47,16 @@ pub spec fn has_same_costs(books: Books, case: Case, reversed: Reversed) -> Bool
 
 pub spec fn has_same_people(books: Books, case: Case, reversed: Reversed) -> Bool {
   books.people.size == case.people.size and every at, person in case.people {
-    books.people[at].counts_as_crew(reversed) == rules.is_crew(in_force(case, reversed), person)
-      and books.people[at].residency.is_upheld(reversed)
+    books.people[at].is_in_crew_test_spec(reversed)
+        == rules.is_crew(in_force(case, reversed), person)
+      and books.people[at].residency.holds_spec(reversed)
         == rules.is_resident(in_force(case, reversed), person)
   }
 }
 
 pub spec fn has_same_days(books: Books, case: Case, reversed: Reversed) -> Bool {
   books.rural_days.size == case.shooting_days.size and every at, day in case.shooting_days {
-    books.rural_days[at].is_upheld(reversed) == rules.is_rural(in_force(case, reversed), day)
+    books.rural_days[at].holds_spec(reversed) == rules.is_rural(in_force(case, reversed), day)
   }
 }
 
@@ -106,10 +107,10 @@ proof fn line_agrees(cost: Cost, line: LedgerLine, case: Case, reversed: Reverse
   spec findings = in_force(case, reversed)
   claim cost.audited.disallowed_cents(reversed) == rules.disallowed_cents(findings, line)
   claim cost.allowed_cents(reversed) == rules.allowed_cents(findings, line)
-  claim (cost.earned_by(reversed) is not none)
+  claim (cost.person_spec(reversed) is not none)
     == case.people.any(person => rules.is_pay_of(case, findings, line, person.id))
 
-  if cost.earned_by(reversed) is some(at) {
+  if cost.person_spec(reversed) is some(at) {
     prove rules.is_pay_of(case, findings, line, case.people[at].id)
   }
 }
@@ -138,7 +139,7 @@ pub proof fn spending_agrees(books: Books, case: Case, reversed: Reversed) {
     cost = books.costs[at]
     cost.audited.disallowed_cents(reversed) == rules.disallowed_cents(findings, line)
       and cost.allowed_cents(reversed) == rules.allowed_cents(findings, line)
-      and (cost.earned_by(reversed) is not none)
+      and (cost.person_spec(reversed) is not none)
         == case.people.any(person => rules.is_pay_of(case, findings, line, person.id))
   } by {
     line_agrees(books.costs[at], line, case, reversed)

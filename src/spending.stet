@@ -32,7 +32,21 @@ pub data Spending {
   other_spend: Money,
 }
 
-pub spec fn Earner.standing(self, reversed: Reversed) -> Int? {
+pub inline fn Earner.person(self, reversed: Reversed) -> Int? {
+  claim result == @person_spec(reversed)
+
+  match self {
+    :nobody => none
+    :declared(person) => person
+    :found(owner) => if findings.any_stands(owner.by_findings, reversed) {
+      owner.says
+    } else {
+      none
+    }
+  }
+}
+
+pub spec fn Earner.person_spec(self, reversed: Reversed) -> Int? {
   match self {
     :nobody => none
     :declared(person) => person
@@ -40,12 +54,22 @@ pub spec fn Earner.standing(self, reversed: Reversed) -> Int? {
   }
 }
 
-pub spec fn Cost.earned_by(self, reversed: Reversed) -> Int? {
+inline fn Cost.person(self, reversed: Reversed) -> Int? {
+  claim result == @person_spec(reversed)
+
+  if @attributed is some(ruling) and findings.any_stands(ruling.by_findings, reversed) {
+    return ruling.says
+  }
+
+  @earner.person(reversed)
+}
+
+pub spec fn Cost.person_spec(self, reversed: Reversed) -> Int? {
   if @attributed is some(ruling) and any_stands_spec(ruling.by_findings, reversed) {
     return ruling.says
   }
 
-  @earner.standing(reversed)
+  @earner.person_spec(reversed)
 }
 
 pub spec fn Cost.is_refunded(self, cent: Int) -> Bool {
@@ -64,7 +88,7 @@ pub spec fn Cost.allowed_cents(self, reversed: Reversed) -> Int {
 
 // The allowed cents of all the costs that this person earned, or for none, that nobody did.
 pub spec fn cents_earned(costs: [Cost], reversed: Reversed, person: Int?) -> Int {
-  costs.sum(cost => if cost.earned_by(reversed) == person {
+  costs.sum(cost => if cost.person_spec(reversed) == person {
     cost.allowed_cents(reversed)
   } else {
     0
@@ -107,26 +131,6 @@ pub spec fn Cost.has_earners_among(self, people_count: Int) -> Bool {
 pub spec fn can_be_added_up(costs: [Cost], people_count: Int) -> Bool {
   costs.sum(cost => cost.audited.amount.units) <= Int.max_value()
     and every cost in costs { cost.has_earners_among(people_count) }
-}
-
-pub inline fn Earner.person(self, reversed: Reversed) -> Int? {
-  match self {
-    :nobody => none
-    :declared(person) => person
-    :found(owner) => if findings.any_stands(owner.by_findings, reversed) {
-      owner.says
-    } else {
-      none
-    }
-  }
-}
-
-inline fn Cost.person(self, reversed: Reversed) -> Int? {
-  if @attributed is some(ruling) and findings.any_stands(ruling.by_findings, reversed) {
-    return ruling.says
-  }
-
-  @earner.person(reversed)
 }
 
 // What a local cost loses, and what it keeps.
