@@ -9,28 +9,7 @@ import ./rules
 import ./settlement
 import ./validity
 
-// A production isn't charged twice because the auditor said something twice.
-pub proof fn repeating_a_finding_costs_nothing(case: Case, findings: [Finding], repeat: Finding) {
-  require any finding in findings { finding.effect == repeat.effect }
-
-  spec repeated = findings + [repeat]
-  claim rules.final_award(case, repeated) == rules.final_award(case, findings)
-
-  prove every person in case.people {
-    rules.pay(case, repeated, person) == rules.pay(case, findings, person)
-  }
-
-  prove rules.other_spend(case, repeated) == rules.other_spend(case, findings)
-  prove rules.figures(case, repeated) == rules.figures(case, findings)
-}
-
-// The commission never counts one payment for two people.
-pub proof fn no_line_is_two_peoples_pay(case: Case, line: LedgerLine, one: Text, other: Text) {
-  require validity.is_valid(case), validity.has_valid_earner(case, line)
-  require rules.is_pay_of(case, case.findings, line, one)
-  require rules.is_pay_of(case, case.findings, line, other)
-  claim one == other
-}
+// Ids.
 
 // Nobody gets a second cap, or gets out of their own, by being listed again with other capitals or
 // spaces, whether as a person, a company or a vendor.
@@ -53,6 +32,8 @@ pub proof fn retyping_an_id_makes_no_new_money(case: Case, one: Int, other: Int)
       != validity.plain_spelling(case.advances[other].id)
   }
 }
+
+// Pay and its cap.
 
 // Whether the payee is the star, or a business that the case or the auditor says is theirs alone.
 spec fn goes_only_to(case: Case, line: LedgerLine, star: Text) -> Bool {
@@ -78,76 +59,12 @@ spec fn is_found_not_to_be_theirs(case: Case, line: LedgerLine, star: Text) -> B
   }
 }
 
-// If the auditor says whose pay a line is, nothing else in the case can make it anyone else's.
-pub proof fn the_auditor_has_the_last_word(case: Case, line: LedgerLine, star: Text, person: Text) {
-  require validity.is_valid(case), is_found_to_be_theirs(case, line, star)
-  claim rules.is_pay_of(case, case.findings, line, person) == (person == star)
-}
-
-// Whichever other findings are reversed, a line that the auditor says isn't pay is nobody's.
-pub proof fn no_label_makes_a_cost_pay(
-  case: Case,
-  standing: [Finding],
-  line: LedgerLine,
-  person: Text,
-) {
-  require any finding in standing { finding.effect == :not_pay(line.id) }
-  claim not rules.is_pay_of(case, standing, line, person)
-}
-
-// Whichever other findings are reversed, listing someone in another role gains nothing once the
-// auditor has given theirs.
-pub proof fn no_listing_beats_the_auditors_role(
-  case: Case,
-  standing: [Finding],
-  person: Person,
-  role: Role,
-) {
-  require validity.is_valid(case), every finding in standing { case.findings.has(finding) }
-  require any finding in standing {
-    finding.effect is :role_of(said) and said.person == person.id and said.role == role
-  }
-
-  claim rules.is_crew(standing, person) == (role is :crew)
-}
-
-// A role decides only who's in the crew test. It moves no cap, and nobody else's role.
-pub proof fn a_role_changes_nothing_else(
-  case: Case,
-  findings: [Finding],
-  added: Finding,
-  line: LedgerLine,
-  person: Person,
-) {
-  require added.effect is :role_of(_)
-
-  spec more = findings + [added]
-  claim rules.allowed_cents(more, line) == rules.allowed_cents(findings, line)
-  claim rules.is_pay_of(case, more, line, person.id)
-    == rules.is_pay_of(case, findings, line, person.id)
-  claim rules.is_resident(more, person) == rules.is_resident(findings, person)
-  claim if added.effect is :role_of(said) and said.person != person.id {
-    rules.is_crew(more, person) == rules.is_crew(findings, person)
-  }
-}
-
-// Saying whose pay a line is, or that it's nobody's, neither removes nor restores a cent, and moves
-// no other line.
-pub proof fn attribution_changes_nothing_else(
-  case: Case,
-  findings: [Finding],
-  added: Finding,
-  line: LedgerLine,
-  person: Text,
-) {
-  require added.effect is :pay_of(_) | :not_pay(_)
-
-  spec more = findings + [added]
-  claim rules.allowed_cents(more, line) == rules.allowed_cents(findings, line)
-  claim if added.effect is :pay_of(said) and said.cost != line.id
-      or added.effect is :not_pay(cost) and cost != line.id {
-    rules.is_pay_of(case, more, line, person) == rules.is_pay_of(case, findings, line, person)
-  }
+// The commission never counts one payment for two people.
+pub proof fn no_line_is_two_peoples_pay(case: Case, line: LedgerLine, one: Text, other: Text) {
+  require validity.is_valid(case), validity.has_valid_earner(case, line)
+  require rules.is_pay_of(case, case.findings, line, one)
+  require rules.is_pay_of(case, case.findings, line, other)
+  claim one == other
 }
 
 // Only a finding that it's someone else's pay, or nobody's, gets a payment out of the cap of
@@ -183,6 +100,87 @@ pub proof fn splitting_pay_gains_nothing(case: Case, at: Int) {
   }
 }
 
+// Findings on pay and roles.
+
+// If the auditor says whose pay a line is, nothing else in the case can make it anyone else's.
+pub proof fn the_auditor_has_the_last_word_on_whose_pay(
+  case: Case,
+  line: LedgerLine,
+  star: Text,
+  person: Text,
+) {
+  require validity.is_valid(case), is_found_to_be_theirs(case, line, star)
+  claim rules.is_pay_of(case, case.findings, line, person) == (person == star)
+}
+
+// Whichever other findings are reversed, a line that the auditor says isn't pay is nobody's.
+pub proof fn the_auditor_has_the_last_word_on_what_isnt_pay(
+  case: Case,
+  standing: [Finding],
+  line: LedgerLine,
+  person: Text,
+) {
+  require any finding in standing { finding.effect == :not_pay(line.id) }
+  claim not rules.is_pay_of(case, standing, line, person)
+}
+
+// Whichever other findings are reversed, listing someone in another role gains nothing once the
+// auditor has given theirs.
+pub proof fn the_auditor_has_the_last_word_on_a_role(
+  case: Case,
+  standing: [Finding],
+  person: Person,
+  role: Role,
+) {
+  require validity.is_valid(case), every finding in standing { case.findings.has(finding) }
+  require any finding in standing {
+    finding.effect is :role_of(said) and said.person == person.id and said.role == role
+  }
+
+  claim rules.is_crew(standing, person) == (role is :crew)
+}
+
+// Saying whose pay a line is, or that it's nobody's, neither removes nor restores a cent, and moves
+// no other line.
+pub proof fn attribution_changes_nothing_else(
+  case: Case,
+  findings: [Finding],
+  added: Finding,
+  line: LedgerLine,
+  person: Text,
+) {
+  require added.effect is :pay_of(_) | :not_pay(_)
+
+  spec more = findings + [added]
+  claim rules.allowed_cents(more, line) == rules.allowed_cents(findings, line)
+  claim if added.effect is :pay_of(said) and said.cost != line.id
+      or added.effect is :not_pay(cost) and cost != line.id {
+    rules.is_pay_of(case, more, line, person) == rules.is_pay_of(case, findings, line, person)
+  }
+}
+
+// A role decides only who's in the crew test. It moves no cap, and nobody else's role.
+pub proof fn a_role_changes_nothing_else(
+  case: Case,
+  findings: [Finding],
+  added: Finding,
+  line: LedgerLine,
+  person: Person,
+) {
+  require added.effect is :role_of(_)
+
+  spec more = findings + [added]
+  claim rules.allowed_cents(more, line) == rules.allowed_cents(findings, line)
+  claim rules.is_pay_of(case, more, line, person.id)
+    == rules.is_pay_of(case, findings, line, person.id)
+  claim rules.is_resident(more, person) == rules.is_resident(findings, person)
+  claim if added.effect is :role_of(said) and said.person != person.id {
+    rules.is_crew(more, person) == rules.is_crew(findings, person)
+  }
+}
+
+// Disallowances, and findings of any kind.
+
 // An auditor who disallows something is never answered with an award in which that matched no line.
 pub proof fn no_disallowance_misses_the_ledger(case: Case, finding: Finding) {
   require validity.is_valid(case), case.findings.has(finding)
@@ -208,6 +206,23 @@ pub proof fn disallowed_costs_earn_nothing(case: Case) {
   prove every line in case.ledger { rules.allowed_cents(case.findings, line) == 0 }
   prove every person in case.people { rules.pay(case, case.findings, person) == 0 }
 }
+
+// A production isn't charged twice because the auditor said something twice.
+pub proof fn repeating_a_finding_costs_nothing(case: Case, findings: [Finding], repeat: Finding) {
+  require any finding in findings { finding.effect == repeat.effect }
+
+  spec repeated = findings + [repeat]
+  claim rules.final_award(case, repeated) == rules.final_award(case, findings)
+
+  prove every person in case.people {
+    rules.pay(case, repeated, person) == rules.pay(case, findings, person)
+  }
+
+  prove rules.other_spend(case, repeated) == rules.other_spend(case, findings)
+  prove rules.figures(case, repeated) == rules.figures(case, findings)
+}
+
+// Refunds.
 
 // Whether this cent of the line neither came back nor is named by a finding.
 spec fn is_untouched(findings: [Finding], line: LedgerLine, cent: Int) -> Bool {
@@ -283,6 +298,8 @@ pub proof fn no_more_is_taken_off_than_came_back(case: Case) {
     refund_has_its_length(line, line.amount.units)
   }
 }
+
+// Appeals.
 
 // No choice of grounds removes a finding that isn't disputed, and every disputed one can be
 // appealed.
