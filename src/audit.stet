@@ -13,8 +13,7 @@ pub data Assertion { is_claimed: Bool, findings: List<FindingId> = [] }
 pub data Person {
   listed_role: Role,
   residency: Assertion,
-  // Few have one, and a plan reads every person many times.
-  found_role: Frozen<Ruling<Role>>? = none,
+  found_role: Box<Ruling<Role>>? = none,  // Few have one, and a plan reads every person many times.
 }
 
 // The production's records, with each finding attached to what it's about.
@@ -37,17 +36,13 @@ pub spec fn Assertion.holds_spec(self, reversed: Reversed) -> Bool {
 inline fn Person.is_in_crew_test(self, reversed: Reversed) -> Bool {
   claim result == @is_in_crew_test_spec(reversed)
 
-  if @found_role is some(ruling) and findings.any_stands(ruling.by_findings, reversed) {
-    return ruling.says is :crew
-  }
+  if @found_role is some(ruling) and ruling.holds(reversed) { return ruling.says is :crew }
 
   @listed_role is :crew
 }
 
 pub spec fn Person.is_in_crew_test_spec(self, reversed: Reversed) -> Bool {
-  if @found_role is some(ruling) and any_stands_spec(ruling.by_findings, reversed) {
-    return ruling.says is :crew
-  }
+  if @found_role is some(ruling) and ruling.holds_spec(reversed) { return ruling.says is :crew }
 
   @listed_role is :crew
 }

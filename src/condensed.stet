@@ -47,7 +47,7 @@ fn sole_earner(cost: Cost, disputed: Reversed) -> Earner? {
   }
 
   if cost.attributed is some(ruling) {
-    if not findings.any_stands(ruling.by_findings, disputed) { return none }
+    if not ruling.holds(disputed) { return none }
     return if ruling.says is some(person) { Earner.declared(person) } else { Earner.nobody }
   }
 

@@ -128,6 +128,6 @@ pub fn line_cost(
     refund,
     is_local: line.local,
     earner: if declared is :nobody and owner is some(found) { :found(found) } else { declared },
-    attributed: filed.attributed[at],
+    attributed: findings.own_copy(filed.attributed[at]),
   }
 }

@@ -91,7 +91,7 @@ spec fn Filed.has_payees(self, case: Case, count: Int) -> Bool {
 spec fn Filed.has_owners(self, case: Case, count: Int) -> Bool {
   @payees.size == payee_ids(case).size and every at, id in payee_ids(case) {
     every reversed: Reversed {
-      (@payees[at].owner is some(ruling) and any_stands_spec(ruling.by_findings, reversed))
+      (@payees[at].owner is some(ruling) and ruling.holds_spec(reversed))
         == any finding in matching.standing(case, count, reversed) {
           finding.effect is :owned_by(owned) and owned.vendor == id
         }
@@ -102,7 +102,7 @@ spec fn Filed.has_owners(self, case: Case, count: Int) -> Bool {
 spec fn Filed.has_attributions(self, case: Case, count: Int) -> Bool {
   @attributed.size == case.ledger.size and every at, line in case.ledger {
     every reversed: Reversed {
-      (@attributed[at] is some(ruling) and any_stands_spec(ruling.by_findings, reversed))
+      (@attributed[at] is some(ruling) and ruling.holds_spec(reversed))
         == any finding in matching.standing(case, count, reversed) {
           finding.effect is :pay_of(said) and said.cost == line.id
             or finding.effect is :not_pay(id) and id == line.id
@@ -125,7 +125,7 @@ spec fn Filed.has_residency(self, case: Case, count: Int) -> Bool {
 spec fn Filed.has_roles(self, case: Case, count: Int) -> Bool {
   @roles.size == case.people.size and every at, person in case.people {
     every reversed: Reversed {
-      (@roles[at] is some(ruling) and any_stands_spec(ruling.by_findings, reversed))
+      (@roles[at] is some(ruling) and ruling.holds_spec(reversed))
         == any finding in matching.standing(case, count, reversed) {
           finding.effect is :role_of(said) and said.person == person.id
         }

@@ -21,11 +21,22 @@ pub spec fn any_stands_spec(findings: [FindingId], reversed: Reversed) -> Bool {
   any finding in findings { not reversed.has(finding) }
 }
 
-// What some findings agree on. It beats the case's own records while any of them stands.
-pub data Ruling<T> { says: T, by_findings: List<FindingId> }
+// What some findings agree on. It beats the case's own records while any of them stands. Rulings
+// are read again for each dispute, which is slower if the first finding is in the list too.
+pub data Ruling<T> { says: T, first: FindingId, repeats: List<FindingId> = [] }
+
+pub inline fn Ruling.holds(self, reversed: Reversed) -> Bool {
+  claim result == @holds_spec(reversed)
+
+  not reversed.has(@first) or any_stands(@repeats, reversed)
+}
+
+pub spec fn Ruling.holds_spec(self, reversed: Reversed) -> Bool {
+  any_stands_spec([@first] + @repeats, reversed)
+}
 
 // Adds a finding to the ruling, or starts one. Returns false if another finding said otherwise.
-// A ruling is frozen to keep what holds it small, and so that a vendor's lines can share one.
+// It's frozen so that a vendor's lines can share one.
 pub fn add_to_ruling<T: Equal + Copy + Owned>(
   edit ruling: Frozen<Ruling<T>>?,
   finding: FindingId,
@@ -33,10 +44,16 @@ pub fn add_to_ruling<T: Equal + Copy + Owned>(
 ) -> Bool {
   if edit ruling is some(made) {
     if made.says != says { return false }
-    made.edit_value(agreed => agreed.by_findings.push(finding))
+    made.edit_value(agreed => agreed.repeats.push(finding))
   } else {
-    ruling = Frozen.of(Ruling { says, by_findings: [finding] })
+    ruling = Frozen.of(Ruling { says, first: finding })
   }
 
   true
+}
+
+// A cost or a person gets a copy of its ruling, so that those lie in memory in the order in which
+// they're read, and not in the auditor's. Ranking the disputes is slower otherwise.
+pub fn own_copy<T: Copy + Owned>(ruling: Frozen<Ruling<T>>?) -> Box<Ruling<T>>? {
+  ruling.map(shared => Box.of(shared.value))
 }

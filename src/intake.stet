@@ -83,7 +83,7 @@ fn books(case: Case) -> Books {
         is_claimed: case.people[at].resident,
         findings: filed.not_resident[at],
       },
-      found_role: filed.roles[at],
+      found_role: findings.own_copy(filed.roles[at]),
     }),
     costs,
     rural_days: List.filled_by(case.shooting_days.size, at => Assertion {

@@ -118,7 +118,7 @@ test "two parts of one cost have to say where they start" {
 test "a vendor's owner earns its costs, and none can be someone else's pay" {
   ledger = [line("L1", "hotel", 1), line("L2", "hotel", 1, "cy"), line("L3", "trucks", 1)]
   case = Case { ..with_findings([owned_by("hotel", "cy"), owned_by("hotel", "cy")]), ledger }
-  owner = Frozen.of(Ruling { says: 2, by_findings: [FindingId(0), FindingId(1)] })
+  owner = Frozen.of(Ruling { says: 2, first: FindingId(0), repeats: [FindingId(1)] })
   expect books(case).costs.map(cost => cost.earner) == [:found(owner), :declared(2), :nobody]
 
   relabeled = [line("L2", "hotel", 1, "bo")]

@@ -1,7 +1,7 @@
 // Adds up the ledger after disallowances and refunds, and gathers each person's pay however it
 // reached them.
 import ./disallowance { Audited }
-import ./findings { Reversed, Ruling, any_stands_spec }
+import ./findings { Reversed, Ruling }
 import ./money { Money }
 
 // Whose pay a cost is. A person is a position in the list of people.
@@ -20,7 +20,7 @@ pub data Cost {
   earner: Earner,
 
   // Whose pay findings on this very cost say it is, if anyone's, which beats `earner`.
-  attributed: Frozen<Ruling<Int?>>? = none,
+  attributed: Box<Ruling<Int?>>? = none,
 } where refund is not some(run) or run.end <= audited.amount
 
 // What's left of the local spend after disallowances and refunds is in `pay` or in `other_spend`.
@@ -38,11 +38,7 @@ pub inline fn Earner.person(self, reversed: Reversed) -> Int? {
   match self {
     :nobody => none
     :declared(person) => person
-    :found(owner) => if findings.any_stands(owner.by_findings, reversed) {
-      owner.says
-    } else {
-      none
-    }
+    :found(owner) => if owner.holds(reversed) { owner.says } else { none }
   }
 }
 
@@ -50,24 +46,20 @@ pub spec fn Earner.person_spec(self, reversed: Reversed) -> Int? {
   match self {
     :nobody => none
     :declared(person) => person
-    :found(owner) => if any_stands_spec(owner.by_findings, reversed) { owner.says } else { none }
+    :found(owner) => if owner.holds_spec(reversed) { owner.says } else { none }
   }
 }
 
 inline fn Cost.person(self, reversed: Reversed) -> Int? {
   claim result == @person_spec(reversed)
 
-  if @attributed is some(ruling) and findings.any_stands(ruling.by_findings, reversed) {
-    return ruling.says
-  }
+  if @attributed is some(ruling) and ruling.holds(reversed) { return ruling.says }
 
   @earner.person(reversed)
 }
 
 pub spec fn Cost.person_spec(self, reversed: Reversed) -> Int? {
-  if @attributed is some(ruling) and any_stands_spec(ruling.by_findings, reversed) {
-    return ruling.says
-  }
+  if @attributed is some(ruling) and ruling.holds_spec(reversed) { return ruling.says }
 
   @earner.person_spec(reversed)
 }

@@ -21,7 +21,7 @@ test "a finding removes nothing more from a cost that isn't local" {
 }
 
 test "a vendor's fees are its owner's pay only while the finding stands" {
-  costs = [local_cost(30, :found(Frozen.of(Ruling { says: 0, by_findings: [first_finding] })))]
+  costs = [local_cost(30, :found(Frozen.of(Ruling { says: 0, first: first_finding })))]
   expect add_up(costs, 1, Set()).pay == [30]
   expect add_up(costs, 1, Set.of([first_finding])).pay == [0]
 }
