@@ -1,19 +1,26 @@
 # Film Incentive After Audit
 
-A Stet library, with a small command, that turns a film's provisional regional incentive into its
-final award. It removes refunds and the costs that the auditor disallowed, caps each person's pay
-across them and their companies, and retests each bonus and the minimum spend. It returns the final
-award, any repayment, and the disputed findings ranked by what reversing each would be worth. Those
+A regional film commission promises a production a percentage of its local spending, with bonuses
+for resident crew and rural shooting days. Then an auditor goes through the books. This Stet
+library works out the final award, for the commission or the production, and comes with a small
+command that drives it.
+
+It removes refunds and the costs that the auditor disallowed, caps each person's pay across them and
+their companies, and retests each bonus and the minimum spend. It returns the final award, any
+repayment, and the disputed findings ranked by what reversing each would be worth. Those findings
 count in the award until they're reversed. It can also plan the best appeal.
 
-NOTES.md has the rules that apply where the spec is silent. Read them before you rely on an award.
+Before you rely on an award, read [the limits](#limits) below, and [NOTES.md](NOTES.md), which has
+the rules that the spec and this page leave out.
 
-## The command
+## Settling a case
+A case is one JSON file that holds the promised award, the advances, the ledger and the auditor's
+findings. From the top of this project, build the command and give it the example:
 
     stet build
     tmp/main examples/salt-road.json
 
-prints
+It prints this report:
 
     The Salt Road
 
@@ -39,14 +46,19 @@ prints
     F5                             0.00  Shot inside the city limits
     All together             109,725.02
 
-Add `--json` for [JSON](examples/salt-road.settled.json), and give `-` to read standard input. It
-exits with 1 if the case or its plan is refused, 2 for a wrong command line or a file that can't be
-read, and 3 if the output can't be written.
+Add `--json` for [JSON](examples/salt-road.settled.json), and give `-` to read standard input. The
+command exits with 1 if the case or its plan is refused, 2 for a wrong command line or a file that
+can't be read, and 3 if the output can't be written.
 
 ## Planning an appeal
 The ranking can mislead, since some findings only matter together, some are better left standing,
-and appeals cost money. `--appeal` tries every set of grounds within the budget, and follows the
-report with the one that gains the most after its fees:
+and appeals cost money. A ground is one argument, with a fee, and winning it reverses all of its
+findings. `--appeal` tries every set of grounds within the budget, and follows the report with the
+one that gains the most after its fees.
+
+    tmp/main examples/salt-road.json --appeal
+
+After the report above, it prints this plan:
 
     Ground to appeal   Fee   At stake  Findings
     F1                0.00  22,000.00  F1
@@ -60,21 +72,21 @@ report with the one that gains the most after its fees:
 
     Resident crew +5%  would be won back
 
-It also says if a bonus would be lost or the minimum spend met again, and warns if a partial win
-could leave less than today's award. It warns too of each finding that's worth less than 0 and
-shares a chosen ground with another, with the award if it alone is won. Findings that do harm only
-together can still go unwarned.
+The plan also says if a bonus would be lost or the minimum spend met again, and warns if a partial
+win could leave less than today's award. It warns too of each finding that's worth less than 0 and
+shares a chosen ground with another, with the award if it alone is won.
 
-Winning a ground reverses all of its findings. A case may list its grounds, and each disputed
-finding that none of them names is a free ground by itself:
+A case may list its grounds, and each disputed finding that none of them names is a free ground by
+itself. To try that, add this to the example, just after its `production` line:
 
     "appeal": {
       "budget": 10000,
-      "grounds": [{"id": "leases", "findings": ["F3", "F7"], "fee": 6000}]
-    }
+      "grounds": [{"id": "people", "findings": ["F3", "F4"], "fee": 6000}]
+    },
 
-With more than 16 grounds in all, the plan is refused, so group their findings. With `--json`, it
-prints `{"settlement": …, "plan": …}`.
+The plan is then `people` and F1, for a net gain of 103,725.02.
+
+With both `--appeal` and `--json`, the command prints `{"settlement": …, "plan": …}`.
 
 | A plan's field | What it holds |
 |-|-|
@@ -84,8 +96,8 @@ prints `{"settlement": …, "plan": …}`.
 | `worst_award` | The lowest award if any number of them are won, from none to all. Fees aren't taken off |
 | `if_won` | The settlement of the case without their findings, and without its `appeal` |
 
-## A case
-[examples/salt-road.json](examples/salt-road.json) is a whole one. Amounts and percentages have at
+## Writing a case
+[examples/salt-road.json](examples/salt-road.json) is a whole case. Amounts and percentages have at
 most two decimal places. A field marked ? may be left out, and an unknown field is refused.
 
 | Field | What it holds |
@@ -103,10 +115,12 @@ most two decimal places. A field marked ? may be left out, and an unknown field 
 | `appeal`? | `budget`? (no limit if it's left out) and `grounds`? |
 | `appeal.grounds` | `id`, the ids of its `findings`, and `fee`? (0 if it's left out) |
 
+### Pay
 `pay_for` says whose pay a line is. It's needed if the payee is a company of several people. Use it
 too when a vendor, such as a payroll service or a hotel, is paid on someone's behalf. If the auditor
 finds that a person owns the vendor, it can name only them.
 
+### Refunds
 `amount` is what was first paid, and `refunded` is how much of that came back, up to all of it:
 
     {"id": "L8", "payee": "hotel", "amount": 164500.50, "local": true, "refunded": 20000}
@@ -123,14 +137,14 @@ came back, and a `disallow_part` names it, the line needs `refunded_from` and ea
 needs `from`, whether or not the line is local. Place them so that the same money overlaps, and
 separate money doesn't.
 
+### Ids and names
 A case is refused if two bonuses have the same name, if two ledger lines or two advances have the
 same id, or if two ids among its people, companies and vendors are the same. Bonuses may share a
-test. "The same" means equal once spaces (U+0020) are dropped and A to Z are read as a to z. Nothing
-else is matched, so names that differ by a hyphen, a tab, a no-break space or as `É` does from `é`
-are different. Other ids, and every mention of an id, are compared exactly.
+test. "The same" means equal once spaces (U+0020) are dropped and A to Z are read as a to z. Other
+ids, and every mention of an id, are compared exactly.
 
-The resident crew test doesn't see pay that isn't local, since the commission judges only what's
-spent in its region. So paying non-resident crew elsewhere can win the bonus.
+### Findings
+Each finding has one of these effects.
 
 | A finding's `effect` | What it says |
 |-|-|
@@ -161,12 +175,12 @@ that test. Neither excuses a refusal, and each may be disputed or repeated. A ca
 line has both a `not_pay` and a `pay_of`, or if findings give a person two roles, even if one is
 disputed.
 
-## The library
+## Using the library
 Build a `Case` (src/case.stet), or read one from JSON, and pass it to `settle`. That returns a
-`Settlement` (src/settlement.stet), or fails with a `Problem` (src/problem.stet). `plan_appeal` takes
-the same `Case`, and returns a `Plan` (src/appeal.stet) or fails likewise. Neither does any input or
-output. Add the library to your project with `stet add FOLDER film/incentive`, and import those
-names from incentive.stet:
+`Settlement` (src/settlement.stet), or fails with a `Problem` (src/problem.stet). `plan_appeal`
+takes the same `Case`, and returns a `Plan` (src/appeal.stet) or fails likewise. Neither does any
+input or output. Add the library to your project with `stet add FOLDER film/incentive`, and import
+those names from incentive.stet:
 
 ```stet
 import json
@@ -182,23 +196,14 @@ pub fn advice(case_json: Str) -> Text {
 }
 ```
 
-The ledger is added up again for each disputed finding. With 200,000 lines, 1,000 disputes take
-about a second, and 10,000 about ten. A finding that disallows a payee is also copied to each of
-that payee's lines, so don't repeat it for every line: 5,000 repeats on 5,000 lines need 600 MB,
-and 2,000 disputed repeats on 2,000 lines take about ten seconds.
-
-A plan uses all of the machine's cores. On four, 16 grounds over 500 disputes and 20,000 lines take
-about half a second with 2,000 people, and under two seconds with 20,000. If hundreds of those
-disputes repeat one finding on a payee, it's about seven.
-
 ## What's proved
 These hold for `settle`, on every `Case`. The claims are in src/settlement.stet, and the rules that
 they refer to are in src/validity.stet, src/rules.stet, src/award.stet and src/disputes.stet.
 
 - A case is settled exactly when it's valid, and otherwise refused. Valid means that it breaks none
   of the rules here and in NOTES.md on ids, names, dates, `pay_for`, `pay_of`, `not_pay`, roles,
-  refunds, parts, disallowed payees, owners and grounds, and that neither its ledger nor its
-  advances total more than about 92 quadrillion.
+  refunds, parts, disallowed payees, owners and grounds, and that its totals are within
+  [the limits](#limits).
 - Settling always ends, and never overflows or panics, unless memory runs out.
 - The final award never exceeds the amount reserved, or the local spend less what's disallowed and
   refunded.
@@ -263,33 +268,19 @@ As a check on the rules themselves, src/harms.stet proves that:
   stake than its fee. Those fees add up to the plan's.
 - The worst award is never more than today's, or than the award if won.
 
-The proofs begin at a `Case` and end at a `Settlement` or a `Plan`, and take Stet's own library on
-trust, including its threads. They can't tell whether the case is true, and they leave these gaps:
-
-- Where a refund or a part starts is believed. The same money comes off twice if it's placed apart,
-  and separate money comes off once if it's placed together.
-- Anything that's listed under two different ids or names counts twice. `ada` and `ada-b` get two
-  caps, a bonus with two names is paid twice, and a line that's both `L7` and `L-7` qualifies twice.
-- A person's `role` is believed until a `role_of` corrects it. So is a line's `pay_for` on a shared
-  company, or on a vendor with no known owner, until a `pay_of` or a `not_pay` does. Either can win
-  the resident crew bonus.
-- If a disallowed person has a line of their own, nothing warns of others that were paid on their
-  behalf. Nor does anything warn of another kind of finding that changes nothing, such as an
-  `owned_by` on a vendor with no lines.
-- A plan takes each ground as won or lost whole. Winning only some of a ground's findings can leave
-  less than the worst award. The report warns of those that do harm alone, but not of those that do
-  it only together.
+The proofs begin at a `Case` and end at a `Settlement` or a `Plan`. They take Stet's own library on
+trust, including its threads, and they can't tell whether the case is true.
 
 ## What's only tested
-- That the reason given for a refusal is true of the case is tested on randomly spoiled cases. Its
-  wording has example tests.
-- Reading and writing JSON are tested on examples and random cases, and reading on damaged input too.
-- The report, with its `Refunded` row and the plan's warnings and changed bonuses, and the exit
-  codes have example tests. So does the rule that a case with no refunds shows no sign of them, but
-  for the JSON's `refunded`. The plan's warnings are also tested on random cases, against settling
-  each again without one of its findings.
-- That the rules say what NOTES.md means is tested on cases worked by hand. Every field of a
-  settlement and a plan is also compared with a slow model, on random cases.
+- Randomly spoiled cases test that the reason given for a refusal is true of the case. Examples test
+  its wording, and which fault is named when there are several.
+- Reading and writing JSON are tested on examples and random cases, and reading on damaged input
+  too.
+- Examples test the exit codes and the report, with its `Refunded` row and the plan's warnings and
+  changed bonuses. The plan's warnings are also tested on random cases, against settling each again
+  without one of its findings.
+- Cases that were worked by hand test that the proved rules mean what this page and NOTES.md say.
+  Every field of a settlement and a plan is also compared with a slow model, on random cases.
 - A script calls the library from another project.
 - A script settles a ledger of 200,000 lines, and another plans 16 grounds over 500 disputes and
   20,000 lines within ten seconds. No limit on time or memory is proved.
@@ -298,3 +289,47 @@ trust, including its threads. They can't tell whether the case is true, and they
 A `Case` can't hold a negative amount or number of days, a percentage outside 0 to 100, rates that
 add up to over 100%, a blank id or a company of nobody. JSON that has one is refused as it's read.
 Stet code that tries to build one doesn't compile, or panics.
+
+## Limits
+
+### What a case is trusted on
+- Names that print alike can be different. Only plain spaces and the capitals A to Z are ignored, so
+  a no-break space, a tab, a hyphen, a combining accent or `É` for `é` makes another name.
+- Anything that's listed under two different ids or names counts twice. `ada` and `ada-b` get two
+  caps, a bonus with two names is paid twice, and a line that's both `L7` and `L-7` qualifies twice.
+- Pay through a payroll service is nobody's unless its line has `pay_for` or a `pay_of`, so it's
+  outside every cap and the resident crew test. One line can't be divided between people, so list
+  each person's pay on a line of its own.
+- A person's `role` is believed until a `role_of` corrects it. So is a line's `pay_for` on a shared
+  company, or on a vendor with no known owner, until a `pay_of` or a `not_pay` does. Either can win
+  the resident crew bonus.
+- If a company is listed under a stand-in, and not its real owner, the auditor needs a `pay_of` for
+  each of its lines, since `owned_by` is only for vendors. Each of those is disputed separately.
+- The resident crew test doesn't see pay that isn't local, since the commission judges only what's
+  spent in its region. So paying non-resident crew elsewhere can win the bonus.
+- Where a refund or a part starts is believed. The same money comes off twice if it's placed apart,
+  and separate money comes off once if it's placed together. So two separate parts that both start
+  at 0 overlap, and only the larger comes off. Start the second where the first ends.
+
+### What isn't warned of
+- If a disallowed person has a line of their own, nothing warns of others that were paid on their
+  behalf. Nor does anything warn of another kind of finding that changes nothing, such as an
+  `owned_by` on a vendor with no lines.
+- A plan takes each ground as won or lost whole. Winning only some of a ground's findings can leave
+  less than the worst award. The report warns of those that do harm alone, but not of those that do
+  it only together.
+- The plan's warnings leave out the fees. A production that loses its appeal is worse off by those,
+  even if there's no warning.
+
+### Size and time
+- A plan is refused if there are more than 16 grounds in all, so group their findings.
+- A case is refused if its ledger, or its advances, total more than about 92 quadrillion.
+- The ledger is added up again for each disputed finding. With 200,000 lines, 1,000 disputes take
+  about a second, and 10,000 about ten.
+- A finding that disallows a payee is copied to each of that payee's lines, so don't repeat it for
+  every line. With 5,000 repeats on 5,000 lines, a case needs 600 MB, and 2,000 disputed repeats on
+  2,000 lines take about ten seconds.
+- A plan uses all of the machine's cores. On four, 16 grounds over 500 disputes and 20,000 lines
+  take about half a second with 2,000 people, and under two seconds with 20,000. If hundreds of
+  those disputes repeat one finding on a payee, they take about seven seconds.
+- Disputes that disallow a payee can take about three times as long as these figures.

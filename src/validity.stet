@@ -1,5 +1,5 @@
 // Which cases must be settled. All others are refused. Only claims use this, so it reads the case
-// by its ids in the plainest way, and shares no code with intake.stet.
+// by its ids in the plainest way, and shares no code with intake.stet's checks.
 import ./case { Case, Effect, Finding, Ground, LedgerLine }
 import ./money { Money }
 
