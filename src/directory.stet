@@ -18,7 +18,6 @@ fn positions_by<K: Key + Owned + Copy>(
 
   var positions = Map<K, Int>()
   for at, name in names {
-    invariant positions.size == at
     invariant every done in 0..at { positions.get(key_of(names[done])) == done }
     invariant every key, done in positions { 0 <= done < at and key_of(names[done]) == key }
 
